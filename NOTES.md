@@ -1,0 +1,15 @@
+# Notes
+
+## Open questions
+- **Whose whole rows are exchanged?** We chose the peer's. Sending this node's would release records that match nothing. The node uses only each row's key, so the method's one gain is a round trip, and it's proposed only for a few small rows.
+- **May a partner learn that a key is in the register without holding it?** The node can't tell a key that a peer holds from one that it guessed, and a peer can test guesses against the node's filter in private. We trust a register's partners that far, and record each filter and each confirmed key. A register with guessable, sensitive keys may need more.
+- **Must the log keep a released record's contents?** It keeps the record's id and key, and the register's version. Old versions aren't kept, so a record that's removed doesn't live on in the log.
+
+## Rules that must always hold
+1. I get exactly the same matches whichever method I use, and a repeated key counts as often as it's repeated, on both sides.
+2. A filter never loses a key that both sides hold.
+3. A record is released only after I've named its exact key. Passing a filter is never enough.
+4. All rounds of my request see the same version of the register.
+5. Nothing about a register's rows reaches a peer before it's in the disclosure log on disk, and the log is never rewritten.
+6. Only a register's partners can join against it, and only a keeper can change it or read the log.
+7. The method that's proposed is the one with the lowest estimated cost.
