@@ -1,0 +1,23 @@
+// What only a keeper may do.
+import server/rules
+import ./protocol { Reply }
+import ./refusal { Refusal }
+import ./state { database }
+import ./values { Caller }
+
+pub check Keeper {}
+
+pub fn authorize(caller: Caller, keepers: [Caller]) -> Keeper {
+  claim succeeds == keepers.has(caller)
+
+  if not keepers.has(caller) { fail Refusal.forbidden }
+  Keeper {}
+}
+
+pub fn Keeper.share(self, share: protocol.Share) -> Reply {
+  database.change(
+    rules.no_caller(),
+    (state, _) => state.registers.share(share.register, share.partners),
+  )
+  :shared
+}

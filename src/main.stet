@@ -1,0 +1,53 @@
+// join-partner --listen HOST:PORT --keeper NAME [--data DIR]
+//
+// A registry node that answers its peers' join requests. README.md has the settings.
+import cli
+import net
+import system
+import tasks
+import server/config
+import server/listener
+import server/saved_state
+import ./state { database }
+import ./talk
+
+data Options {
+  listen: net.Address,  // where peers and keepers connect
+  keepers: List<Text>,  // a name in TOKENS that may change the registers and read the log
+  data: cli.File?,      // the folder for the registers and the log (data by default)
+}
+
+Options is cli.Cli { keepers as "--keeper" }
+
+fn read_access(keepers: List<Text>) -> talk.Access {
+  tokens = config.tokens_from_env("TOKENS")
+  if not keepers.all(name => tokens.has(name)) {
+    fail config.invalid("--keeper", "each keeper needs a token in TOKENS")
+  }
+
+  talk.Access { tokens, keepers }
+}
+
+fn serve(address: net.Address, access: talk.Access) {
+  has_listened = listener.serve(
+    address.host,
+    address.port,
+    talk.options,
+    port => Console.line("listening on {address.line_with_port(port)}"),
+    connection => talk.handle_connection(edit connection, access),
+    talk.send_goodbye,
+  )
+  if not has_listened { tasks.quit(1) }
+}
+
+// The exit code is 2 for a bad setting, 3 if the data is in use, 4 if it's damaged, and 1 for any
+// other failure.
+fn main() {
+  system.private_file_modes()  // so that this machine's other users can't read what it saves
+  options = cli.read<Options>("join-partner")
+  access = read_access(options.keepers)
+  data: Path = options.data?.path() else "data"
+  with saved_state.Store = database.open_in(data) {
+    database.upkeep().run(() => serve(options.listen, access))
+  }
+}

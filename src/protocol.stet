@@ -1,0 +1,30 @@
+// The messages. Each is one line of JSON, whose "type" names its case.
+import json { Json }
+import ./refusal { Refusal }
+import ./values { Caller, Name }
+
+pub const max_line_bytes = 4 << 20
+
+pub type Message = hello(Hello) | share(Share)
+
+pub Message is Json { tag = :member("type") }
+
+pub data Hello { token: Text }
+pub data Share { register: Name, partners: List<Caller> }
+
+pub type Reply = welcome(Welcome) | shared | error(Problem)
+
+pub Reply is Json { tag = :member("type") }
+
+pub data Welcome { name: Caller }
+pub data Problem { code: Text, message: Text }
+
+pub fn refused(refusal: Refusal) -> Reply {
+  :error(Problem { code: refusal.name, message: refusal.explanation })
+}
+
+pub fn malformed(failure: json.Error) -> Reply {
+  :error(Problem { code: "malformed", message: failure.public_message() })
+}
+
+pub fn Reply.line(self) -> Text { json.encode(self) + "\n" }

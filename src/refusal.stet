@@ -1,0 +1,9 @@
+// Why a message was refused. The client gets the case's name and its explanation.
+pub table Refusal | explanation: Str {
+  bad_token       | "the first message must be a hello with a valid token"
+  forbidden       | "only a keeper may do that"
+  out_of_turn     | "that message can't be sent at this point"
+  too_long        | "the line is too long"
+  busy            | "there's no room for that now, so try again later"
+  unavailable     | "the node couldn't use its storage, and a change may or may not have been saved"
+}

@@ -1,0 +1,81 @@
+// Handles one connection: it signs the client in, and then answers each message.
+import error
+import json
+import net
+import server/auth_throttle
+import server/config
+import server/listener
+import ./keeper
+import ./protocol { Message, Reply }
+import ./refusal { Refusal }
+import ./values { Caller }
+
+const max_hello_bytes = 1_024  // A stranger can't make the node hold a long line.
+
+pub const options: listener.Options = listener.Options {
+  idle_timeout: 5m,
+  request_read_timeout: 2m,
+  shutdown_timeout: 4s,
+  files_per_connection: 0,
+}
+
+pub data Access { tokens: config.Tokens, keepers: List<Caller> }
+
+// Every error closes the connection, so the messages that were sent after a refused one never run.
+pub fn handle_connection(edit connection: listener.Connection, access: Access) {
+  converse(edit connection, access) catch e {
+    reply = match e {
+      listener.EndReason(reason) => fail reason
+      json.Error(failure) => protocol.malformed(failure)
+      Refusal(refusal) => protocol.refused(refusal)
+      error.Error(failure) => {
+        Log.line("can't use the store: {failure}")
+        protocol.refused(:unavailable)
+      }
+    }
+
+    connection.send(reply.line())
+  }
+}
+
+fn converse(edit connection: listener.Connection, access: Access) {
+  caller = sign_in(edit connection, access.tokens)
+  loop {
+    reply = match receive(edit connection) {
+      :share(share) => keeper.authorize(caller, access.keepers).share(share)
+      :hello(_) => fail Refusal.out_of_turn
+    }
+
+    connection.send(reply.line())
+  }
+}
+
+fn sign_in(edit connection: listener.Connection, tokens: config.Tokens) -> Caller {
+  :hello(hello) = receive(edit connection, max_hello_bytes) else fail Refusal.bad_token
+  match auth_throttle.verify_token_text(connection.socket, hello.token, tokens) {
+    :valid(name) => {
+      connection.send(Reply.welcome(protocol.Welcome { name }).line())
+      name
+    }
+    :invalid => fail Refusal.bad_token
+    :try_later => fail Refusal.busy
+  }
+}
+
+fn receive(
+  edit connection: listener.Connection,
+  max_bytes: Int = protocol.max_line_bytes,
+) -> Message {
+  connection.mark_idle()  // A shutdown doesn't wait for a connection that is between messages.
+  json.decode_strict<Message>(connection.read_line(max_bytes))
+}
+
+pub fn send_goodbye(socket: net.Conn, reason: listener.EndReason) {
+  refusal: Refusal = match reason {
+    :full => :busy
+    :too_long => :too_long
+    :draining | :idle | :stopped(_) | :closed | :aborted => return
+  }
+
+  _ = Net.write(socket, protocol.refused(refusal).line())
+}
