@@ -21,3 +21,11 @@ pub fn Keeper.share(self, share: protocol.Share) -> Reply {
   )
   :shared
 }
+
+pub fn Keeper.update(self, update: protocol.Update) -> Reply {
+  version = database.change(
+    rules.no_caller(),
+    (state, _) => state.registers.update(update.register, update.remove, update.put),
+  )
+  :updated(protocol.Updated { version })
+}

@@ -1,6 +1,8 @@
 // These tests run the real main on a simulated network, disk and clock.
 import json
+import tasks
 import server/scenarios { checkpoint, send_sigterm, write_bytes }
+import ./samples
 
 with scenarios
 
@@ -31,6 +33,29 @@ fn error_for(connection: Str, lines: Str) -> Text {
 
 const share = `{"type":"share","register":"monuments","partners":["trade"]}`
 
+// Returns an update of "monuments". Each row is an id and a key, and its record names its id.
+fn update(put: [(Str, Str)], remove: [Text] = []) -> Text {
+  rows = put.map(((id, key)) => samples.row(id, key))
+  json.object()
+    .put("type", "update")
+    .put("register", "monuments")
+    .put("put", rows)
+    .put("remove", copy remove)
+    .finish()
+}
+
+// Fills "monuments", and signs in its keeper on "keeper" and its partner on "peer".
+fn with_monuments(scene: fn()) {
+  with_node(() => {
+    sign_in("keeper", "heritage")
+    expect send("keeper", share) == `{"type":"shared"}`
+    rows = update([("m1", "pikk-1"), ("m2", "pikk-1"), ("m3", "lai-2"), ("m4", "vene-3")])
+    expect send("keeper", rows) == `{"type":"updated","version":1}`
+    sign_in("peer", "trade")
+    scene()
+  })
+}
+
 // ## Signing in
 
 test "nothing is answered without a valid token" {
@@ -59,5 +84,25 @@ test "a shutdown doesn't wait for an idle client" {
     send_sigterm()
     expect since.exit_codes() == [0]
     expect checkpoint().at - since.at < 1000
+  })
+}
+
+// ## Updates
+
+test "only a keeper can update a register, and only one that exists" {
+  with_monuments(() => {
+    expect error_for("peer", update([("m9", "uus-9")])) == "forbidden"
+    expect error_for("keeper", `{"type":"update","register":"land"}`) == "no_register"
+  })
+}
+
+test "updates that arrive at once each make a version of their own" {
+  with_monuments(() => {
+    for i in 0..3 { sign_in("keeper-{i}", "heritage") }
+    replies = simulate(only: [], () => {
+      tasks.map_index(3, i => send("keeper-{i}", update([("n{i}", "uus-9")])))
+    })
+
+    expect replies.map(reply => json.parse(reply).at("version").int()).sorted() == [2, 3, 4]
   })
 }

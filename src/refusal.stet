@@ -2,6 +2,7 @@
 pub table Refusal | explanation: Str {
   bad_token       | "the first message must be a hello with a valid token"
   forbidden       | "only a keeper may do that"
+  no_register     | "there's no such register, or it isn't shared with you"
   out_of_turn     | "that message can't be sent at this point"
   too_long        | "the line is too long"
   busy            | "there's no room for that now, so try again later"

@@ -1,10 +1,24 @@
 // The registers that this node holds, and who may join against each.
+import json
 import server/store
-import ./values { Caller, Name }
+import ./refusal { Refusal }
+import ./values { Caller, JoinKey, Name, Record, Row, RowId }
 
-data Header { partners: List<Caller> = [] }
+data Header { partners: List<Caller> = [], version: Int = 0, key_count: Size = 0 }
 
-pub type Registers { headers: store.Table<Name, Header> = store.Table() }
+data StoredRow { key: JoinKey, record: Text }
+data RowIndexes { key: store.Index<(Name, JoinKey)> }
+
+RowIndexes is store.Indexes<(Name, RowId), StoredRow> {
+  fn add_keys(edit self, place: (Name, RowId), row: StoredRow) { @key.add((place.0, row.key)) }
+}
+
+type RowTable = store.Table<(Name, RowId), StoredRow, store.InMemory, RowIndexes>
+
+pub type Registers {
+  headers: store.Table<Name, Header> = store.Table(),
+  rows: RowTable = store.Table(),
+}
 
 pub Registers is store.Tables
 
@@ -19,4 +33,68 @@ pub fn Registers.share(edit self, register: Name, partners: List<Caller>) {
   var header = @headers.get(register) else Header {}
   header.partners = partners
   @headers.put(register, header)
+}
+
+// Removes some rows and then puts others, and returns the register's new version.
+pub fn Registers.update(edit self, register: Name, remove: [RowId], put: [Row]) -> Int {
+  var header = @headers.get(register) else fail Refusal.no_register
+  for id in remove { @remove_row(register, edit header, id) }
+
+  for row in put {
+    @remove_row(register, edit header, row.id)
+    if not has_key(@rows, register, row.key) { header.key_count += 1 }
+    @rows.insert((register, row.id), StoredRow { key: row.key, record: row.record.text() })
+  }
+
+  header.version += 1
+  @headers.put(register, header)
+  header.version
+}
+
+fn Registers.remove_row(edit self, register: Name, edit header: Header, id: RowId) {
+  row = @rows.get((register, id)) else return
+  @rows.remove((register, id))
+  if not has_key(@rows, register, row.key) { header.key_count -= 1 }
+}
+
+fn has_key(rows: RowTable, register: Name, key: JoinKey) -> Bool {
+  rows.count_by(it => it.key, (register, key)) > 0
+}
+
+// ## Snapshots
+
+// One version of one register, which no method changes. Its table shares memory with the live one,
+// so it costs only the rows that have been replaced since.
+pub type Snapshot {
+  pub readonly register: Name,
+  pub readonly version: Int,
+  pub readonly key_count: Size,
+  rows: RowTable,
+}
+
+// A peer can't tell a register that doesn't exist from one that isn't shared with it.
+pub fn Registers.snapshot_for(self, register: Name, peer: Caller) -> Snapshot {
+  claim succeeds == @is_shared_with(register, peer)
+
+  if not @is_shared_with(register, peer) { fail Refusal.no_register }
+  header = @headers.get(register) else panic("a register that's shared has a header")
+  Snapshot { register, version: header.version, key_count: header.key_count, rows: copy @rows }
+}
+
+pub fn Snapshot.row_count(self) -> Int { @rows.count_under(@register) }
+
+pub fn Snapshot.count_with(self, key: JoinKey) -> Int {
+  @rows.count_by(it => it.key, (@register, key))
+}
+
+// Returns the next row that has this key, in the order of ids.
+pub fn Snapshot.next_with(self, key: JoinKey, after: RowId?) -> Row? {
+  start: (Name, RowId)? = after.map(id => (@register, id))
+  for found in @rows.all_with_key(it => it.key, (@register, key)).after(start) {
+    stored = found.value()
+    record: Record = json.RawJson.read_json(stored.record) else panic("a stored record is JSON")
+    return Row { id: found.key().1, key: stored.key, record }
+  }
+
+  none
 }

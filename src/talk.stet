@@ -43,6 +43,7 @@ fn converse(edit connection: listener.Connection, access: Access) {
   loop {
     reply = match receive(edit connection) {
       :share(share) => keeper.authorize(caller, access.keepers).share(share)
+      :update(update) => keeper.authorize(caller, access.keepers).update(update)
       :hello(_) => fail Refusal.out_of_turn
     }
 

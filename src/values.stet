@@ -1,5 +1,6 @@
 // The values that cross the wire and the disk. Each one's limits are part of its type, so they're
 // checked once, where it's read.
+import json { Json }
 
 // The name of a register.
 pub type Name = Text where is_name(it), "must be 1 to 64 of a-z, 0-9, - and _"
@@ -10,3 +11,17 @@ fn is_name(text: Str) -> Bool {
 
 // The name that a token belongs to.
 pub type Caller = Text
+
+// What rows are joined on, such as a building's code. Keys are compared byte for byte.
+pub type JoinKey = Text where 1 <= it.size <= 256
+
+// Tells a row from the others in its register. Any number of rows may share a key.
+pub type RowId = Text where 1 <= it.size <= 256
+
+// A row's full record, which is any JSON. The node passes it on unread.
+pub type Record = json.RawJson where it.text().size <= 65_536, "must be at most 65,536 bytes"
+
+pub data Row is Json { id: RowId, key: JoinKey, record: Record }
+
+// The most items that a list in one message may have.
+pub const max_batch = 10_000

@@ -1,0 +1,15 @@
+// Builds the rows and registers that several modules' tests use.
+import json
+import ./registers { Registers, Snapshot }
+import ./values { Row }
+
+// Returns a row whose record names its id.
+pub fn row(id: Str, key: Str) -> Row { Row { id, key, record: json.encode_raw("record of {id}") } }
+
+// Returns registers in which "monuments" has these rows, and is shared with "trade".
+pub fn registers_of(rows: [Row]) -> Registers {
+  var registers = Registers.new()
+  registers.share("monuments", ["trade"])
+  _ = registers.update("monuments", [], rows)
+  registers
+}
