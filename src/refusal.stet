@@ -4,6 +4,7 @@ pub table Refusal | explanation: Str {
   forbidden       | "only a keeper may do that"
   no_register     | "there's no such register, or it isn't shared with you"
   out_of_turn     | "that message can't be sent at this point"
+  too_many_rows   | "the batches name more rows than the join request said you have"
   too_long        | "the line is too long"
   busy            | "there's no room for that now, so try again later"
   unavailable     | "the node couldn't use its storage, and a change may or may not have been saved"

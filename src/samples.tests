@@ -13,3 +13,7 @@ pub fn registers_of(rows: [Row]) -> Registers {
   _ = registers.update("monuments", [], rows)
   registers
 }
+
+pub fn snapshot_of(rows: [Row]) -> Snapshot {
+  registers_of(rows).snapshot_for("monuments", "trade")
+}

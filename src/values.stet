@@ -25,3 +25,9 @@ pub data Row is Json { id: RowId, key: JoinKey, record: Record }
 
 // The most items that a list in one message may have.
 pub const max_batch = 10_000
+
+// How many rows or keys a peer has. The limit keeps every product of counts within an Int.
+pub type Count = Int where 0 <= it <= 1_000_000_000
+
+// How many of a peer's rows have one key.
+pub type Repeats = Count where it >= 1

@@ -1,0 +1,94 @@
+// Confirms a peer's exact keys, and releases the records that have them. Every method of joining
+// ends here, and nothing here knows about filters.
+import ./refusal { Refusal }
+import ./registers { Snapshot }
+import ./values { Count, JoinKey, Record, Repeats, RowId }
+
+// Some of a peer's rows, as how many of them have each key.
+pub type Batch = Map<JoinKey, Repeats>
+
+// The size of a join's result. A key on m of the peer's rows and on n records makes m * n pairs.
+pub data Tally { keys: Int = 0, records: Int = 0, pairs: Int = 0 }
+
+// A record of this node's, which pairs with each of the peer's rows that has its key.
+pub data Match { key: JoinKey, peer_rows: Int, id: RowId, record: Record }
+
+pub type Matching {
+  pub readonly snapshot: Snapshot,
+  pub readonly tally: Tally = Tally {},
+  unnamed_rows: Int,                     // how many more rows the peer's request said it has
+  confirmed: Map<JoinKey, Int> = Map(),  // how many rows the peer has named for each shared key
+}
+
+pub fn Matching.new(take snapshot: Snapshot, peer_rows: Count) -> Matching {
+  Matching { snapshot, unnamed_rows: peer_rows }
+}
+
+// Returns the keys of the batch that the register has. A key's repeats add up across batches.
+pub fn Matching.confirm(edit self, batch: Batch) -> List<JoinKey> {
+  named_rows: Int = batch.values().sum()
+  if named_rows > @unnamed_rows { fail Refusal.too_many_rows }
+  @unnamed_rows -= named_rows
+
+  var shared_keys = List<JoinKey>()
+  for key, repeats in batch {
+    records = @snapshot.count_with(key)
+    if records == 0 { continue }
+
+    if not @confirmed.has(key) {
+      @tally.keys += 1
+      @tally.records += records
+    }
+
+    @tally.pairs += repeats * records
+    @confirmed[key] = (@confirmed.get(key) else 0) + repeats
+    shared_keys.push(key)
+  }
+
+  shared_keys
+}
+
+// ## Releasing records
+
+pub type Release {
+  pub readonly snapshot: Snapshot,
+  confirmed: Map<JoinKey, Int>,
+  pending: List<JoinKey>,  // the keys that may have records left, with the next one last
+  after: RowId? = none,    // the next key's latest record to be released
+}
+
+// A page ends once it has this many matches, or this many bytes of records.
+pub data PageLimits { matches: Int = 1_000, bytes: Int = 1 << 20 } where matches > 0, bytes > 0
+
+pub data Page { matches: List<Match>, more: Bool }
+
+pub fn Matching.finish(take self) -> Release {
+  Matching { snapshot, confirmed, .. } = take self
+  var pending = confirmed.keys()
+  pending.sort()
+  pending.reverse()
+  Release { snapshot, confirmed, pending }
+}
+
+// Matches come in the order of their keys and then their ids, however the peer ordered its batches.
+pub fn Release.next_page(edit self, limits: PageLimits = PageLimits {}) -> Page {
+  var matches = List<Match>(), bytes = 0
+  while @pending.last() is some(key) {
+    row = @snapshot.next_with(key, @after) else {
+      _ = @pending.pop()
+      @after = none
+      continue
+    }
+
+    if matches.size >= limits.matches or bytes >= limits.bytes {
+      return Page { matches, more: true }
+    }
+
+    peer_rows = @confirmed.get(key) else panic("every pending key was confirmed")
+    bytes += row.record.text().size
+    @after = row.id
+    matches.push(Match { key: row.key, peer_rows, id: row.id, record: row.record })
+  }
+
+  Page { matches, more: false }
+}
