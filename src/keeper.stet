@@ -1,5 +1,6 @@
 // What only a keeper may do.
 import server/rules
+import server/store
 import ./protocol { Reply }
 import ./refusal { Refusal }
 import ./state { database }
@@ -28,4 +29,8 @@ pub fn Keeper.update(self, update: protocol.Update) -> Reply {
     (state, _) => state.registers.update(update.register, update.remove, update.put),
   )
   :updated(protocol.Updated { version })
+}
+
+pub fn Keeper.read_log(self, after: Size) -> Reply {
+  :log(store.read_state(database.state(), state => state.log.excerpt(after)))
 }

@@ -8,6 +8,7 @@ import tasks
 import server/config
 import server/listener
 import server/saved_state
+import server/saved_state_disk
 import ./state { database }
 import ./talk
 
@@ -47,7 +48,7 @@ fn main() {
   options = cli.read<Options>("join-partner")
   access = read_access(options.keepers)
   data: Path = options.data?.path() else "data"
-  with saved_state.Store = database.open_in(data) {
+  with saved_state.Store = saved_state_disk.open_in(database, data) {
     database.upkeep().run(() => serve(options.listen, access))
   }
 }

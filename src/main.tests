@@ -56,6 +56,31 @@ fn with_monuments(scene: fn()) {
   })
 }
 
+const join = `{"type":"join","register":"monuments","purpose":"licences","rows":9}`
+const two_keys = `{"type":"keys","keys":{"pikk-1":3,"uus-9":1}}`
+const fetch = `{"type":"fetch"}`
+
+fn type_of(reply: Str) -> Text { json.parse(reply).at("type").text() }
+
+fn begin_join(connection: Str = "peer") { expect type_of(send(connection, join)) == "proposal" }
+
+// Returns a page of matches as "key/id x repeats".
+fn matches_in(reply: Str) -> List<Text> {
+  json.parse(reply).at("matches").items().map(found => {
+    id = found.at("id").text()
+    expect found.at("record").text() == "record of {id}"
+    "{found.at("key").text()}/{id} x {found.at("peer_rows").int()}"
+  })
+}
+
+// Returns what each entry of the log says was disclosed, as JSON.
+fn logged(connection: Str = "keeper") -> List<Text> {
+  json.parse(send(connection, `{"type":"log"}`))
+    .at("entries")
+    .items()
+    .map(entry => entry.at("disclosed").json())
+}
+
 // ## Signing in
 
 test "nothing is answered without a valid token" {
@@ -104,5 +129,41 @@ test "updates that arrive at once each make a version of their own" {
     })
 
     expect replies.map(reply => json.parse(reply).at("version").int()).sorted() == [2, 3, 4]
+  })
+}
+
+// ## Joins
+
+test "a join by exact keys returns each record with the peer's count of its key" {
+  with_monuments(() => {
+    begin_join()
+    expect send("peer", two_keys) == `{"type":"confirmed","keys":1,"records":2,"pairs":6}`
+    expect matches_in(send("peer", fetch)) == ["pikk-1/m1 x 3", "pikk-1/m2 x 3"]
+    expect logged() == [
+      `{"type":"sizes","rows":4,"keys":3}`,
+      `{"type":"keys","keys":["pikk-1"]}`,
+      `{"type":"records","rows":[{"id":"m1","key":"pikk-1"},{"id":"m2","key":"pikk-1"}]}`,
+    ]
+    expect error_for("peer", fetch) == "out_of_turn"
+  })
+}
+
+test "a canceled join releases nothing, and the next one starts afresh" {
+  with_monuments(() => {
+    begin_join()
+    _ = send("peer", two_keys)
+    expect send("peer", `{"type":"cancel"}`) == `{"type":"canceled"}`
+    begin_join()
+    expect send("peer", fetch) == `{"type":"matches","matches":[],"more":false}`
+  })
+}
+
+test "only a partner can join, and only a keeper can read the log" {
+  with_monuments(() => {
+    sign_in("stranger", "tax")
+    expect error_for("stranger", join) == "no_register"
+    expect error_for("peer", `{"type":"log"}`) == "forbidden"
+    expect logged().is_empty()
+    expect error_for("keeper", join) == "no_register"
   })
 }

@@ -1,11 +1,21 @@
 // The messages. Each is one line of JSON, whose "type" names its case.
 import json { Json }
+import ./disclosures
+import ./matching
 import ./refusal { Refusal }
-import ./values { Caller, Name, Row, RowId, max_batch }
+import ./values { Caller, Count, Name, Purpose, Row, RowId, max_batch }
 
 pub const max_line_bytes = 4 << 20
 
-pub type Message = hello(Hello) | share(Share) | update(Update)
+pub type Message =
+  | hello(Hello)
+  | share(Share)
+  | update(Update)
+  | log(ReadLog)
+  | join(Join)
+  | keys(KeyBatch)
+  | fetch
+  | cancel
 
 pub Message is Json { tag = :member("type") }
 
@@ -15,12 +25,28 @@ pub data Share { register: Name, partners: List<Caller> }
 pub data Update { register: Name, remove: List<RowId> = [], put: List<Row> = [] }
   where remove.size + put.size <= max_batch, "may change at most 10,000 rows"
 
-pub type Reply = welcome(Welcome) | shared | updated(Updated) | error(Problem)
+pub data ReadLog { after: Size = 0 }
+pub data Join { register: Name, purpose: Purpose, rows: Count }
+
+pub data KeyBatch { keys: matching.Batch }
+  where keys.size <= max_batch, "may have at most 10,000 keys"
+
+pub type Reply =
+  | welcome(Welcome)
+  | shared
+  | updated(Updated)
+  | log(disclosures.Excerpt)
+  | proposal(Proposal)
+  | confirmed(matching.Tally)
+  | matches(matching.Page)
+  | canceled
+  | error(Problem)
 
 pub Reply is Json { tag = :member("type") }
 
 pub data Welcome { name: Caller }
 pub data Updated { version: Int }
+pub data Proposal { request: Text, version: Int, rows: Int, keys: Int }
 pub data Problem { code: Text, message: Text }
 
 pub fn refused(refusal: Refusal) -> Reply {

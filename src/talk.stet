@@ -5,10 +5,12 @@ import net
 import server/auth_throttle
 import server/config
 import server/listener
+import ./joining
 import ./keeper
-import ./protocol { Message, Reply }
+import ./protocol
 import ./refusal { Refusal }
 import ./values { Caller }
+import ./wire
 
 const max_hello_bytes = 1_024  // A stranger can't make the node hold a long line.
 
@@ -34,41 +36,38 @@ pub fn handle_connection(edit connection: listener.Connection, access: Access) {
       }
     }
 
-    connection.send(reply.line())
+    wire.send(edit connection, reply)
   }
 }
 
 fn converse(edit connection: listener.Connection, access: Access) {
   caller = sign_in(edit connection, access.tokens)
   loop {
-    reply = match receive(edit connection) {
+    reply = match wire.receive(edit connection) {
       :share(share) => keeper.authorize(caller, access.keepers).share(share)
       :update(update) => keeper.authorize(caller, access.keepers).update(update)
-      :hello(_) => fail Refusal.out_of_turn
+      :log(position) => keeper.authorize(caller, access.keepers).read_log(position.after)
+      :join(join) => {
+        joining.run(edit connection, caller, join)
+        continue
+      }
+      else => fail Refusal.out_of_turn
     }
 
-    connection.send(reply.line())
+    wire.send(edit connection, reply)
   }
 }
 
 fn sign_in(edit connection: listener.Connection, tokens: config.Tokens) -> Caller {
-  :hello(hello) = receive(edit connection, max_hello_bytes) else fail Refusal.bad_token
+  :hello(hello) = wire.receive(edit connection, max_hello_bytes) else fail Refusal.bad_token
   match auth_throttle.verify_token_text(connection.socket, hello.token, tokens) {
     :valid(name) => {
-      connection.send(Reply.welcome(protocol.Welcome { name }).line())
+      wire.send(edit connection, :welcome(protocol.Welcome { name }))
       name
     }
     :invalid => fail Refusal.bad_token
     :try_later => fail Refusal.busy
   }
-}
-
-fn receive(
-  edit connection: listener.Connection,
-  max_bytes: Int = protocol.max_line_bytes,
-) -> Message {
-  connection.mark_idle()  // A shutdown doesn't wait for a connection that is between messages.
-  json.decode_strict<Message>(connection.read_line(max_bytes))
 }
 
 pub fn send_goodbye(socket: net.Conn, reason: listener.EndReason) {

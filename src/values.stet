@@ -31,3 +31,6 @@ pub type Count = Int where 0 <= it <= 1_000_000_000
 
 // How many of a peer's rows have one key.
 pub type Repeats = Count where it >= 1
+
+// Why a peer wants a join, in its own words, for the log.
+pub type Purpose = Text where not it.is_blank() and it.size <= 512, "must be 1 to 512 bytes of text"
