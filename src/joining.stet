@@ -4,7 +4,7 @@ import uuid
 import server/listener { Connection }
 import server/rules
 import ./disclosures { Disclosure, Entry, ReleasedRow, Request }
-import ./matching { Batch, Matching, Release }
+import ./matching { Batch, Matching }
 import ./protocol
 import ./refusal { Refusal }
 import ./state { database }
@@ -44,7 +44,7 @@ pub fn run(edit connection: Connection, peer: Caller, join: protocol.Join) {
     }
   }
 
-  send_matches(edit connection, request, matching.finish())
+  send_matches(edit connection, request, matching)
 }
 
 fn confirm(request: Request, edit matching: Matching, batch: Batch) {
@@ -52,7 +52,8 @@ fn confirm(request: Request, edit matching: Matching, batch: Batch) {
 }
 
 // Sends the first page at once, and each of the others when the peer asks for it.
-fn send_matches(edit connection: Connection, request: Request, take release: Release) {
+fn send_matches(edit connection: Connection, request: Request, take matching: Matching) {
+  var release = matching.finish()
   loop {
     page = release.next_page()
     rows = page.matches.map(found => ReleasedRow { id: found.id, key: found.key })

@@ -1,7 +1,7 @@
 // These tests run the real main on a simulated network, disk and clock.
 import json
 import tasks
-import server/scenarios { checkpoint, send_sigterm, write_bytes }
+import server/scenarios { checkpoint, power_loss, send_sigterm, set_disk_fault, start, write_bytes }
 import ./samples
 
 with scenarios
@@ -165,5 +165,116 @@ test "only a partner can join, and only a keeper can read the log" {
     expect error_for("peer", `{"type":"log"}`) == "forbidden"
     expect logged().is_empty()
     expect error_for("keeper", join) == "no_register"
+  })
+}
+
+test "a peer that stops being a partner gets nothing more from a join that it began" {
+  with_monuments(() => {
+    begin_join()
+    _ = send("peer", two_keys)
+    _ = send("keeper", `{"type":"share","register":"monuments","partners":[]}`)
+    expect error_for("peer", each(fetch, two_keys)) == "no_register"
+  })
+}
+
+test "a fetch that follows a refused batch gets no partial result" {
+  with_monuments(() => {
+    begin_join()
+    _ = send("peer", two_keys)
+    (batch, code) = each(
+      (`{"type":"keys","keys":{"lai-2":6}}`, "too_many_rows"),
+      (`{"type":"keys","keys":{"lai-2":0}}`, "malformed"),
+      (`{"type":"keys","keys":{"lai-2":1,"lai-2":1}}`, "malformed"),
+      (`{"type":"keys","keys":{"":1}}`, "malformed"),
+    )
+    expect error_for("peer", "{batch}\n{fetch}") == code
+  })
+}
+
+// ## Versions
+
+test "every round sees the version that the request began with" {
+  with_monuments(() => {
+    begin_join()
+    _ = send("keeper", update([("m5", "uus-9")], remove: ["m1"]))
+    expect send("peer", two_keys) == `{"type":"confirmed","keys":1,"records":2,"pairs":6}`
+    _ = send("keeper", update([("m2", "lai-2")]))
+    expect matches_in(send("peer", fetch)) == ["pikk-1/m1 x 3", "pikk-1/m2 x 3"]
+
+    expect json.parse(send("peer", join)).at("version").int() == 3
+    _ = send("peer", two_keys)
+    expect matches_in(send("peer", fetch)) == ["uus-9/m5 x 1"]
+  })
+}
+
+test "joins that race with an update each get the whole of the version that they were told" {
+  with_monuments(() => {
+    for i in 0..2 { sign_in("peer-{i}", "trade") }
+    simulate(only: [], () => {
+      _ = tasks.all(
+        () => send("keeper", update([("m5", "uus-9")], remove: ["m1"])),
+        () => tasks.map_index(2, i => {
+          version = json.parse(send("peer-{i}", join)).at("version").int()
+          _ = send("peer-{i}", two_keys)
+          found = matches_in(send("peer-{i}", fetch)).join(", ")
+          expect found
+            == if version == 1 {
+              "pikk-1/m1 x 3, pikk-1/m2 x 3"
+            } else {
+              "pikk-1/m2 x 3, uus-9/m5 x 1"
+            }
+        }),
+      )
+    })
+
+    expect logged().size == 6
+  })
+}
+
+// ## The disclosure log
+
+test "an entry says who was told, why, and about which version" {
+  with_monuments(() => {
+    id = json.parse(send("peer", join)).at("request").text()
+    _ = send("peer", two_keys)
+    excerpt = json.parse(send("keeper", `{"type":"log","after":1}`))
+    expect excerpt.at("next").int() == 2 and excerpt.at("entries").items().count() == 1
+    expect excerpt.at("entries").item(0).at("request").json()
+      == json.object()
+        .put("id", id)
+        .put("peer", "trade")
+        .put("purpose", "licences")
+        .put("register", "monuments")
+        .put("version", 1)
+        .finish()
+  })
+}
+
+test "what can't be logged isn't sent" {
+  with_monuments(() => {
+    begin_join()
+    _ = send("peer", two_keys)
+    set_disk_fault(:full)
+    expect error_for("peer", fetch) == "unavailable"
+  })
+}
+
+test "whatever fails, what a peer received is in the log, and a confirmed update is kept" {
+  with_monuments(() => {
+    begin_join()
+    _ = send("peer", two_keys)
+    (page, updated) = simulate(() => {
+      (send("peer", fetch), send("keeper", update([("m5", "uus-9")], remove: ["m1", "m2"])))
+    })
+
+    power_loss()
+    start([])
+    sign_in("auditor", "heritage")
+    if page.contains("record of") { expect logged("auditor").last()?.contains(`"m2"`) == true }
+
+    sign_in("later", "trade")
+    proposal = json.parse(send("later", join))
+    found = (proposal.at("version").int(), proposal.at("rows").int())
+    expect found == (2, 3) or (found == (1, 4) and not updated.contains("updated"))
   })
 }
