@@ -69,7 +69,7 @@ pub type Snapshot {
   pub readonly register: Name,
   pub readonly version: Int,
   pub readonly key_count: Size,
-  rows: RowTable,
+  rows: Frozen<RowTable>,
 }
 
 // A peer can't tell a register that doesn't exist from one that isn't shared with it.
@@ -78,7 +78,8 @@ pub fn Registers.snapshot_for(self, register: Name, peer: Caller) -> Snapshot {
 
   if not @is_shared_with(register, peer) { fail Refusal.no_register }
   header = @headers.get(register) else panic("a register that's shared has a header")
-  Snapshot { register, version: header.version, key_count: header.key_count, rows: copy @rows }
+  rows = Frozen.of(copy @rows)
+  Snapshot { register, version: header.version, key_count: header.key_count, rows }
 }
 
 pub fn Snapshot.row_count(self) -> Int { @rows.count_under(@register) }
