@@ -38,6 +38,11 @@ pub fn run(edit connection: Connection, peer: Caller, join: protocol.Join) {
         confirm(request, edit matching, batch.keys)
         wire.send(edit connection, :confirmed(matching.tally))
       }
+      :rows(batch) => {
+        confirm(request, edit matching, batch.count_keys())
+        if not batch.more { break }
+        wire.send(edit connection, :confirmed(matching.tally))
+      }
       :fetch => break
       :cancel => return wire.send(edit connection, :canceled)
       else => fail Refusal.out_of_turn

@@ -1,7 +1,9 @@
 // These tests run the real main on a simulated network, disk and clock.
 import json
 import tasks
-import server/scenarios { checkpoint, power_loss, send_sigterm, set_disk_fault, start, write_bytes }
+import server/scenarios {
+  checkpoint, count_writes_containing, power_loss, send_sigterm, set_disk_fault, start, write_bytes,
+}
 import ./samples
 
 with scenarios
@@ -145,6 +147,20 @@ test "a join by exact keys returns each record with the peer's count of its key"
       `{"type":"records","rows":[{"id":"m1","key":"pikk-1"},{"id":"m2","key":"pikk-1"}]}`,
     ]
     expect error_for("peer", fetch) == "out_of_turn"
+  })
+}
+
+test "a join by whole rows gives the same matches, and the peer's rows aren't kept" {
+  with_monuments(() => {
+    begin_join()
+    rows = `{"type":"rows","rows":[{"key":"pikk-1","record":"a cafe"},`
+    expect send("peer", rows + `{"key":"uus-9","record":{}}],"more":true}`)
+      == `{"type":"confirmed","keys":1,"records":2,"pairs":2}`
+    expect matches_in(send("peer", rows + `{"key":"pikk-1","record":"a cafe"}],"more":false}`))
+      == ["pikk-1/m1 x 3", "pikk-1/m2 x 3"]
+
+    expect count_writes_containing("licences") > 0
+    expect count_writes_containing("a cafe") == 0 and count_writes_containing("uus-9") == 0
   })
 }
 

@@ -3,7 +3,7 @@ import json { Json }
 import ./disclosures
 import ./matching
 import ./refusal { Refusal }
-import ./values { Caller, Count, Name, Purpose, Row, RowId, max_batch }
+import ./values { Caller, Count, JoinKey, Name, Purpose, Record, Row, RowId, max_batch }
 
 pub const max_line_bytes = 4 << 20
 
@@ -14,6 +14,7 @@ pub type Message =
   | log(ReadLog)
   | join(Join)
   | keys(KeyBatch)
+  | rows(RowBatch)
   | fetch
   | cancel
 
@@ -30,6 +31,18 @@ pub data Join { register: Name, purpose: Purpose, rows: Count }
 
 pub data KeyBatch { keys: matching.Batch }
   where keys.size <= max_batch, "may have at most 10,000 keys"
+
+// The last batch is answered with the first page of matches, which saves a round.
+pub data RowBatch { rows: List<PeerRow>, more: Bool }
+  where rows.size <= max_batch, "may have at most 10,000 rows"
+
+pub data PeerRow { key: JoinKey, record: Record }
+
+pub fn RowBatch.count_keys(self) -> matching.Batch {
+  var counts = matching.Batch()
+  for row in @rows { counts[row.key] = (counts.get(row.key) else 0) + 1 }
+  counts
+}
 
 pub type Reply =
   | welcome(Welcome)
