@@ -21,11 +21,12 @@ pub data Filter { seed: u32, hashes: Hashes, bits: List<u8> }
 // false positives.
 pub fn bytes_for(keys: Size, hashes: Hashes) -> Int { max((keys * hashes * 3).ceil_div(16), 1) }
 
-// Returns none if the filter would be too large to send.
-pub fn Filter.holding(keys: [Fingerprint], hashes: Hashes, seed: u32) -> Filter? {
-  size = bytes_for(keys.size, hashes)
-  if size > max_bytes { return none }
+// A filter that would be too large to send is made coarser, which only adds false positives.
+pub fn Filter.holding(keys: [Fingerprint], wanted_hashes: Hashes, seed: u32) -> Filter {
+  var hashes = wanted_hashes
+  while hashes > 1 and bytes_for(keys.size, hashes) > max_bytes { hashes -= 1 }
 
+  size = min(bytes_for(keys.size, hashes), max_bytes)
   var filter = Filter { seed, hashes, bits: List.filled(size, u8(0)) }
   for key in keys { filter.add(key) }
   filter

@@ -2,12 +2,12 @@ import codec
 
 // The expected bits come from a separate implementation, in Python.
 test "a filter has the bits that the protocol says" {
-  filter = Filter.holding([fingerprint("pikk-1"), fingerprint("õie-4")], 8, 7) else panic("it fits")
+  filter = Filter.holding([fingerprint("pikk-1"), fingerprint("õie-4")], 8, 7)
   expect codec.base64(filter.bits) == "J7NR"
 }
 
 test "a filter passes each of its keys" (keys: List<Fingerprint>, hashes: Hashes, seed: u32) {
-  filter = Filter.holding(keys, hashes, seed) else panic("it fits")
+  filter = Filter.holding(keys, hashes, seed)
   expect keys.all(key => filter.passes(key))
 }
 
@@ -15,11 +15,11 @@ test "each hash halves the false positives, and another seed lets other ones thr
   keys = List.filled_by(1_000, i => fingerprint("held-{i}"))
   var strangers = List.filled_by(8_000, i => fingerprint("other-{i}"))
 
-  first = Filter.holding(keys, 3, 1) else panic("it fits")
+  first = Filter.holding(keys, 3, 1)
   strangers.retain(key => first.passes(key))
   expect 750 <= strangers.size <= 1_100
 
-  second = Filter.holding(keys, 3, 2) else panic("it fits")
+  second = Filter.holding(keys, 3, 2)
   strangers.retain(key => second.passes(key))
   expect 70 <= strangers.size <= 150
 }

@@ -7,13 +7,17 @@ import ./values { Caller, JoinKey, Name, Purpose, RowId }
 pub data Request { id: Text, peer: Caller, purpose: Purpose, register: Name, version: Int }
 
 pub type Disclosure =
-  | sizes(Sizes)      // how large the register is
-  | keys(SharedKeys)  // that the register has these keys, which the peer named
-  | records(Records)  // these rows' full records
+  | sizes(Sizes)        // how large the register is
+  | narrowed(Narrowed)  // how many of its keys have passed all of the peer's filters
+  | filter(SentFilter)  // a filter of those keys
+  | keys(SharedKeys)    // that the register has these keys, which the peer named
+  | records(Records)    // these rows' full records
 
 pub Disclosure is Json { tag = :member("type") }
 
 pub data Sizes { rows: Int, keys: Int }
+pub data Narrowed { candidates: Int }
+pub data SentFilter { candidates: Int, hashes: Int, bytes: Int }
 pub data SharedKeys { keys: List<JoinKey> }
 pub data Records { rows: List<ReleasedRow> }
 pub data ReleasedRow { id: RowId, key: JoinKey }

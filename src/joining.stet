@@ -1,11 +1,15 @@
 // Takes one join request through its rounds. The request holds one snapshot of the register from
 // start to end, and each reply is recorded in the disclosure log before it's sent.
+import cores
+import tasks
 import uuid
 import server/listener { Connection }
 import server/rules
+import ./bloom
+import ./candidates { Candidates }
 import ./disclosures { Disclosure, Entry, ReleasedRow, Request }
 import ./matching { Batch, Matching }
-import ./protocol
+import ./protocol { Reply }
 import ./refusal { Refusal }
 import ./state { database }
 import ./values { Caller }
@@ -31,29 +35,72 @@ pub fn run(edit connection: Connection, peer: Caller, join: protocol.Join) {
     keys: sizes.keys,
   }))
 
-  var matching = Matching(snapshot, join.rows)
+  var rounds = Rounds { request, matching: Matching(snapshot, join.rows) }
   loop {
-    match wire.receive(edit connection) {
-      :keys(batch) => {
-        confirm(request, edit matching, batch.keys)
-        wire.send(edit connection, :confirmed(matching.tally))
-      }
+    reply = match wire.receive(edit connection) {
+      :narrow(filter) => rounds.narrow(filter)
+      :filter(asked) => rounds.make_filter(asked.hashes)
+      :keys(batch) => rounds.confirm(batch.keys)
       :rows(batch) => {
-        confirm(request, edit matching, batch.count_keys())
+        confirmed = rounds.confirm(batch.count_keys())
         if not batch.more { break }
-        wire.send(edit connection, :confirmed(matching.tally))
+        confirmed
       }
       :fetch => break
       :cancel => return wire.send(edit connection, :canceled)
       else => fail Refusal.out_of_turn
     }
+
+    wire.send(edit connection, reply)
   }
 
-  send_matches(edit connection, request, matching)
+  send_matches(edit connection, request, take rounds.matching)
 }
 
-fn confirm(request: Request, edit matching: Matching, batch: Batch) {
-  record(request, :keys(disclosures.SharedKeys { keys: matching.confirm(batch) }))
+// A request that hasn't released any records yet.
+type Rounds {
+  request: Request,
+  matching: Matching,
+  candidates: Candidates? = none,  // This takes a scan, so it waits for the first filter.
+}
+
+fn Rounds.take_candidates(edit self) -> Candidates {
+  @candidates.take() else compute(() => Candidates(@matching.snapshot))
+}
+
+fn Rounds.narrow(edit self, filter: bloom.Filter) -> Reply {
+  before = @take_candidates()
+  left = compute(() => before.narrowed(filter))
+  narrowed = disclosures.Narrowed { candidates: left.count() }
+  @candidates = left
+  record(@request, :narrowed(narrowed))
+  :narrowed(narrowed)
+}
+
+fn Rounds.make_filter(edit self, hashes: bloom.Hashes) -> Reply {
+  left = @take_candidates()
+  seed = u32(Random.below(1 << 32))
+  filter = compute(() => left.to_filter(hashes, seed))
+  sent = disclosures.SentFilter {
+    candidates: left.count(),
+    hashes: filter.hashes,
+    bytes: filter.bits.size,
+  }
+
+  @candidates = left
+  record(@request, :filter(sent))
+  :filter(filter)
+}
+
+fn Rounds.confirm(edit self, batch: Batch) -> Reply {
+  shared = disclosures.SharedKeys { keys: @matching.confirm(batch) }
+  record(@request, :keys(shared))
+  :confirmed(@matching.tally)
+}
+
+// Runs work that grows with the register, without holding up the other connections.
+fn compute<T: Copy + Owned>(work: pure fn() -> T allowing tasks.Pauses) -> T {
+  cores.compute(work) else fail Refusal.busy
 }
 
 // Sends the first page at once, and each of the others when the peer asks for it.

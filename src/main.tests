@@ -4,6 +4,8 @@ import tasks
 import server/scenarios {
   checkpoint, count_writes_containing, power_loss, send_sigterm, set_disk_fault, start, write_bytes,
 }
+import ./bloom
+import ./protocol
 import ./samples
 
 with scenarios
@@ -204,6 +206,58 @@ test "a fetch that follows a refused batch gets no partial result" {
       (`{"type":"keys","keys":{"":1}}`, "malformed"),
     )
     expect error_for("peer", "{batch}\n{fetch}") == code
+  })
+}
+
+// ## Filters
+
+const passes_everything = `{"type":"narrow","seed":1,"hashes":1,"bits":"/w=="}`
+const ask_for_filter = `{"type":"filter","hashes":16}`
+
+fn filter_in(reply: Str) -> bloom.Filter {
+  :filter(filter) = json.decode<protocol.Reply>(reply) else panic("the reply isn't a filter")
+  filter
+}
+
+test "a false positive releases no record" {
+  with_monuments(() => {
+    begin_join()
+    expect send("peer", passes_everything) == `{"type":"narrowed","candidates":3}`
+    expect matches_in(send("peer", fetch)).is_empty()
+
+    begin_join()
+    _ = send("peer", passes_everything)
+    _ = send("peer", two_keys)
+    expect matches_in(send("peer", fetch)) == ["pikk-1/m1 x 3", "pikk-1/m2 x 3"]
+  })
+}
+
+test "each round narrows what the earlier ones left, and is logged" {
+  with_monuments(() => {
+    begin_join()
+    _ = send("keeper", update([], remove: ["m3"]))  // The first scan comes after this.
+    mine = bloom.Filter.holding([bloom.fingerprint("lai-2"), bloom.fingerprint("uus-9")], 16, 5)
+    for message in [json.encode(protocol.Message.narrow(mine)), passes_everything] {
+      expect send("peer", message) == `{"type":"narrowed","candidates":1}`
+    }
+
+    expect filter_in(send("peer", ask_for_filter)).passes(bloom.fingerprint("lai-2"))
+    expect logged().last_items(2) == [
+      `{"type":"narrowed","candidates":1}`,
+      `{"type":"filter","candidates":1,"hashes":16,"bytes":3}`,
+    ]
+  })
+}
+
+test "a filter with no bits, or with a count of hashes that's out of range, is refused" {
+  with_monuments(() => {
+    begin_join()
+    message = each(
+      `{"type":"narrow","seed":1,"hashes":1,"bits":""}`,
+      `{"type":"narrow","seed":1,"hashes":0,"bits":"/w=="}`,
+      `{"type":"filter","hashes":17}`,
+    )
+    expect error_for("peer", message) == "malformed"
   })
 }
 

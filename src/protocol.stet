@@ -1,5 +1,6 @@
 // The messages. Each is one line of JSON, whose "type" names its case.
 import json { Json }
+import ./bloom
 import ./disclosures
 import ./matching
 import ./refusal { Refusal }
@@ -13,6 +14,8 @@ pub type Message =
   | update(Update)
   | log(ReadLog)
   | join(Join)
+  | narrow(bloom.Filter)
+  | filter(AskForFilter)
   | keys(KeyBatch)
   | rows(RowBatch)
   | fetch
@@ -28,6 +31,7 @@ pub data Update { register: Name, remove: List<RowId> = [], put: List<Row> = [] 
 
 pub data ReadLog { after: Size = 0 }
 pub data Join { register: Name, purpose: Purpose, rows: Count }
+pub data AskForFilter { hashes: bloom.Hashes }
 
 pub data KeyBatch { keys: matching.Batch }
   where keys.size <= max_batch, "may have at most 10,000 keys"
@@ -50,6 +54,8 @@ pub type Reply =
   | updated(Updated)
   | log(disclosures.Excerpt)
   | proposal(Proposal)
+  | narrowed(disclosures.Narrowed)
+  | filter(bloom.Filter)
   | confirmed(matching.Tally)
   | matches(matching.Page)
   | canceled

@@ -1,6 +1,7 @@
 // The registers that this node holds, and who may join against each.
 import json
 import server/store
+import ./bloom
 import ./refusal { Refusal }
 import ./values { Caller, JoinKey, Name, Record, Row, RowId }
 
@@ -98,4 +99,17 @@ pub fn Snapshot.next_with(self, key: JoinKey, after: RowId?) -> Row? {
   }
 
   none
+}
+
+// Returns one fingerprint for each distinct key. This visits every row.
+pub fn Snapshot.fingerprints(self) -> List<bloom.Fingerprint> {
+  var found = List<bloom.Fingerprint>(), previous: JoinKey? = none
+  for row in @rows.all_by(it => it.key).under(@register) {
+    key = row.value().key
+    if previous == key { continue }
+    found.push(bloom.fingerprint(key))
+    previous = key
+  }
+
+  found
 }

@@ -26,7 +26,7 @@ test "registers don't see each other's rows" {
 
   snapshot = registers.snapshot_for("monuments", "trade")
   expect (snapshot.version, snapshot.row_count(), snapshot.key_count) == (1, 1, 1)
-  expect snapshot.count_with("a") == 1
+  expect snapshot.count_with("a") == 1 and snapshot.fingerprints().size == 1
   expect snapshot.next_with("a", "1") is none
 }
 

@@ -1,0 +1,21 @@
+// The keys of a register that the peer may still share, as its filters rule the others out. They're
+// held only as fingerprints, so being a candidate leads to no key and no record.
+import ./bloom { Filter, Fingerprint, Hashes }
+import ./registers { Snapshot }
+
+pub type Candidates { left: List<Fingerprint> }
+
+pub fn Candidates.new(snapshot: Snapshot) -> Candidates {
+  Candidates { left: snapshot.fingerprints() }
+}
+
+pub fn Candidates.count(self) -> Size { @left.size }
+
+pub fn Candidates.narrowed(self, filter: Filter) -> Candidates {
+  Candidates { left: @left.filter(key => filter.passes(key)) }
+}
+
+// Returns the filter by which the peer narrows its own keys.
+pub fn Candidates.to_filter(self, hashes: Hashes, seed: u32) -> Filter {
+  Filter.holding(@left, hashes, seed)
+}
