@@ -1,13 +1,14 @@
 // The log of what each peer has been told about a register. It only grows, so it's kept on disk.
 import json { Json }
 import server/store
+import ./planner { Method }
 import ./values { Caller, JoinKey, Name, Purpose, RowId }
 
 // One join request, which all of its rounds' entries name.
 pub data Request { id: Text, peer: Caller, purpose: Purpose, register: Name, version: Int }
 
 pub type Disclosure =
-  | sizes(Sizes)        // how large the register is
+  | proposal(Proposed)  // how large the register is, and how much of the peer's sample it has
   | narrowed(Narrowed)  // how many of its keys have passed all of the peer's filters
   | filter(SentFilter)  // a filter of those keys
   | keys(SharedKeys)    // that the register has these keys, which the peer named
@@ -15,7 +16,7 @@ pub type Disclosure =
 
 pub Disclosure is Json { tag = :member("type") }
 
-pub data Sizes { rows: Int, keys: Int }
+pub data Proposed { method: Method, rows: Int, keys: Int, sample_hits: List<JoinKey> }
 pub data Narrowed { candidates: Int }
 pub data SentFilter { candidates: Int, hashes: Int, bytes: Int }
 pub data SharedKeys { keys: List<JoinKey> }

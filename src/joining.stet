@@ -9,6 +9,7 @@ import ./bloom
 import ./candidates { Candidates }
 import ./disclosures { Disclosure, Entry, ReleasedRow, Request }
 import ./matching { Batch, Matching }
+import ./planner
 import ./protocol { Reply }
 import ./refusal { Refusal }
 import ./state { database }
@@ -26,16 +27,9 @@ pub fn run(edit connection: Connection, peer: Caller, join: protocol.Join) {
     version: snapshot.version,
   }
 
-  sizes = disclosures.Sizes { rows: snapshot.row_count(), keys: snapshot.key_count }
-  record(request, :sizes(sizes))
-  wire.send(edit connection, :proposal(protocol.Proposal {
-    request: request.id,
-    version: request.version,
-    rows: sizes.rows,
-    keys: sizes.keys,
-  }))
+  var rounds = Rounds { request, matching: Matching(snapshot, join.summary.rows) }
+  wire.send(edit connection, rounds.propose(join.summary))
 
-  var rounds = Rounds { request, matching: Matching(snapshot, join.rows) }
   loop {
     reply = match wire.receive(edit connection) {
       :narrow(filter) => rounds.narrow(filter)
@@ -62,6 +56,16 @@ type Rounds {
   request: Request,
   matching: Matching,
   candidates: Candidates? = none,  // This takes a scan, so it waits for the first filter.
+}
+
+fn Rounds.propose(self, summary: planner.Summary) -> Reply {
+  snapshot = @matching.snapshot
+  (rows, keys) = (snapshot.row_count(), snapshot.key_count)
+  sample_hits = summary.sample.keys().filter(key => snapshot.count_with(key) > 0)
+  plan = planner.propose(summary, keys, sample_hits.size)
+
+  record(@request, :proposal(disclosures.Proposed { method: plan.method, rows, keys, sample_hits }))
+  :proposal(protocol.Proposal { request: @request.id, version: snapshot.version, rows, keys, plan })
 }
 
 fn Rounds.take_candidates(edit self) -> Candidates {

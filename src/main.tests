@@ -60,7 +60,9 @@ fn with_monuments(scene: fn()) {
   })
 }
 
-const join = `{"type":"join","register":"monuments","purpose":"licences","rows":9}`
+const join = `{"type":"join","register":"monuments","purpose":"licences","summary":`
+  + `{"rows":9,"row_bytes":4000,"keys":3,"key_bytes":16,"sample":["pikk-1","uus-9"]}}`
+
 const two_keys = `{"type":"keys","keys":{"pikk-1":3,"uus-9":1}}`
 const fetch = `{"type":"fetch"}`
 
@@ -138,13 +140,27 @@ test "updates that arrive at once each make a version of their own" {
 
 // ## Joins
 
+test "a join request gets each method's cost, and the cheapest is proposed" {
+  with_monuments(() => {
+    expect json.parse(send("peer", join)).at("plan").json()
+      == `{"method":"keys","costs":{"keys":3033,"bloom":4515,"rows":5500},`
+        + `"shared_keys":1,"filters":[{"sender":"node","hashes":2}]}`
+  })
+}
+
+test "a summary with more keys than rows is refused" {
+  with_monuments(() => {
+    expect error_for("peer", join.replace(`"rows":9`, `"rows":2`)) == "malformed"
+  })
+}
+
 test "a join by exact keys returns each record with the peer's count of its key" {
   with_monuments(() => {
     begin_join()
     expect send("peer", two_keys) == `{"type":"confirmed","keys":1,"records":2,"pairs":6}`
     expect matches_in(send("peer", fetch)) == ["pikk-1/m1 x 3", "pikk-1/m2 x 3"]
     expect logged() == [
-      `{"type":"sizes","rows":4,"keys":3}`,
+      `{"type":"proposal","method":"keys","rows":4,"keys":3,"sample_hits":["pikk-1"]}`,
       `{"type":"keys","keys":["pikk-1"]}`,
       `{"type":"records","rows":[{"id":"m1","key":"pikk-1"},{"id":"m2","key":"pikk-1"}]}`,
     ]

@@ -3,10 +3,9 @@ import json { Json }
 import ./bloom
 import ./disclosures
 import ./matching
+import ./planner
 import ./refusal { Refusal }
-import ./values { Caller, Count, JoinKey, Name, Purpose, Record, Row, RowId, max_batch }
-
-pub const max_line_bytes = 4 << 20
+import ./values { Caller, JoinKey, Name, Purpose, Record, Row, RowId, max_batch }
 
 pub type Message =
   | hello(Hello)
@@ -30,7 +29,7 @@ pub data Update { register: Name, remove: List<RowId> = [], put: List<Row> = [] 
   where remove.size + put.size <= max_batch, "may change at most 10,000 rows"
 
 pub data ReadLog { after: Size = 0 }
-pub data Join { register: Name, purpose: Purpose, rows: Count }
+pub data Join { register: Name, purpose: Purpose, summary: planner.Summary }
 pub data AskForFilter { hashes: bloom.Hashes }
 
 pub data KeyBatch { keys: matching.Batch }
@@ -65,7 +64,7 @@ pub Reply is Json { tag = :member("type") }
 
 pub data Welcome { name: Caller }
 pub data Updated { version: Int }
-pub data Proposal { request: Text, version: Int, rows: Int, keys: Int }
+pub data Proposal { request: Text, version: Int, rows: Int, keys: Int, plan: planner.Plan }
 pub data Problem { code: Text, message: Text }
 
 pub fn refused(refusal: Refusal) -> Reply {

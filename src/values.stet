@@ -2,6 +2,10 @@
 // checked once, where it's read.
 import json { Json }
 
+pub const max_line_bytes = 4 << 20
+pub const max_batch = 10_000  // the most keys or rows in one message
+pub const max_key_bytes = 256
+
 // The name of a register.
 pub type Name = Text where is_name(it), "must be 1 to 64 of a-z, 0-9, - and _"
 
@@ -13,7 +17,7 @@ fn is_name(text: Str) -> Bool {
 pub type Caller = Text
 
 // What rows are joined on, such as a building's code. Keys are compared byte for byte.
-pub type JoinKey = Text where 1 <= it.size <= 256
+pub type JoinKey = Text where 1 <= it.size <= max_key_bytes
 
 // Tells a row from the others in its register. Any number of rows may share a key.
 pub type RowId = Text where 1 <= it.size <= 256
@@ -22,9 +26,6 @@ pub type RowId = Text where 1 <= it.size <= 256
 pub type Record = json.RawJson where it.text().size <= 65_536, "must be at most 65,536 bytes"
 
 pub data Row is Json { id: RowId, key: JoinKey, record: Record }
-
-// The most items that a list in one message may have.
-pub const max_batch = 10_000
 
 // How many rows or keys a peer has. The limit keeps every product of counts within an Int.
 pub type Count = Int where 0 <= it <= 1_000_000_000

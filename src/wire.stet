@@ -2,8 +2,9 @@
 import json
 import server/listener { Connection }
 import ./protocol { Message, Reply }
+import ./values { max_line_bytes }
 
-pub fn receive(edit connection: Connection, max_bytes: Int = protocol.max_line_bytes) -> Message {
+pub fn receive(edit connection: Connection, max_bytes: Int = max_line_bytes) -> Message {
   connection.mark_idle()  // A shutdown doesn't wait for a connection that is between messages.
   json.decode_strict<Message>(connection.read_line(max_bytes))
 }
