@@ -5,8 +5,11 @@ import server/scenarios {
   checkpoint, count_writes_containing, power_loss, send_sigterm, set_disk_fault, start, write_bytes,
 }
 import ./bloom
+import ./matching
+import ./planner
 import ./protocol
 import ./samples
+import ./values { JoinKey, Row }
 
 with scenarios
 
@@ -363,4 +366,105 @@ test "whatever fails, what a peer received is in the log, and a confirmed update
     found = (proposal.at("version").int(), proposal.at("rows").int())
     expect found == (2, 3) or (found == (1, 4) and not updated.contains("updated"))
   })
+}
+
+// ## Every method against a plain join
+
+type Street = u8 where it < 12  // With so few keys, both sides often repeat one.
+type Streets = List<Street> where it.size <= 30
+type BatchSize = Int where 1 <= it <= 30
+type FilterRounds = Int where 1 <= it <= 3
+
+fn ask(message: protocol.Message) -> Text { send("peer", json.encode(message)) }
+
+fn join_by_keys(keys: [JoinKey], batch_size: BatchSize) -> Text {
+  for chunk in keys.chunks(batch_size) {
+    var batch = matching.Batch()
+    for key in chunk { batch[key] = chunk.count(other => other == key) }
+    expect type_of(ask(:keys(protocol.KeyBatch { keys: batch }))) == "confirmed"
+  }
+
+  ask(:fetch)
+}
+
+fn join_by_rows(keys: [JoinKey], batch_size: BatchSize) -> Text {
+  var rows = keys.map(key => protocol.PeerRow { key, record: json.encode_raw("a cafe") })
+  while rows.size > batch_size {
+    batch = protocol.RowBatch { rows: rows.split_off(rows.size - batch_size), more: true }
+    expect type_of(ask(:rows(batch))) == "confirmed"
+  }
+
+  ask(:rows(protocol.RowBatch { rows, more: false }))
+}
+
+// With one hash, half of the keys that don't match are false positives.
+fn join_by_filters(take keys: List<JoinKey>, batch_size: BatchSize, rounds: FilterRounds) -> Text {
+  for round in 0..rounds {
+    mine = bloom.Filter.holding(keys.map(key => bloom.fingerprint(key)), 1, u32(round))
+    expect type_of(ask(:narrow(mine))) == "narrowed"
+    theirs = filter_in(ask(:filter(protocol.AskForFilter { hashes: 1 })))
+    keys.retain(key => theirs.passes(bloom.fingerprint(key)))
+  }
+
+  join_by_keys(keys, batch_size)
+}
+
+fn expect_plain_join(
+  ours: [Street],
+  theirs: [Street],
+  batch_size: BatchSize,
+  rounds: FilterRounds,
+) {
+  var expected = List<Text>(), put = List<Row>()
+  for id, street in ours {
+    put.push(samples.row("m{id.zero_pad(2)}", "tänav-{street}"))
+    repeats = theirs.count(other => other == street)
+    if repeats > 0 {
+      expected.push("tänav-{street}/m{id.zero_pad(2)} x {repeats}")
+    }
+  }
+
+  keys = theirs.map(street => JoinKey.of("tänav-{street}") else panic("it's short"))
+  distinct = Set.of(keys).size
+  summary = planner.Summary {
+    rows: keys.size,
+    row_bytes: 900,
+    keys: distinct,
+    key_bytes: 8 * distinct,
+  }
+
+  with_node(() => {
+    sign_in("keeper", "heritage")
+    _ = send("keeper", share)
+    _ = send("keeper", json.encode(protocol.Message.update(protocol.Update {
+      register: "monuments",
+      put,
+    })))
+
+    sign_in("peer", "trade")
+    for method in planner.Method.all {
+      _ = ask(:join(protocol.Join { register: "monuments", purpose: "licences", summary }))
+      page = match method {
+        :keys => join_by_keys(keys, batch_size)
+        :bloom => join_by_filters(keys, batch_size, rounds)
+        :rows => join_by_rows(keys, batch_size)
+      }
+
+      expect matches_in(page) == expected.sorted()
+    }
+  })
+}
+
+test "every method agrees with a plain join when keys repeat, or a side is empty" {
+  sides: List<Streets> = [[], [3, 1, 3, 10, 3, 5, 6, 7], [10, 3, 2, 3, 1, 4, 8, 10]]
+  expect_plain_join(sides[each(0, 1)], sides[each(0, 2)], 3, 2)
+}
+
+test "every method agrees with a plain join on any rows" (
+  ours: Streets,
+  theirs: Streets,
+  batch_size: BatchSize,
+  rounds: FilterRounds,
+) {
+  expect_plain_join(ours, theirs, batch_size, rounds)
 }
