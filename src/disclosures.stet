@@ -5,7 +5,7 @@ import ./planner { Method }
 import ./values { Caller, JoinKey, Name, Purpose, RowId }
 
 // One join request, which all of its rounds' entries name.
-pub data Request { id: Text, peer: Caller, purpose: Purpose, register: Name, version: Int }
+pub data Request is Json { id: Text, peer: Caller, purpose: Purpose, register: Name, version: Int }
 
 pub type Disclosure =
   | proposal(Proposed)  // how large the register is, and how much of the peer's sample it has

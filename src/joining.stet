@@ -4,10 +4,11 @@ import cores
 import tasks
 import uuid
 import server/listener { Connection }
-import server/rules
+import server/slots
 import ./bloom
 import ./candidates { Candidates }
-import ./disclosures { Disclosure, Entry, ReleasedRow, Request }
+import ./disclosures { ReleasedRow, Request }
+import ./gate { Gate, LogQuota }
 import ./matching { Batch, Matching }
 import ./planner
 import ./protocol { Reply }
@@ -16,8 +17,15 @@ import ./state { database }
 import ./values { Caller }
 import ./wire
 
+const joins_per_peer = slots.Limit { name: "open joins", max_per_key: 8 }
+
 // Returns once the last match has been sent, or the peer has canceled.
-pub fn run(edit connection: Connection, peer: Caller, join: protocol.Join) {
+pub fn run(edit connection: Connection, peer: Caller, join: protocol.Join, quota: LogQuota) {
+  slots.try_run(joins_per_peer, peer, () => answer_rounds(edit connection, peer, join, quota))
+    else fail Refusal.busy
+}
+
+fn answer_rounds(edit connection: Connection, peer: Caller, join: protocol.Join, quota: LogQuota) {
   snapshot = database.state().registers.snapshot_for(join.register, peer)
   request = Request {
     id: uuid.v4(Random.bytes(16)).text(),
@@ -27,7 +35,11 @@ pub fn run(edit connection: Connection, peer: Caller, join: protocol.Join) {
     version: snapshot.version,
   }
 
-  var rounds = Rounds { request, matching: Matching(snapshot, join.summary.rows) }
+  var rounds = Rounds {
+    gate: Gate(request, quota),
+    matching: Matching(snapshot, join.summary.rows),
+  }
+
   wire.send(edit connection, rounds.propose(join.summary))
 
   loop {
@@ -48,12 +60,12 @@ pub fn run(edit connection: Connection, peer: Caller, join: protocol.Join) {
     wire.send(edit connection, reply)
   }
 
-  send_matches(edit connection, request, take rounds.matching)
+  send_matches(edit connection, rounds.gate, take rounds.matching)
 }
 
 // A request that hasn't released any records yet.
 type Rounds {
-  request: Request,
+  gate: Gate,
   matching: Matching,
   candidates: Candidates? = none,  // This takes a scan, so it waits for the first filter.
 }
@@ -64,8 +76,14 @@ fn Rounds.propose(self, summary: planner.Summary) -> Reply {
   sample_hits = summary.sample.keys().filter(key => snapshot.count_with(key) > 0)
   plan = planner.propose(summary, keys, sample_hits.size)
 
-  record(@request, :proposal(disclosures.Proposed { method: plan.method, rows, keys, sample_hits }))
-  :proposal(protocol.Proposal { request: @request.id, version: snapshot.version, rows, keys, plan })
+  @gate.record(:proposal(disclosures.Proposed { method: plan.method, rows, keys, sample_hits }))
+  :proposal(protocol.Proposal {
+    request: @gate.request.id,
+    version: snapshot.version,
+    rows,
+    keys,
+    plan,
+  })
 }
 
 fn Rounds.take_candidates(edit self) -> Candidates {
@@ -77,7 +95,7 @@ fn Rounds.narrow(edit self, filter: bloom.Filter) -> Reply {
   left = compute(() => before.narrowed(filter))
   narrowed = disclosures.Narrowed { candidates: left.count() }
   @candidates = left
-  record(@request, :narrowed(narrowed))
+  @gate.record(:narrowed(narrowed))
   :narrowed(narrowed)
 }
 
@@ -92,13 +110,13 @@ fn Rounds.make_filter(edit self, hashes: bloom.Hashes) -> Reply {
   }
 
   @candidates = left
-  record(@request, :filter(sent))
+  @gate.record(:filter(sent))
   :filter(filter)
 }
 
 fn Rounds.confirm(edit self, batch: Batch) -> Reply {
   shared = disclosures.SharedKeys { keys: @matching.confirm(batch) }
-  record(@request, :keys(shared))
+  @gate.record(:keys(shared))
   :confirmed(@matching.tally)
 }
 
@@ -108,12 +126,12 @@ fn compute<T: Copy + Owned>(work: pure fn() -> T allowing tasks.Pauses) -> T {
 }
 
 // Sends the first page at once, and each of the others when the peer asks for it.
-fn send_matches(edit connection: Connection, request: Request, take matching: Matching) {
+fn send_matches(edit connection: Connection, gate: Gate, take matching: Matching) {
   var release = matching.finish()
   loop {
     page = release.next_page()
     rows = page.matches.map(found => ReleasedRow { id: found.id, key: found.key })
-    record(request, :records(disclosures.Records { rows }))
+    gate.record(:records(disclosures.Records { rows }))
     wire.send(edit connection, :matches(page))
     if not page.more { return }
 
@@ -123,16 +141,4 @@ fn send_matches(edit connection: Connection, request: Request, take matching: Ma
       else => fail Refusal.out_of_turn
     }
   }
-}
-
-// Returns once the entry is on disk. The same change checks that the peer is still a partner, so a
-// keeper can cut off a request that has already begun.
-fn record(request: Request, disclosed: Disclosure) {
-  database.change(rules.no_caller(), (state, tx) => {
-    if not state.registers.is_shared_with(request.register, request.peer) {
-      fail Refusal.no_register
-    }
-
-    state.log.append(Entry { at: tx.now, request, disclosed })
-  })
 }

@@ -1,4 +1,4 @@
-// join-partner --listen HOST:PORT --keeper NAME [--data DIR]
+// join-partner --listen HOST:PORT --keeper NAME [--data DIR] [--log-quota MB]
 //
 // A registry node that answers its peers' join requests. README.md has the settings.
 import cli
@@ -9,24 +9,26 @@ import server/config
 import server/listener
 import server/saved_state
 import server/saved_state_disk
+import ./gate { LogQuota }
 import ./state { database }
 import ./talk
 
 data Options {
-  listen: net.Address,  // where peers and keepers connect
-  keepers: List<Text>,  // a name in TOKENS that may change the registers and read the log
-  data: cli.File?,      // the folder for the registers and the log (data by default)
+  listen: net.Address,          // where peers and keepers connect
+  keepers: List<Text>,          // a name in TOKENS that may change the registers and read the log
+  data: cli.File?,              // the folder for the registers and the log (data by default)
+  log_quota: LogQuota = 2_000,  // the megabytes that one peer may add to the log in a day
 }
 
 Options is cli.Cli { keepers as "--keeper" }
 
-fn read_access(keepers: List<Text>) -> talk.Access {
+fn read_access(options: Options) -> talk.Access {
   tokens = config.tokens_from_env("TOKENS")
-  if not keepers.all(name => tokens.has(name)) {
+  if not options.keepers.all(name => tokens.has(name)) {
     fail config.invalid("--keeper", "each keeper needs a token in TOKENS")
   }
 
-  talk.Access { tokens, keepers }
+  talk.Access { tokens, keepers: options.keepers, log_quota: options.log_quota }
 }
 
 fn serve(address: net.Address, access: talk.Access) {
@@ -46,7 +48,7 @@ fn serve(address: net.Address, access: talk.Access) {
 fn main() {
   system.private_file_modes()  // so that this machine's other users can't read what it saves
   options = cli.read<Options>("join-partner")
-  access = read_access(options.keepers)
+  access = read_access(options)
   data: Path = options.data?.path() else "data"
   with saved_state.Store = saved_state_disk.open_in(database, data) {
     database.upkeep().run(() => serve(options.listen, access))

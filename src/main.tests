@@ -2,7 +2,8 @@
 import json
 import tasks
 import server/scenarios {
-  checkpoint, count_writes_containing, power_loss, send_sigterm, set_disk_fault, start, write_bytes,
+  checkpoint, close, count_writes_containing, power_loss, send_sigterm, set_disk_fault, start, wait,
+  write_bytes,
 }
 import ./bloom
 import ./matching
@@ -49,6 +50,11 @@ fn update(put: [(Str, Str)], remove: [Text] = []) -> Text {
     .put("put", rows)
     .put("remove", copy remove)
     .finish()
+}
+
+fn load(put: List<Row>) {
+  message = protocol.Message.update(protocol.Update { register: "monuments", put })
+  expect type_of(send("keeper", json.encode(message))) == "updated"
 }
 
 // Fills "monuments", and signs in its keeper on "keeper" and its partner on "peer".
@@ -368,6 +374,58 @@ test "whatever fails, what a peer received is in the log, and a confirmed update
   })
 }
 
+// ## Limits on a peer
+
+test "a request can't hold an old version for over half an hour" {
+  with_monuments(() => {
+    begin_join()
+    for _ in 0..7 {
+      wait(4m, jumps: 2)
+      expect type_of(send("peer", passes_everything)) == "narrowed"
+    }
+
+    wait(4m, jumps: 2)
+    expect error_for("peer", fetch) == "expired"
+  })
+}
+
+test "a peer can have eight joins open, and a dropped connection frees one" {
+  with_monuments(() => {
+    for i in 0..9 { sign_in("peer-{i}", "trade") }
+    for i in 0..8 { begin_join("peer-{i}") }
+    expect error_for("peer-8", join) == "busy"
+
+    close("peer-0")
+    wait(1s)
+    begin_join()
+  })
+}
+
+test "a peer that uses up its share of the log doesn't stop the others" {
+  scenarios.run(main, settings: node_settings + ["--log-quota", "1"], () => {
+    sign_in("keeper", "heritage")
+    _ = send("keeper", share.replace(`"trade"`, `"trade","tax"`))
+
+    // Control characters take six bytes each in JSON, so these keys make an entry of 600 KB.
+    var put = List<Row>(), keys = matching.Batch()
+    for i in 0..400 {
+      row = samples.row("m{i}", "{i}" + "\u{1}".repeat(250))
+      keys[row.key] = 1
+      put.push(row)
+    }
+
+    load(put)
+    sign_in("peer", "trade")
+    _ = send("peer", join.replace(`"rows":9`, `"rows":900`))
+    batch = json.encode(protocol.Message.keys(protocol.KeyBatch { keys }))
+    expect type_of(send("peer", batch)) == "confirmed"
+    expect error_for("peer", batch) == "over_quota"
+
+    sign_in("other", "tax")
+    begin_join("other")
+  })
+}
+
 // ## Every method against a plain join
 
 type Street = u8 where it < 12  // With so few keys, both sides often repeat one.
@@ -436,11 +494,7 @@ fn expect_plain_join(
   with_node(() => {
     sign_in("keeper", "heritage")
     _ = send("keeper", share)
-    _ = send("keeper", json.encode(protocol.Message.update(protocol.Update {
-      register: "monuments",
-      put,
-    })))
-
+    load(put)
     sign_in("peer", "trade")
     for method in planner.Method.all {
       _ = ask(:join(protocol.Join { register: "monuments", purpose: "licences", summary }))

@@ -6,6 +6,8 @@ pub table Refusal | explanation: Str {
   out_of_turn     | "that message can't be sent at this point"
   too_many_rows   | "the batches name more rows than the join request said you have"
   too_long        | "the line is too long"
+  expired         | "the request has been open for too long, so begin it again"
+  over_quota      | "you have used up your share of the disclosure log for the day"
   busy            | "there's no room for that now, so try again later"
   unavailable     | "the node couldn't use its storage, and a change may or may not have been saved"
 }

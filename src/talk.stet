@@ -5,6 +5,7 @@ import net
 import server/auth_throttle
 import server/config
 import server/listener
+import ./gate { LogQuota }
 import ./joining
 import ./keeper
 import ./protocol
@@ -21,7 +22,7 @@ pub const options: listener.Options = listener.Options {
   files_per_connection: 0,
 }
 
-pub data Access { tokens: config.Tokens, keepers: List<Caller> }
+pub data Access { tokens: config.Tokens, keepers: List<Caller>, log_quota: LogQuota }
 
 // Every error closes the connection, so the messages that were sent after a refused one never run.
 pub fn handle_connection(edit connection: listener.Connection, access: Access) {
@@ -48,7 +49,7 @@ fn converse(edit connection: listener.Connection, access: Access) {
       :update(update) => keeper.authorize(caller, access.keepers).update(update)
       :log(position) => keeper.authorize(caller, access.keepers).read_log(position.after)
       :join(join) => {
-        joining.run(edit connection, caller, join)
+        joining.run(edit connection, caller, join, access.log_quota)
         continue
       }
       else => fail Refusal.out_of_turn
