@@ -1,0 +1,186 @@
+#!/usr/bin/env python3
+"""A small client for a Registry Join Partner node. It reads its token from TOKEN."""
+import argparse
+import base64
+import collections
+import csv
+import hashlib
+import json
+import os
+import random
+import socket
+import sys
+
+MAX_BATCH = 10_000
+MAX_BATCH_BYTES = 4_000_000
+MAX_FILTER_BYTES = 2 << 20
+MASK = 2**64 - 1
+
+
+def encode(value):
+    return json.dumps(value, ensure_ascii=False, separators=(",", ":")).encode()
+
+
+def batches(items):
+    """Splits items into lists that each fit in a message. There's always at least one."""
+    result, size = [[]], 0
+    for item in items:
+        item_size = len(encode(item)) + 1
+        if len(result[-1]) == MAX_BATCH or size + item_size > MAX_BATCH_BYTES:
+            result.append([])
+            size = 0
+        result[-1].append(item)
+        size += item_size
+    return result
+
+
+def positions(key, seed, hashes, byte_count):
+    fingerprint = int.from_bytes(hashlib.sha256(key.encode()).digest()[:8], "big")
+    for i in range(hashes):
+        z = (fingerprint + (seed * 16 + i) * 0x9E3779B97F4A7C15) & MASK
+        z = ((z ^ (z >> 30)) * 0xBF58476D1CE4E5B9) & MASK
+        z = ((z ^ (z >> 27)) * 0x94D049BB133111EB) & MASK
+        yield (z ^ (z >> 31)) % (8 * byte_count)
+
+
+def make_filter(keys, hashes):
+    seed = random.getrandbits(32)
+    bits = bytearray(min(len(keys) * hashes * 3 // 16 + 1, MAX_FILTER_BYTES))
+    for key in keys:
+        for at in positions(key, seed, hashes, len(bits)):
+            bits[at // 8] |= 1 << at % 8
+    return {"seed": seed, "hashes": hashes, "bits": base64.b64encode(bits).decode()}
+
+
+def passing(keys, bloom):
+    seed, hashes, bits = bloom["seed"], bloom["hashes"], base64.b64decode(bloom["bits"])
+    return [
+        key for key in keys
+        if all(bits[at // 8] >> at % 8 & 1 for at in positions(key, seed, hashes, len(bits)))
+    ]
+
+
+class Refused(Exception):
+    pass
+
+
+class Node:
+    def __init__(self, host, port, token):
+        connection = socket.create_connection((host, port), timeout=120)
+        self.stream = connection.makefile("rwb")
+        self.bytes_moved = 0  # in both directions, apart from the matches
+        self.ask("hello", token=token)
+
+    def ask(self, kind, **fields):
+        message = encode({"type": kind, **fields}) + b"\n"
+        self.stream.write(message)
+        self.stream.flush()
+        line = self.stream.readline()
+        if not line.endswith(b"\n"):
+            raise ConnectionError("the node closed the connection")
+        reply = json.loads(line)
+        if reply["type"] == "error":
+            raise Refused(f"{reply['code']}: {reply['message']}")
+        self.bytes_moved += len(message) + (0 if reply["type"] == "matches" else len(line))
+        return reply
+
+    def propose(self, register, purpose, rows):
+        """Begins a join. Each row is {"key": ..., "record": ...}."""
+        keys = list({row["key"] for row in rows})
+        return self.ask("join", register=register, purpose=purpose, summary={
+            "rows": len(rows),
+            "row_bytes": len(encode(rows)),
+            "keys": len(keys),
+            "key_bytes": sum(len(key.encode()) for key in keys),
+            "sample": random.sample(keys, min(len(keys) // 20, 1_000)),
+        })
+
+    def matches(self, rows, method, filters=()):
+        """Runs the rest of the join that `propose` began, and yields its matches."""
+        if method == "rows":
+            parts = batches(rows)
+            for part in parts:
+                page = self.ask("rows", rows=part, more=part is not parts[-1])
+        else:
+            counts = collections.Counter(row["key"] for row in rows)
+            keys = self.narrow(list(counts), filters if method == "bloom" else ())
+            for part in batches((key, counts[key]) for key in keys):
+                self.ask("keys", keys=dict(part))
+            page = self.ask("fetch")
+
+        yield from page["matches"]
+        while page["more"]:
+            page = self.ask("fetch")
+            yield from page["matches"]
+
+    def narrow(self, keys, filters):
+        for planned in filters:
+            if planned["sender"] == "peer":
+                self.ask("narrow", **make_filter(keys, planned["hashes"]))
+            else:
+                keys = passing(keys, self.ask("filter", hashes=planned["hashes"]))
+        return keys
+
+    def load(self, register, partners, rows):
+        """Each row is {"id": ..., "key": ..., "record": ...}."""
+        self.ask("share", register=register, partners=partners)
+        for part in batches(rows):
+            reply = self.ask("update", register=register, put=part)
+        return reply
+
+    def log(self):
+        excerpt = {"next": 0, "more": True}
+        while excerpt["more"]:
+            excerpt = self.ask("log", after=excerpt["next"])
+            yield from excerpt["entries"]
+
+
+def parse_arguments():
+    parser = argparse.ArgumentParser(description=__doc__)
+    parser.add_argument("--host", default="127.0.0.1")
+    parser.add_argument("--port", type=int, default=7400)
+    commands = parser.add_subparsers(dest="command", required=True)
+    load = commands.add_parser("load", help="put a CSV file's rows in a register")
+    join = commands.add_parser("join", help="join a CSV file with a register")
+    commands.add_parser("log", help="print the disclosure log")
+    for command in load, join:
+        command.add_argument("register")
+        command.add_argument("file")
+        command.add_argument("--key", required=True, help="the column to join on")
+    load.add_argument("--id", default="id", help="the column that identifies a row")
+    load.add_argument("--partners", nargs="*", required=True, help="all who may join")
+    join.add_argument("--purpose", required=True)
+    join.add_argument("--method", choices=["keys", "bloom", "rows"], help="ignore the proposal")
+    return parser.parse_args()
+
+
+def run(options):
+    """Yields the values to print."""
+    node = Node(options.host, options.port, os.environ["TOKEN"])
+    if options.command == "log":
+        yield from node.log()
+        return
+
+    with open(options.file, encoding="utf-8-sig", newline="") as file:
+        rows = [{"key": record[options.key], "record": record} for record in csv.DictReader(file)]
+    if options.command == "load":
+        rows = [{"id": row["record"][options.id], **row} for row in rows]
+        yield node.load(options.register, options.partners, rows)
+        return
+
+    ours = collections.defaultdict(list)
+    for row in rows:
+        ours[row["key"]].append(row["record"])
+    plan = node.propose(options.register, options.purpose, rows)["plan"]
+    print(f"proposed {plan['method']}, from costs {plan['costs']}", file=sys.stderr)
+    for match in node.matches(rows, options.method or plan["method"], plan["filters"]):
+        for record in ours[match["key"]]:
+            yield [record, match["record"]]
+
+
+if __name__ == "__main__":
+    try:
+        for value in run(parse_arguments()):
+            print(encode(value).decode())
+    except (Refused, OSError) as error:
+        sys.exit(str(error))

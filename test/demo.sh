@@ -1,0 +1,45 @@
+#!/bin/bash
+# Runs README.md's example by each method, with a kill in between, and then stops the node.
+set -e -o pipefail
+trap 'kill "$pid" 2> /dev/null || true' EXIT
+demo="$(dirname "$0")/../demo"
+export TOKENS=heritage:the-token-of-heritage,trade:the-token-of-trade
+
+start_node() {
+  : > ready
+  "$PROGRAM" --listen "127.0.0.1:$PORT" --keeper heritage > ready &
+  pid=$!
+  for _ in $(seq 300); do
+    grep -q listening ready && return
+    sleep 0.1
+  done
+  echo "the node didn't start"
+  exit 1
+}
+
+# Runs the client as the caller $1.
+as() { TOKEN="the-token-of-$1" python3 "$demo/peer.py" --port "$PORT" "${@:2}"; }
+
+cat > expected << 'END'
+[{"business":"Kohvik Õun","building":"101000001"},{"id":"m1","building":"101000001","name":"Kaupmehe elamu"}]
+[{"business":"Rätsep Nõel","building":"101000001"},{"id":"m1","building":"101000001","name":"Kaupmehe elamu"}]
+[{"business":"Kohvik Õun","building":"101000001"},{"id":"m2","building":"101000001","name":"Raidportaal"}]
+[{"business":"Rätsep Nõel","building":"101000001"},{"id":"m2","building":"101000001","name":"Raidportaal"}]
+[{"business":"Pagar Jüri","building":"101000002"},{"id":"m3","building":"101000002","name":"Vana ait"}]
+END
+
+start_node
+as heritage load monuments "$demo/monuments.csv" --key building --partners trade
+for method in keys bloom rows; do
+  as trade join monuments "$demo/licences.csv" --key building --purpose test --method $method |
+    diff expected -
+  kill -9 "$pid"
+  wait "$pid" 2> /dev/null || true
+  start_node
+done
+
+releases=$(as heritage log | grep -c '"type":"records"')
+[ "$releases" = 3 ] || { echo "the log has $releases releases"; exit 1; }
+
+kill "$pid"
+wait "$pid" || { echo "the node didn't exit cleanly on SIGTERM"; exit 1; }
