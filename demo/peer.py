@@ -9,6 +9,7 @@ import json
 import os
 import random
 import socket
+import ssl
 import sys
 
 MAX_BATCH = 10_000
@@ -65,8 +66,11 @@ class Refused(Exception):
 
 
 class Node:
-    def __init__(self, host, port, token):
+    def __init__(self, host, port, token, ca_file=None):
         connection = socket.create_connection((host, port), timeout=120)
+        if ca_file:
+            context = ssl.create_default_context(cafile=ca_file)
+            connection = context.wrap_socket(connection, server_hostname=host)
         self.stream = connection.makefile("rwb")
         self.bytes_moved = 0  # in both directions, apart from the matches
         self.ask("hello", token=token)
@@ -139,6 +143,7 @@ def parse_arguments():
     parser = argparse.ArgumentParser(description=__doc__)
     parser.add_argument("--host", default="127.0.0.1")
     parser.add_argument("--port", type=int, default=7400)
+    parser.add_argument("--ca", help="use TLS, and trust the certificates in this file")
     commands = parser.add_subparsers(dest="command", required=True)
     load = commands.add_parser("load", help="put a CSV file's rows in a register")
     join = commands.add_parser("join", help="join a CSV file with a register")
@@ -156,7 +161,7 @@ def parse_arguments():
 
 def run(options):
     """Yields the values to print."""
-    node = Node(options.host, options.port, os.environ["TOKEN"])
+    node = Node(options.host, options.port, os.environ["TOKEN"], options.ca)
     if options.command == "log":
         yield from node.log()
         return

@@ -28,7 +28,8 @@ fn read_access(options: Options) -> talk.Access {
     fail config.invalid("--keeper", "each keeper needs a token in TOKENS")
   }
 
-  talk.Access { tokens, keepers: options.keepers, log_quota: options.log_quota }
+  identity = config.identity_from_settings("NO_TLS", "TLS_CERT", "TLS_KEY")
+  talk.Access { identity, tokens, keepers: options.keepers, log_quota: options.log_quota }
 }
 
 fn serve(address: net.Address, access: talk.Access) {

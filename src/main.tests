@@ -15,7 +15,7 @@ import ./values { JoinKey, Row }
 with scenarios
 
 const node_settings: List<Str> = [
-  "--listen", "127.0.0.1:8090", "--keeper", "heritage",
+  "--listen", "127.0.0.1:8090", "--keeper", "heritage", "NO_TLS=1",
   "TOKENS=heritage:the-token-of-heritage,trade:the-token-of-trade,tax:the-token-of-tax",
 ]
 

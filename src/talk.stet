@@ -2,6 +2,7 @@
 import error
 import json
 import net
+import tls { Tls }
 import server/auth_throttle
 import server/config
 import server/listener
@@ -22,10 +23,19 @@ pub const options: listener.Options = listener.Options {
   files_per_connection: 0,
 }
 
-pub data Access { tokens: config.Tokens, keepers: List<Caller>, log_quota: LogQuota }
+pub data Access {
+  identity: tls.Identity?,  // none if the operator chose to serve without TLS
+  tokens: config.Tokens,
+  keepers: List<Caller>,
+  log_quota: LogQuota,
+}
 
 // Every error closes the connection, so the messages that were sent after a refused one never run.
 pub fn handle_connection(edit connection: listener.Connection, access: Access) {
+  if access.identity is some(identity) {
+    connection.start_tls(socket => Tls.accept(socket, identity, [], none) is :secured)
+  }
+
   converse(edit connection, access) catch e {
     reply = match e {
       listener.EndReason(reason) => fail reason

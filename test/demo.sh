@@ -3,7 +3,7 @@
 set -e -o pipefail
 trap 'kill "$pid" 2> /dev/null || true' EXIT
 demo="$(dirname "$0")/../demo"
-export TOKENS=heritage:the-token-of-heritage,trade:the-token-of-trade
+export NO_TLS=1 TOKENS=heritage:the-token-of-heritage,trade:the-token-of-trade
 
 start_node() {
   : > ready
