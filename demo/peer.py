@@ -90,7 +90,7 @@ class Node:
 
     def propose(self, register, purpose, rows):
         """Begins a join. Each row is {"key": ..., "record": ...}."""
-        keys = list({row["key"] for row in rows})
+        keys = list(dict.fromkeys(row["key"] for row in rows))
         return self.ask("join", register=register, purpose=purpose, summary={
             "rows": len(rows),
             "row_bytes": len(encode(rows)),

@@ -23,3 +23,9 @@ test "each hash halves the false positives, and another seed lets other ones thr
   strangers.retain(key => second.passes(key))
   expect 70 <= strangers.size <= 150
 }
+
+test "a filter of too many keys gives up hashes until it fits" {
+  set_time_limit(120s)
+  filter = Filter.holding(List.filled_by(700_000, i => u64(i)), 16, 1)
+  expect filter.hashes == 15 and filter.passes(699_999)
+}

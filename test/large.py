@@ -1,0 +1,121 @@
+#!/usr/bin/env python3
+"""Runs large joins, and the largest messages, through the built node. ROWS sets the scale."""
+import base64
+import collections
+import concurrent.futures
+import os
+import pathlib
+import random
+import subprocess
+import sys
+import time
+
+sys.dont_write_bytecode = True
+sys.path.insert(0, str(pathlib.Path(__file__).resolve().parent.parent / "demo"))
+import peer
+
+ROWS = int(os.environ.get("ROWS", 100_000))
+PORT = int(os.environ["PORT"])
+
+
+def connect(name):
+    return peer.Node("127.0.0.1", PORT, f"the-token-of-{name}")
+
+
+def plain_join(register, rows):
+    counts = collections.Counter(row["key"] for row in rows)
+    found = [{**row, "peer_rows": counts[row["key"]]} for row in register if row["key"] in counts]
+    return sorted(found, key=lambda match: (match["key"], match["id"]))
+
+
+def expect_refusal(code, node, kind, **fields):
+    try:
+        node.ask(kind, **fields)
+    except peer.Refused as refusal:
+        assert str(refusal).startswith(code), refusal
+    else:
+        raise AssertionError(f"{kind} wasn't refused")
+
+
+def check_methods():
+    """Three joins run at once, while the keeper removes every row that they match."""
+    def building(n):
+        return str(100_000_000 + n * 4 // 5)  # A quarter of the keys are repeated.
+
+    register = [{"id": f"m{n}", "key": building(n), "record": {"n": n}} for n in range(ROWS)]
+    rows = [{"key": building(n + ROWS * 98 // 100), "record": "a business"} for n in range(ROWS)]
+    expected = plain_join(register, rows)
+    keeper = connect("heritage")
+    keeper.load("monuments", ["trade"], register)
+
+    nodes = {method: connect("trade") for method in ("keys", "bloom", "rows")}
+    plans = {method: node.propose("monuments", method, rows)["plan"] for method, node in nodes.items()}
+
+    def join(method):
+        assert list(nodes[method].matches(rows, method, plans[method]["filters"])) == expected
+
+    with concurrent.futures.ThreadPoolExecutor(3) as pool:
+        joins = [pool.submit(join, method) for method in nodes]
+        for at in range(0, len(expected), 100):
+            ids = [match["id"] for match in expected[at:at + 100]]
+            keeper.ask("update", register="monuments", remove=ids)
+        for each in joins:
+            each.result()
+
+    for method, node in nodes.items():
+        estimate = plans[method]["costs"][method]
+        print(f"{method}: estimated {estimate} bytes, and moved {node.bytes_moved}")
+        assert plans[method]["method"] == "bloom"
+        assert 0.8 < node.bytes_moved / estimate < 1.25
+    assert nodes["bloom"].bytes_moved * 5 < nodes["keys"].bytes_moved
+
+    released = collections.defaultdict(list)
+    for entry in keeper.log():
+        if entry["disclosed"]["type"] == "records":
+            released[entry["request"]["purpose"]] += entry["disclosed"]["rows"]
+    for method in nodes:
+        assert released[method] == [{"id": match["id"], "key": match["key"]} for match in expected]
+
+
+def check_largest_messages():
+    keys = [f"{n:0256}" for n in range(peer.MAX_BATCH)]
+    largest_record = "x" * (65_536 - 2)
+    register = [{"id": key, "key": key, "record": 0} for key in keys]
+    register += [{"id": f"big{n}", "key": keys[0], "record": largest_record} for n in range(200)]
+    rows = [{"key": key, "record": 0} for key in keys]
+    connect("heritage").load("wide", ["trade"], register)
+
+    node = connect("trade")
+    for method in "keys", "rows":
+        node.ask("join", register="wide", purpose="p" * 512, summary={
+            "rows": 10**9, "row_bytes": 10**15, "keys": 10**9, "key_bytes": 256 * 10**9, "sample": keys,
+        })
+        bits = base64.b64encode(b"\xff" * peer.MAX_FILTER_BYTES).decode()
+        assert node.ask("narrow", seed=2**32 - 1, hashes=16, bits=bits)["candidates"] == len(keys)
+        assert list(node.matches(rows, method)) == plain_join(register, rows)
+
+    for code, change in [
+        ("malformed", {"remove": keys + ["one more"]}),
+        ("malformed", {"put": [{"id": "a", "key": keys[0] + "0", "record": 0}]}),
+        ("malformed", {"put": [{"id": "a", "key": "a", "record": largest_record + "x"}]}),
+        ("too_long", {"put": register[-64:]}),
+    ]:
+        expect_refusal(code, connect("heritage"), "update", register="wide", **change)
+
+
+def main():
+    random.seed(1)  # The estimates depend on which keys are sampled.
+    settings = {"NO_TLS": "1", "TOKENS": "heritage:the-token-of-heritage,trade:the-token-of-trade"}
+    command = [os.environ["PROGRAM"], "--listen", f"127.0.0.1:{PORT}", "--keeper", "heritage"]
+    with subprocess.Popen(command, env=os.environ | settings, stdout=subprocess.PIPE) as server:
+        try:
+            assert b"listening" in server.stdout.readline()
+            for check in check_methods, check_largest_messages:
+                started = time.monotonic()
+                check()
+                print(f"{check.__name__} took {time.monotonic() - started:.1f} s")
+        finally:
+            server.terminate()
+
+
+main()
