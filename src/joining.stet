@@ -14,7 +14,7 @@ import ./planner
 import ./protocol { Reply }
 import ./refusal { Refusal }
 import ./state { database }
-import ./values { Caller }
+import ./values { Caller, max_line_bytes }
 import ./wire
 
 const joins_per_peer = slots.Limit { name: "open joins", max_per_key: 8 }
@@ -129,6 +129,7 @@ fn compute<T: Copy + Owned>(work: pure fn() -> T allowing tasks.Pauses) -> T {
 fn send_matches(edit connection: Connection, gate: Gate, take matching: Matching) {
   var release = matching.finish()
   loop {
+    connection.reserve_memory(max_line_bytes)
     page = release.next_page()
     rows = page.matches.map(found => ReleasedRow { id: found.id, key: found.key })
     gate.record(:records(disclosures.Records { rows }))

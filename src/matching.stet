@@ -1,5 +1,6 @@
 // Confirms a peer's exact keys, and releases the records that have them. Every method of joining
 // ends here, and nothing here knows about filters.
+import sorted { SortedMap }
 import ./refusal { Refusal }
 import ./registers { Snapshot }
 import ./values { Count, JoinKey, Record, Repeats, RowId }
@@ -13,11 +14,14 @@ pub data Tally { keys: Int = 0, records: Int = 0, pairs: Int = 0 }
 // A record of this node's, which pairs with each of the peer's rows that has its key.
 pub data Match { key: JoinKey, peer_rows: Int, id: RowId, record: Record }
 
+// How many rows the peer has named for each key that the register has too.
+type Confirmed = SortedMap<JoinKey, Int>
+
 pub type Matching {
   pub readonly snapshot: Snapshot,
   pub readonly tally: Tally = Tally {},
-  unnamed_rows: Int,                     // how many more rows the peer's request said it has
-  confirmed: Map<JoinKey, Int> = Map(),  // how many rows the peer has named for each shared key
+  unnamed_rows: Int,  // how many more rows the peer's request said it has
+  confirmed: Confirmed = SortedMap(),
 }
 
 pub fn Matching.new(take snapshot: Snapshot, peer_rows: Count) -> Matching {
@@ -41,7 +45,7 @@ pub fn Matching.confirm(edit self, batch: Batch) -> List<JoinKey> {
     }
 
     @tally.pairs += repeats * records
-    @confirmed[key] = (@confirmed.get(key) else 0) + repeats
+    _ = @confirmed.put(key, (@confirmed.get(key) else 0) + repeats)
     shared_keys.push(key)
   }
 
@@ -52,9 +56,8 @@ pub fn Matching.confirm(edit self, batch: Batch) -> List<JoinKey> {
 
 pub type Release {
   pub readonly snapshot: Snapshot,
-  confirmed: Map<JoinKey, Int>,
-  pending: List<JoinKey>,  // the keys that may have records left, with the next one last
-  after: RowId? = none,    // the next key's latest record to be released
+  pending: Confirmed,    // the keys that may have records left
+  after: RowId? = none,  // the latest record to be released for the first of those
 }
 
 // A page ends once it has this many matches, or this many bytes of records.
@@ -64,18 +67,16 @@ pub data Page { matches: List<Match>, more: Bool }
 
 pub fn Matching.finish(take self) -> Release {
   Matching { snapshot, confirmed, .. } = take self
-  var pending = confirmed.keys()
-  pending.sort()
-  pending.reverse()
-  Release { snapshot, confirmed, pending }
+  Release { snapshot, pending: confirmed }
 }
 
 // Matches come in the order of their keys and then their ids, however the peer ordered its batches.
 pub fn Release.next_page(edit self, limits: PageLimits = PageLimits {}) -> Page {
   var matches = List<Match>(), bytes = 0
-  while @pending.last() is some(key) {
+  while @pending.first() is some(next) {
+    (key, peer_rows) = (next.key, next.value)
     row = @snapshot.next_with(key, @after) else {
-      _ = @pending.pop()
+      _ = @pending.pop_first()
       @after = none
       continue
     }
@@ -84,7 +85,6 @@ pub fn Release.next_page(edit self, limits: PageLimits = PageLimits {}) -> Page 
       return Page { matches, more: true }
     }
 
-    peer_rows = @confirmed.get(key) else panic("every pending key was confirmed")
     bytes += row.record.text().size
     @after = row.id
     matches.push(Match { key: row.key, peer_rows, id: row.id, record: row.record })

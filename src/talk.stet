@@ -11,7 +11,7 @@ import ./joining
 import ./keeper
 import ./protocol
 import ./refusal { Refusal }
-import ./values { Caller }
+import ./values { Caller, max_line_bytes }
 import ./wire
 
 const max_hello_bytes = 1_024  // A stranger can't make the node hold a long line.
@@ -21,6 +21,7 @@ pub const options: listener.Options = listener.Options {
   request_read_timeout: 2m,
   shutdown_timeout: 4s,
   files_per_connection: 0,
+  memory_per_connection: 2 * max_line_bytes,
 }
 
 pub data Access {
