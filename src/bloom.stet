@@ -23,6 +23,9 @@ pub fn bytes_for(keys: Size, hashes: Hashes) -> Int { max((keys * hashes * 3).ce
 
 // A filter that would be too large to send is made coarser, which only adds false positives.
 pub fn Filter.holding(keys: [Fingerprint], wanted_hashes: Hashes, seed: u32) -> Filter {
+  // A filter has no false negatives.
+  claim every key in keys { result.passes(key) }
+
   var hashes = wanted_hashes
   while hashes > 1 and bytes_for(keys.size, hashes) > max_bytes { hashes -= 1 }
 
@@ -33,6 +36,11 @@ pub fn Filter.holding(keys: [Fingerprint], wanted_hashes: Hashes, seed: u32) -> 
 }
 
 fn Filter.add(edit self, key: Fingerprint) {
+  claim @passes(key)
+  claim every other: Fingerprint {
+    if (old self).passes(other) { @passes(other) }
+  }
+
   for hash in 0..@hashes { set_bit(edit @bits, position(key, @seed, hash, @bits.size)) }
 }
 
@@ -43,6 +51,7 @@ pub fn Filter.passes(self, key: Fingerprint) -> Bool {
 // No two seeds share a hash, so a false positive in one round is no likelier in the next.
 fn position(key: Fingerprint, seed: u32, hash: Int, byte_count: Int) -> Size {
   require 0 <= hash < max_hashes, 1 <= byte_count <= max_bytes
+  claim result < 8 * byte_count
 
   step = u64(Int(seed) * max_hashes + hash)
   Int(splitmix.mix(key +% step *% splitmix.increment) % u64(byte_count * 8))
@@ -50,4 +59,8 @@ fn position(key: Fingerprint, seed: u32, hash: Int, byte_count: Int) -> Size {
 
 fn has_bit(bits: [u8], at: Size) -> Bool { ((bits[at / 8] >> (at % 8)) & 1) == 1 }
 
-fn set_bit(edit bits: [u8], at: Size) { bits[at / 8] |= u8(1) << (at % 8) }
+fn set_bit(edit bits: [u8], at: Size) {
+  claim every i in 0..8 * bits.size { has_bit(bits, i) == (i == at or has_bit(old bits, i)) }
+
+  bits[at / 8] |= u8(1) << (at % 8)
+}

@@ -23,19 +23,44 @@ pub type Matching {
   unnamed_rows: Int,  // how many more rows the peer's request said it has
   confirmed: Confirmed = SortedMap(),
 }
+  claim @confirmed.is_valid()
 
 pub fn Matching.new(take snapshot: Snapshot, peer_rows: Count) -> Matching {
+  claim every key: JoinKey { result.confirmed.get(key) is none }
+
   Matching { snapshot, unnamed_rows: peer_rows }
+}
+
+// Says that a key's count has gone up by `named` if the register has the key, and is otherwise as
+// it was.
+spec fn Matching.has_counted(self, key: JoinKey, named: Repeats?, before: Confirmed) -> Bool {
+  if named is some(repeats) and @snapshot.count_with(key) != 0 {
+    @confirmed.get(key) is some(total) and total == (before.get(key) else 0) + repeats
+  } else {
+    @confirmed.get(key) == before.get(key)
+  }
 }
 
 // Returns the keys of the batch that the register has. A key's repeats add up across batches.
 pub fn Matching.confirm(edit self, batch: Batch) -> List<JoinKey> {
+  claim succeeds == (batch.values().sum() <= old @unnamed_rows)
+  claim identical(@snapshot, old @snapshot)
+
+  // A key is confirmed exactly when the peer names it and the register has it, with every repeat.
+  claim if succeeds {
+    every key: JoinKey { @has_counted(key, batch.get(key), old @confirmed) }
+  }
+
   named_rows: Int = batch.values().sum()
   if named_rows > @unnamed_rows { fail Refusal.too_many_rows }
   @unnamed_rows -= named_rows
 
   var shared_keys = List<JoinKey>()
   for key, repeats in batch {
+    invariant every other: JoinKey {
+      @has_counted(other, if _rest.has(other) { none } else { batch.get(other) }, old @confirmed)
+    }
+
     records = @snapshot.count_with(key)
     if records == 0 { continue }
 
@@ -59,6 +84,7 @@ pub type Release {
   pending: Confirmed,    // the keys that may have records left
   after: RowId? = none,  // the latest record to be released for the first of those
 }
+  claim @pending.is_valid()
 
 // A page ends once it has this many matches, or this many bytes of records.
 pub data PageLimits { matches: Int = 1_000, bytes: Int = 1 << 20 } where matches > 0, bytes > 0
@@ -66,12 +92,26 @@ pub data PageLimits { matches: Int = 1_000, bytes: Int = 1 << 20 } where matches
 pub data Page { matches: List<Match>, more: Bool }
 
 pub fn Matching.finish(take self) -> Release {
+  claim identical(result.snapshot, old @snapshot) and identical(result.pending, old @confirmed)
+
   Matching { snapshot, confirmed, .. } = take self
   Release { snapshot, pending: confirmed }
 }
 
 // Matches come in the order of their keys and then their ids, however the peer ordered its batches.
 pub fn Release.next_page(edit self, limits: PageLimits = PageLimits {}) -> Page {
+  claim identical(@snapshot, old @snapshot)
+
+  // A record is released only if its own key was confirmed, and carries the peer's count of that
+  // key.
+  claim every found in result.matches {
+    @snapshot.key_of(found.id) == found.key and (old @pending).get(found.key) == found.peer_rows
+  }
+
+  claim every key: JoinKey {
+    @pending.get(key) is none or @pending.get(key) == (old @pending).get(key)
+  }
+
   var matches = List<Match>(), bytes = 0
   while @pending.first() is some(next) {
     (key, peer_rows) = (next.key, next.value)

@@ -32,6 +32,14 @@ pub data PlannedFilter { sender: Side, hashes: Hashes }
 // `bloom` is none if every plan needs a filter that's too large to send.
 pub data Costs { keys: Int, bloom: Int?, rows: Int }
 
+spec fn Costs.of(self, method: Method) -> Int? {
+  match method {
+    :keys => @keys
+    :bloom => @bloom
+    :rows => @rows
+  }
+}
+
 pub data Plan {
   method: Method,
   costs: Costs,
@@ -42,6 +50,11 @@ pub data Plan {
 // `sample_hits` is how many of the sampled keys the register has.
 pub fn propose(peer: Summary, node_keys: Size, sample_hits: Size) -> Plan {
   require sample_hits <= peer.sample.size
+
+  // The proposed method has a cost, and no method's is lower.
+  claim result.costs.of(result.method) is some(lowest) and every method: Method {
+    if result.costs.of(method) is some(cost) { lowest <= cost }
+  }
 
   shared = estimate_shared(peer, node_keys, sample_hits)
   left = KeysLeft { peer: peer.keys, node: node_keys, shared }
@@ -121,6 +134,8 @@ fn cheapest_exchange(peer: Summary, left: KeysLeft, count: Size) -> Exchange? {
     if bytes > bloom.max_bytes or not is_cheaper(cost, best) { break }
 
     filter = PlannedFilter { sender, hashes }
+
+    // allow(may-not-terminate): `count` goes down, from at most `max_filters`.
     rest = cheapest_exchange(peer, left.after(filter), count - 1) else continue
     if is_cheaper(cost + rest.cost, best) {
       best = Exchange { filters: [filter] + rest.filters, cost: cost + rest.cost }

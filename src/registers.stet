@@ -83,6 +83,9 @@ pub fn Registers.snapshot_for(self, register: Name, peer: Caller) -> Snapshot {
   Snapshot { register, version: header.version, key_count: header.key_count, rows }
 }
 
+// The key of the row that has this id, if there is one.
+pub spec fn Snapshot.key_of(self, id: RowId) -> JoinKey? { @rows.row((@register, id))?.key }
+
 pub fn Snapshot.row_count(self) -> Int { @rows.count_under(@register) }
 
 pub fn Snapshot.count_with(self, key: JoinKey) -> Int {
@@ -91,6 +94,8 @@ pub fn Snapshot.count_with(self, key: JoinKey) -> Int {
 
 // Returns the next row that has this key, in the order of ids.
 pub fn Snapshot.next_with(self, key: JoinKey, after: RowId?) -> Row? {
+  claim if result is some(row) { row.key == key and @key_of(row.id) == key }
+
   start: (Name, RowId)? = after.map(id => (@register, id))
   for found in @rows.all_with_key(it => it.key, (@register, key)).after(start) {
     stored = found.value()
@@ -103,8 +108,19 @@ pub fn Snapshot.next_with(self, key: JoinKey, after: RowId?) -> Row? {
 
 // Returns one fingerprint for each distinct key. This visits every row.
 pub fn Snapshot.fingerprints(self) -> List<bloom.Fingerprint> {
+  claim every id: RowId {
+    if @key_of(id) is some(key) { result.has(bloom.fingerprint(key)) }
+  }
+
   var found = List<bloom.Fingerprint>(), previous: JoinKey? = none
   for row in @rows.all_by(it => it.key).under(@register) {
+    invariant if previous is some(latest) { found.has(bloom.fingerprint(latest)) }
+    invariant every id: RowId {
+      if @key_of(id) is some(held) {
+        _rest.rows_left().has((@register, id)) or found.has(bloom.fingerprint(held))
+      }
+    }
+
     key = row.value().key
     if previous == key { continue }
     found.push(bloom.fingerprint(key))
