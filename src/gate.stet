@@ -3,6 +3,7 @@
 import json
 import server/rate
 import server/rules
+import server/saved_state
 import ./disclosures { Disclosure, Entry, Request }
 import ./refusal { Refusal }
 import ./state { database }
@@ -21,11 +22,20 @@ pub fn Gate.new(take request: Request, quota: LogQuota) -> Gate {
 
 // Returns once the entry is on disk.
 pub fn Gate.record(self, disclosed: Disclosure) {
+  claim if succeeds { saved_state.Database.change returned _ }
+
   if Clock.monotonic() > @deadline { fail Refusal.expired }
   @spend_quota(disclosed)
 
   request = @request
   database.change(rules.no_caller(), (state, tx) => {
+    claim succeeds == (old state).registers.is_shared_with(request.register, request.peer)
+    claim if succeeds {
+      any disclosures.DisclosureLog.append(_, entry) returned _ {
+        entry.request == request and entry.disclosed == disclosed
+      }
+    }
+
     // This isn't read from the snapshot, so that a keeper can cut off a request that has begun.
     if not state.registers.is_shared_with(request.register, request.peer) {
       fail Refusal.no_register

@@ -13,6 +13,7 @@ import ./matching { Batch, Matching }
 import ./planner
 import ./protocol { Reply }
 import ./refusal { Refusal }
+import ./registers { Registers }
 import ./state { database }
 import ./values { Caller, max_line_bytes }
 import ./wire
@@ -26,6 +27,9 @@ pub fn run(edit connection: Connection, peer: Caller, join: protocol.Join, quota
 }
 
 fn answer_rounds(edit connection: Connection, peer: Caller, join: protocol.Join, quota: LogQuota) {
+  // A snapshot is the only way to read a register's rows, and a request never takes a second one.
+  claim Registers.snapshot_for.calls.size <= 1
+
   snapshot = database.state().registers.snapshot_for(join.register, peer)
   request = Request {
     id: uuid.v4(Random.bytes(16)).text(),

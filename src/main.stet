@@ -9,9 +9,19 @@ import server/config
 import server/listener
 import server/saved_state
 import server/saved_state_disk
-import ./gate { LogQuota }
+import ./gate { Gate, LogQuota }
 import ./state { database }
 import ./talk
+import ./wire
+
+// No reply tells a peer about a register until the log has saved an entry that describes it.
+claim before wire.send(_, reply) inside talk.handle_connection {
+  if reply.discloses() {
+    last Gate.record(_, disclosed) returned _ and reply.is_described_by(disclosed)
+  }
+}
+
+claim never uses listener.Connection.send except [wire.send]
 
 data Options {
   listen: net.Address,          // where peers and keepers connect

@@ -76,3 +76,28 @@ pub fn malformed(failure: json.Error) -> Reply {
 }
 
 pub fn Reply.line(self) -> Text { json.encode(self) + "\n" }
+
+// ## What the log has to say about a reply
+
+pub spec fn Reply.discloses(self) -> Bool {
+  match self {
+    :proposal(_) | :narrowed(_) | :filter(_) | :confirmed(_) | :matches(_) => true
+    :welcome(_) | :shared | :updated(_) | :log(_) | :canceled | :error(_) => false
+  }
+}
+
+pub spec fn Reply.is_described_by(self, disclosed: disclosures.Disclosure) -> Bool {
+  match disclosed {
+    :proposal(logged) =>
+      self is :proposal(sent) and (sent.rows, sent.keys) == (logged.rows, logged.keys)
+    :narrowed(logged) => self is :narrowed(sent) and sent == logged
+    :filter(logged) => self is :filter(sent) and sent.bits.size == logged.bytes
+    :keys(_) => self is :confirmed(_)
+    :records(logged) => self is :matches(page) and lists(logged.rows, page.matches)
+  }
+}
+
+spec fn lists(rows: [disclosures.ReleasedRow], matches: [matching.Match]) -> Bool {
+  rows.size == matches.size
+    and every i, row in rows { row.id == matches[i].id and row.key == matches[i].key }
+}
