@@ -13,3 +13,12 @@
 5. Nothing about a register's rows reaches a peer before it's in the disclosure log on disk, and the log is never rewritten.
 6. Only a register's partners can join against it, and only a keeper can change it or read the log.
 7. The method that's proposed is the one with the lowest estimated cost.
+
+## Other rules
+- The log may say that a peer was told something that never arrived, since the entry is saved first.
+- A peer's keys that match nothing are never saved. A refused message leaves no entry.
+- The log is never trimmed, and a register can be emptied but not deleted.
+- Each update makes a new version, even if it changes nothing. Removing an id that isn't there is no error, and if an update puts one id twice, the later row wins.
+- A load that takes several updates makes several versions, and a join can begin between them. To prevent that, share the register with nobody until it's done.
+- A keeper can join against a register only if it's listed as a partner too.
+- A peer's share of the log is counted in whole kilobytes for each entry, and starts again when the node restarts.
