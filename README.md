@@ -40,9 +40,9 @@ Add `--method keys`, `bloom` or `rows` to the join, and it prints the same five 
 These take the library's store at its word.
 
 - A filter that the node builds passes every key that was put in it. Every key of the register starts as a candidate, and stays one as long as the peer's filters pass it.
-- A batch confirms exactly those of its keys that the register has, and adds up their repeats. A page of matches has only rows whose own keys were confirmed, each with that count.
-- A request takes one snapshot of the register at most, and gets one exactly if the peer is a partner. Each log entry is saved only while it still is.
-- No round is answered until its entry has been saved in the log. The entry for a page lists exactly that page's ids and keys. No entry is ever changed or removed.
+- A batch confirms each of its keys that the register has, adds up their repeats, and confirms no key that it doesn't name. A page of matches has only rows whose own keys were confirmed, each with that count.
+- A request takes one snapshot of the register at most, and only if the peer is a partner. A round's log entry is saved only while it still is one.
+- No round gets an answer about the register until its entry has been saved in the log. The entry for a page lists exactly that page's ids and keys. No entry is ever changed or removed.
 - No method has a lower estimated cost than the one that's proposed.
 
 ## What's only tested

@@ -31,6 +31,8 @@ pub fn Registers.is_shared_with(self, register: Name, peer: Caller) -> Bool {
 
 // Replaces a register's partners, and creates the register if it's new.
 pub fn Registers.share(edit self, register: Name, partners: List<Caller>) {
+  claim every peer: Caller { @is_shared_with(register, peer) == partners.has(peer) }
+
   var header = @headers.get(register) else Header {}
   header.partners = partners
   @headers.put(register, header)
@@ -89,6 +91,10 @@ pub spec fn Snapshot.key_of(self, id: RowId) -> JoinKey? { @rows.row((@register,
 pub fn Snapshot.row_count(self) -> Int { @rows.count_under(@register) }
 
 pub fn Snapshot.count_with(self, key: JoinKey) -> Int {
+  claim every id: RowId {
+    if @key_of(id) == key { result > 0 }
+  }
+
   @rows.count_by(it => it.key, (@register, key))
 }
 
