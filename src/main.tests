@@ -553,8 +553,20 @@ type Street = u8 where it < 12  // With so few keys, both sides often repeat one
 type Streets = List<Street> where it.size <= 30
 type BatchSize = Int where 1 <= it <= 30
 type FilterRounds = Int where 1 <= it <= 3
+type Room = Int where 0 <= it <= 8  // how many of the drawn rows' matches fit on the first page
 
 fn ask(message: protocol.Message) -> Text { send("peer", json.encode(message)) }
+
+// Fetches the pages that follow the first, and returns the matches of them all.
+fn matches_from(take page: Text) -> List<Text> {
+  var found = matches_in(page)
+  while has_more(page) {
+    page = ask(:fetch)
+    found.append(matches_in(page))
+  }
+
+  found
+}
 
 fn join_by_keys(keys: [JoinKey], batch_size: BatchSize) -> Text {
   for chunk in keys.chunks(batch_size) {
@@ -593,8 +605,10 @@ fn expect_plain_join(
   theirs: [Street],
   batch_size: BatchSize,
   rounds: FilterRounds,
+  filler: Size = 0,  // how many more matches to put before those of the streets
 ) {
-  var expected = List<Text>(), put = List<Row>()
+  var put = List.filled_by(filler, i => samples.row("f{i.zero_pad(4)}", "aia-5"))
+  var expected = put.map(row => "aia-5/{row.id} x 1")
   for id, street in ours {
     put.push(samples.row("m{id.zero_pad(2)}", "tänav-{street}"))
     repeats = theirs.count(other => other == street)
@@ -603,7 +617,8 @@ fn expect_plain_join(
     }
   }
 
-  keys = theirs.map(street => JoinKey.of("tänav-{street}") else panic("it's short"))
+  var keys = theirs.map(street => JoinKey.of("tänav-{street}") else panic("it's short"))
+  if filler > 0 { keys.push("aia-5") }
   distinct = Set.of(keys).size
   summary = planner.Summary {
     rows: keys.size,
@@ -625,7 +640,7 @@ fn expect_plain_join(
         :rows => join_by_rows(keys, batch_size)
       }
 
-      expect matches_in(page) == expected.sorted()
+      expect matches_from(page) == expected.sorted()
     }
   })
 }
@@ -642,4 +657,20 @@ test "every method agrees with a plain join on any rows" (
   rounds: FilterRounds,
 ) {
   expect_plain_join(ours, theirs, batch_size, rounds)
+}
+
+test "every method agrees with a plain join, wherever a page ends" {
+  ours: Streets = [3, 1, 3, 10, 3, 5]
+  expect_plain_join(ours, [10, 3, 2, 3, 1], 3, 2, filler: page_size - each(0..=6))
+}
+
+test "every method agrees with a plain join on any rows that run onto a second page" (
+  ours: Streets,
+  theirs: Streets,
+  batch_size: BatchSize,
+  rounds: FilterRounds,
+  room: Room,
+) {
+  set_time_limit(120s)
+  expect_plain_join(ours, theirs, batch_size, rounds, filler: page_size - room)
 }

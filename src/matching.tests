@@ -43,3 +43,50 @@ test "a peer can't name more rows than it said it has" {
   _ = matching.confirm(Map.of_pairs([("pikk", 2)]))
   expect matching.confirm(Map.of_pairs([("pikk", 2)])) fails :too_many_rows
 }
+
+// ## Against a plain join
+
+type Letter = a | b | c | d
+type Few = Int where 1 <= it <= 4
+type FewBytes = Int where 1 <= it <= 60
+
+test "the counts and the pages agree with a plain join, however small a page is" (
+  ours: List<Letter>,
+  batches: List<Map<Letter, Few>>,
+  page_matches: Few,
+  page_bytes: FewBytes,
+) {
+  // The ids have no padding, so their order isn't the one that they were added in.
+  rows = List.filled_by(ours.size, i => row("{i}", ours[i].name))
+  var matching = Matching(snapshot_of(rows), 1_000_000), theirs = List<Text>()
+  var expected = List<(Text, Text, Int)>()
+  for batch in batches {
+    named = Batch.of_pairs(batch.map((key, repeats) => (JoinKey(key.name), Repeats(repeats))))
+    expect matching.confirm(named) == named.keys().filter(key => rows.any(held => held.key == key))
+
+    for key, repeats in batch { theirs.grow_by(repeats, key.name) }
+    expected = rows
+      .filter(held => theirs.has(held.key))
+      .map(held => (held.key, held.id, theirs.count(key => key == held.key)))
+    expect matching.tally == Tally {
+      keys: Set.of(expected.map(found => found.0)).size,
+      records: expected.size,
+      pairs: expected.sum(found => found.2),
+    }
+  }
+
+  var release = matching.finish(), released = List<(Text, Text, Int)>()
+  loop {
+    page = release.next_page(PageLimits { matches: page_matches, bytes: page_bytes })
+    expect page.matches.size <= page_matches
+    expect page.matches.is_empty() == expected.is_empty()
+    for found in page.matches {
+      expect found.record.text() == `"record of ` + found.id + `"`
+      released.push((found.key, found.id, found.peer_rows))
+    }
+
+    if not page.more { break }
+  }
+
+  expect released == expected.sorted()
+}
