@@ -9,13 +9,13 @@ import ./bloom
 import ./candidates { Candidates }
 import ./disclosures { ReleasedRow, Request }
 import ./gate { Gate, LogQuota }
-import ./matching { Batch, Matching }
+import ./matching { Batch, Matching, is_in_order, lists }
 import ./planner
 import ./protocol { Reply }
 import ./refusal { Refusal }
 import ./registers { Registers }
 import ./state { database }
-import ./values { Caller, max_line_bytes }
+import ./values { Caller, RowId, max_line_bytes }
 import ./wire
 
 const joins_per_peer = slots.Limit { name: "open joins", max_per_key: 8 }
@@ -131,8 +131,50 @@ fn compute<T: Copy + Owned>(work: pure fn() -> T allowing tasks.Pauses) -> T {
 
 // Sends the first page at once, and each of the others when the peer asks for it.
 fn send_matches(edit connection: Connection, gate: Gate, take matching: Matching) {
+  // A page has only matches, each as it's stored and with the peer's count, and none of them was
+  // sent before.
+  claim before wire.send(_, reply) {
+    if reply is :matches(page) {
+      every found in page.matches {
+        (old matching).peer_rows_for(found.id) == found.peer_rows
+          and (old matching).snapshot.holds(found.id, found.key, found.record)
+          and not was_sent(found.id)
+      }
+    }
+  }
+
+  // A page says that there's no more exactly when every match is on it or on an earlier one.
+  claim before wire.send(_, reply) {
+    if reply is :matches(page) {
+      page.more == any id: RowId { is_left_after(page, old matching, id) }
+    }
+  }
+
+  // The matches come in order, within a page and from one to the next, and every page but the last
+  // has some.
+  claim before wire.send(_, reply) {
+    if reply is :matches(page) {
+      is_in_order(page.matches) and (page.matches.size > 0 or not page.more) and every id: RowId {
+        if is_left_after(page, old matching, id)
+            and (old matching).snapshot.key_of(id) is some(key) {
+          every found in page.matches { found.precedes(key, id) }
+        }
+      }
+    }
+  }
+
+  // It goes on to the last page, unless the peer cancels.
+  claim if succeeds {
+    (last wire.send(_, reply) returned _ and reply is :matches(page) and not page.more)
+      or last wire.receive returned :cancel
+  }
+
   var release = matching.finish()
   loop {
+    invariant every id: RowId {
+      release.owes(id) == ((old matching).peer_rows_for(id) is not none and not was_sent(id))
+    }
+
     connection.reserve_memory(max_line_bytes)
     page = release.next_page()
     rows = page.matches.map(found => ReleasedRow { id: found.id, key: found.key })
@@ -146,4 +188,13 @@ fn send_matches(edit connection: Connection, gate: Gate, take matching: Matching
       else => fail Refusal.out_of_turn
     }
   }
+}
+
+spec fn was_sent(id: RowId) -> Bool {
+  any wire.send(_, reply) returned _ { reply is :matches(page) and lists(page.matches, id) }
+}
+
+// Whether this row is a match that neither this page nor an earlier one has.
+spec fn is_left_after(page: matching.Page, joined: Matching, id: RowId) -> Bool {
+  joined.peer_rows_for(id) is not none and not lists(page.matches, id) and not was_sent(id)
 }

@@ -2,7 +2,7 @@
 // ends here, and nothing here knows about filters.
 import sorted { SortedMap }
 import ./refusal { Refusal }
-import ./registers { Snapshot }
+import ./registers { Snapshot, follows }
 import ./values { Count, JoinKey, Record, Repeats, RowId }
 
 // Some of a peer's rows, as how many of them have each key.
@@ -77,6 +77,11 @@ pub fn Matching.confirm(edit self, batch: Batch) -> List<JoinKey> {
   shared_keys
 }
 
+// How many of the peer's rows pair with the row that has this id. It's none if that's no match.
+pub spec fn Matching.peer_rows_for(self, id: RowId) -> Int? {
+  @confirmed.get(try @snapshot.key_of(id))
+}
+
 // ## Releasing records
 
 pub type Release {
@@ -86,6 +91,33 @@ pub type Release {
 }
   claim @pending.is_valid()
 
+// Whether the row with this id has a confirmed key, and no page has had it yet.
+pub spec fn Release.owes(self, id: RowId) -> Bool {
+  @snapshot.key_of(id) is some(key)
+    and @pending.has(key)
+    and (follows(id, @after) or @pending.entries()[0].key < key)
+}
+
+pub spec fn Match.precedes(self, key: JoinKey, id: RowId) -> Bool {
+  @key < key or (@key == key and @id < id)
+}
+
+spec fn Release.owes_only_after(self, matches: [Match]) -> Bool {
+  every id: RowId {
+    if @owes(id) and @snapshot.key_of(id) is some(key) {
+      every found in matches { found.precedes(key, id) }
+    }
+  }
+}
+
+pub spec fn is_in_order(matches: [Match]) -> Bool {
+  every i in 1..matches.size { matches[i - 1].precedes(matches[i].key, matches[i].id) }
+}
+
+pub spec fn lists(matches: [Match], id: RowId) -> Bool {
+  any found in matches { found.id == id }
+}
+
 // A page ends once it has this many matches, or this many bytes of records.
 pub data PageLimits { matches: Int = 1_000, bytes: Int = 1 << 20 } where matches > 0, bytes > 0
 
@@ -93,6 +125,11 @@ pub data Page { matches: List<Match>, more: Bool }
 
 pub fn Matching.finish(take self) -> Release {
   claim identical(result.snapshot, old @snapshot) and identical(result.pending, old @confirmed)
+
+  // Every record of a confirmed key is owed.
+  claim every id: RowId {
+    result.owes(id) == ((old self).peer_rows_for(id) is not none)
+  }
 
   Matching { snapshot, confirmed, .. } = take self
   Release { snapshot, pending: confirmed }
@@ -112,8 +149,35 @@ pub fn Release.next_page(edit self, limits: PageLimits = PageLimits {}) -> Page 
     @pending.get(key) is none or @pending.get(key) == (old @pending).get(key)
   }
 
+  // What was owed is now either on this page, as it's stored, or still owed, and never both.
+  claim every found in result.matches {
+    (old self).owes(found.id) and @snapshot.holds(found.id, found.key, found.record)
+  }
+
+  claim every id: RowId {
+    @owes(id) == ((old self).owes(id) and not lists(result.matches, id))
+  }
+
+  // The page is in order, with nothing twice, and what's still owed comes after it.
+  claim is_in_order(result.matches) and @owes_only_after(result.matches)
+
+  // The last page is the one that leaves nothing owed, and no other is empty.
+  claim result.more == any id: RowId { @owes(id) }
+  claim if result.more { result.matches.size > 0 }
+
   var matches = List<Match>(), bytes = 0
   while @pending.first() is some(next) {
+    invariant every found in matches {
+      (old self).owes(found.id) and @snapshot.holds(found.id, found.key, found.record)
+    }
+
+    invariant every id: RowId {
+      @owes(id) == ((old self).owes(id) and not lists(matches, id))
+    }
+
+    invariant is_in_order(matches) and @owes_only_after(matches)
+    invariant if matches.size == 0 { bytes == 0 }
+
     (key, peer_rows) = (next.key, next.value)
     row = @snapshot.next_with(key, @after) else {
       _ = @pending.pop_first()
@@ -121,6 +185,7 @@ pub fn Release.next_page(edit self, limits: PageLimits = PageLimits {}) -> Page 
       continue
     }
 
+    prove @owes(row.id)
     if matches.size >= limits.matches or bytes >= limits.bytes {
       return Page { matches, more: true }
     }

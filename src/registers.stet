@@ -88,6 +88,14 @@ pub fn Registers.snapshot_for(self, register: Name, peer: Caller) -> Snapshot {
 // The key of the row that has this id, if there is one.
 pub spec fn Snapshot.key_of(self, id: RowId) -> JoinKey? { @rows.row((@register, id))?.key }
 
+// Whether the register has a row with this id, this key and this record.
+pub spec fn Snapshot.holds(self, id: RowId, key: JoinKey, record: Record) -> Bool {
+  @rows.row((@register, id)) is some(row)
+    and row.key == key
+    and json.RawJson.read_json(row.record) is some(stored)
+    and identical(stored, record)
+}
+
 pub fn Snapshot.row_count(self) -> Int { @rows.count_under(@register) }
 
 pub fn Snapshot.count_with(self, key: JoinKey) -> Int {
@@ -98,12 +106,30 @@ pub fn Snapshot.count_with(self, key: JoinKey) -> Int {
   @rows.count_by(it => it.key, (@register, key))
 }
 
+pub spec fn follows(id: RowId, after: RowId?) -> Bool {
+  if after is some(latest) { latest < id } else { true }
+}
+
 // Returns the next row that has this key, in the order of ids.
 pub fn Snapshot.next_with(self, key: JoinKey, after: RowId?) -> Row? {
   claim if result is some(row) { row.key == key and @key_of(row.id) == key }
+  claim if result is some(row) { follows(row.id, after) and @holds(row.id, key, row.record) }
+
+  // It skips no row, and is none only if there are no more.
+  claim every id: RowId {
+    if @key_of(id) == key and follows(id, after) { result is some(row) and row.id <= id }
+  }
 
   start: (Name, RowId)? = after.map(id => (@register, id))
-  for found in @rows.all_with_key(it => it.key, (@register, key)).after(start) {
+  walk = @rows.all_with_key(it => it.key, (@register, key)).after(start)
+  spec ahead = walk.plan.rows
+  prove every id: RowId {
+    if @key_of(id) == key and follows(id, after) { ahead.has((@register, id)) }
+  } by {
+    unfold @rows.row((@register, id)) 2
+  }
+
+  for found in walk {
     stored = found.value()
     record: Record = json.RawJson.read_json(stored.record) else panic("a stored record is JSON")
     return Row { id: found.key().1, key: stored.key, record }
