@@ -25,6 +25,17 @@ pub type Matching {
 }
   claim @confirmed.is_valid()
 
+  // The tally is the size of the result, if the peer were to fetch it now.
+  claim @tally.keys == @confirmed.size
+  claim @tally.records == @confirmed.entries().sum(entry => @snapshot.rows_with(entry.key))
+  claim @tally.pairs
+    == @confirmed.entries().sum(entry => entry.value * @snapshot.rows_with(entry.key))
+
+  // Each key that it counts has a record.
+  claim every key: JoinKey {
+    if @confirmed.has(key) { @snapshot.rows_with(key) > 0 }
+  }
+
 pub fn Matching.new(take snapshot: Snapshot, peer_rows: Count) -> Matching {
   claim every key: JoinKey { result.confirmed.get(key) is none }
 
@@ -34,10 +45,17 @@ pub fn Matching.new(take snapshot: Snapshot, peer_rows: Count) -> Matching {
 // Says that a key's count has gone up by `named` if the register has the key, and is otherwise as
 // it was.
 spec fn Matching.has_counted(self, key: JoinKey, named: Repeats?, before: Confirmed) -> Bool {
-  if named is some(repeats) and @snapshot.count_with(key) != 0 {
+  if named is some(repeats) and @snapshot.rows_with(key) != 0 {
     @confirmed.get(key) is some(total) and total == (before.get(key) else 0) + repeats
   } else {
     @confirmed.get(key) == before.get(key)
+  }
+}
+
+// Whether `keys` has the keys of the batch that the register has, and no others.
+pub spec fn Matching.finds_in(self, batch: Batch, keys: [JoinKey]) -> Bool {
+  every key: JoinKey {
+    keys.has(key) == (batch.has(key) and @snapshot.rows_with(key) != 0)
   }
 }
 
@@ -51,6 +69,8 @@ pub fn Matching.confirm(edit self, batch: Batch) -> List<JoinKey> {
     every key: JoinKey { @has_counted(key, batch.get(key), old @confirmed) }
   }
 
+  claim if succeeds { @finds_in(batch, result) }
+
   named_rows: Int = batch.values().sum()
   if named_rows > @unnamed_rows { fail Refusal.too_many_rows }
   @unnamed_rows -= named_rows
@@ -59,6 +79,11 @@ pub fn Matching.confirm(edit self, batch: Batch) -> List<JoinKey> {
   for key, repeats in batch {
     invariant every other: JoinKey {
       @has_counted(other, if _rest.has(other) { none } else { batch.get(other) }, old @confirmed)
+    }
+
+    invariant every other: JoinKey {
+      shared_keys.has(other)
+        == (batch.has(other) and not _rest.has(other) and @snapshot.rows_with(other) != 0)
     }
 
     records = @snapshot.count_with(key)

@@ -42,6 +42,10 @@ pub data RowBatch { rows: List<PeerRow>, more: Bool }
 pub data PeerRow { key: JoinKey, record: Record }
 
 pub fn RowBatch.count_keys(self) -> matching.Batch {
+  claim every key: JoinKey {
+    (result.get(key) else 0) == @rows.count(row => row.key == key)
+  }
+
   var counts = matching.Batch()
   for row in @rows { counts[row.key] = (counts.get(row.key) else 0) + 1 }
   counts

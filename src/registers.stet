@@ -98,9 +98,25 @@ pub spec fn Snapshot.holds(self, id: RowId, key: JoinKey, record: Record) -> Boo
 
 pub fn Snapshot.row_count(self) -> Int { @rows.count_under(@register) }
 
+// The rows that the index has under this key.
+spec fn Snapshot.indexed_under(self, key: JoinKey) -> SpecMap<(Name, RowId), StoredRow> {
+  @rows.rows_with(it => it.key, (@register, key))
+}
+
+// How many of the register's rows have this key. The store stops counting at 2^50.
+pub spec fn Snapshot.rows_with(self, key: JoinKey) -> Int {
+  min(@indexed_under(key).size(), 1 << 50)
+}
+
 pub fn Snapshot.count_with(self, key: JoinKey) -> Int {
-  claim every id: RowId {
-    if @key_of(id) == key { result > 0 }
+  claim result == @rows_with(key)
+  claim (result > 0) == any id: RowId { @key_of(id) == key }
+
+  // The rows that it counts are this register's rows with that key, and no others.
+  claim every register: Name {
+    every id: RowId {
+      @indexed_under(key).has((register, id)) == (register == @register and @key_of(id) == key)
+    }
   }
 
   @rows.count_by(it => it.key, (@register, key))
