@@ -25,6 +25,7 @@ pub fn bytes_for(keys: Size, hashes: Hashes) -> Int { max((keys * hashes * 3).ce
 pub fn Filter.holding(keys: [Fingerprint], wanted_hashes: Hashes, seed: u32) -> Filter {
   // A filter has no false negatives.
   claim every key in keys { result.passes(key) }
+  claim result.seed == seed and result.hashes <= wanted_hashes
 
   var hashes = wanted_hashes
   while hashes > 1 and bytes_for(keys.size, hashes) > max_bytes { hashes -= 1 }

@@ -35,6 +35,10 @@ pub DisclosureLog is store.Tables
 pub fn DisclosureLog.new() -> DisclosureLog { DisclosureLog {} }
 
 pub fn DisclosureLog.append(edit self, take entry: Entry) {
+  spec position = old @entries.count_in(:all) + 1
+  claim identical(@entries.row(position), some(old entry))
+  claim @entries.differs_only_at(old @entries, position)
+
   @entries.insert(@entries.size() + 1, entry)
 }
 

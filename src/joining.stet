@@ -15,7 +15,7 @@ import ./protocol { Reply }
 import ./refusal { Refusal }
 import ./registers { Registers }
 import ./state { database }
-import ./values { Caller, RowId, max_line_bytes }
+import ./values { Caller, JoinKey, RowId, max_line_bytes }
 import ./wire
 
 const joins_per_peer = slots.Limit { name: "open joins", max_per_key: 8 }
@@ -29,6 +29,32 @@ pub fn run(edit connection: Connection, peer: Caller, join: protocol.Join, quota
 fn answer_rounds(edit connection: Connection, peer: Caller, join: protocol.Join, quota: LogQuota) {
   // A snapshot is the only way to read a register's rows, and a request never takes a second one.
   claim Registers.snapshot_for.calls.size <= 1
+
+  // Each reply has an entry of its own, so none slips out under an earlier one.
+  claim before wire.send(_, reply) {
+    if reply.discloses() { wire.send.calls.size < Gate.record.calls.size }
+  }
+
+  // Every entry names this peer, its purpose, and the register and version that the rounds read.
+  claim before Gate.record(passed, _) {
+    last Registers.snapshot_for returned snapshot
+      and passed.request.peer == peer
+      and passed.request.purpose == join.purpose
+      and passed.request.register == join.register
+      and passed.request.version == snapshot.version
+  }
+
+  // An entry for a batch lists the keys that the peer just named and the register has, and no
+  // others.
+  claim before Gate.record(_, disclosed) {
+    if disclosed is :keys(logged) {
+      last Registers.snapshot_for returned snapshot
+        and last wire.receive returned message
+        and every key: JoinKey {
+          logged.keys.has(key) == (message.rows_with(key) > 0 and snapshot.rows_with(key) > 0)
+        }
+    }
+  }
 
   snapshot = database.state().registers.snapshot_for(join.register, peer)
   request = Request {
@@ -73,8 +99,32 @@ type Rounds {
   matching: Matching,
   candidates: Candidates? = none,  // This takes a scan, so it waits for the first filter.
 }
+  claim @gate.request.version == @matching.snapshot.version
+
+// Whether a round has saved one entry, which describes its reply.
+spec fn is_logged(reply: Reply) -> Bool {
+  Gate.record.calls.size == 1
+    and last Gate.record(passed, disclosed) returned _
+    and reply.is_described_by(passed.request, disclosed)
+}
 
 fn Rounds.propose(self, summary: planner.Summary) -> Reply {
+  claim if succeeds { is_logged(result) }
+
+  // The entry lists the sampled keys that the register has, and the plan is made from those.
+  claim if succeeds {
+    last Gate.record(_, disclosed) returned _
+      and disclosed is :proposal(logged)
+      and logged.rows == @matching.snapshot.row_count()
+      and logged.keys == @matching.snapshot.key_count
+      and (every key: JoinKey {
+        logged.sample_hits.has(key)
+          == (summary.sample.has(key) and @matching.snapshot.rows_with(key) > 0)
+      })
+      and result is :proposal(sent)
+      and identical(sent.plan, planner.propose(summary, logged.keys, logged.sample_hits.size))
+  }
+
   snapshot = @matching.snapshot
   (rows, keys) = (snapshot.row_count(), snapshot.key_count)
   sample_hits = summary.sample.keys().filter(key => snapshot.count_with(key) > 0)
@@ -95,6 +145,10 @@ fn Rounds.take_candidates(edit self) -> Candidates {
 }
 
 fn Rounds.narrow(edit self, filter: bloom.Filter) -> Reply {
+  claim if succeeds {
+    @candidates is some(left) and result is :narrowed(sent) and sent.candidates == left.count()
+  }
+
   before = @take_candidates()
   left = compute(() => before.narrowed(filter))
   narrowed = disclosures.Narrowed { candidates: left.count() }
@@ -104,9 +158,22 @@ fn Rounds.narrow(edit self, filter: bloom.Filter) -> Reply {
 }
 
 fn Rounds.make_filter(edit self, hashes: bloom.Hashes) -> Reply {
+  claim if succeeds { is_logged(result) }
+
+  // The entry counts the candidates that the filter was made from.
+  claim if succeeds {
+    @candidates is some(left)
+      and result is :filter(sent)
+      and identical(sent, left.to_filter(hashes, sent.seed))
+      and last Gate.record(_, disclosed) returned _
+      and disclosed is :filter(logged)
+      and logged.candidates == left.count()
+  }
+
   left = @take_candidates()
   seed = u32(Random.below(1 << 32))
   filter = compute(() => left.to_filter(hashes, seed))
+  prove identical(filter, left.to_filter(hashes, seed))
   sent = disclosures.SentFilter {
     candidates: left.count(),
     hashes: filter.hashes,

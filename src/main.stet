@@ -17,7 +17,8 @@ import ./wire
 // No reply tells a peer about a register until the log has saved an entry that describes it.
 claim before wire.send(_, reply) inside talk.handle_connection {
   if reply.discloses() {
-    last Gate.record(_, disclosed) returned _ and reply.is_described_by(disclosed)
+    last Gate.record(passed, disclosed) returned _
+      and reply.is_described_by(passed.request, disclosed)
   }
 }
 

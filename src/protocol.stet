@@ -51,6 +51,15 @@ pub fn RowBatch.count_keys(self) -> matching.Batch {
   counts
 }
 
+// How many of the peer's rows this message says have the key.
+pub spec fn Message.rows_with(self, key: JoinKey) -> Int {
+  match self {
+    :keys(batch) => batch.keys.get(key) else 0
+    :rows(batch) => batch.rows.count(row => row.key == key)
+    else => 0
+  }
+}
+
 pub type Reply =
   | welcome(Welcome)
   | shared
@@ -90,12 +99,18 @@ pub spec fn Reply.discloses(self) -> Bool {
   }
 }
 
-pub spec fn Reply.is_described_by(self, disclosed: disclosures.Disclosure) -> Bool {
+pub spec fn Reply.is_described_by(
+  self,
+  request: disclosures.Request,
+  disclosed: disclosures.Disclosure,
+) -> Bool {
   match disclosed {
-    :proposal(logged) =>
-      self is :proposal(sent) and (sent.rows, sent.keys) == (logged.rows, logged.keys)
+    :proposal(logged) => self is :proposal(sent)
+      and (sent.request, sent.version) == (request.id, request.version)
+      and (sent.plan.method, sent.rows, sent.keys) == (logged.method, logged.rows, logged.keys)
     :narrowed(logged) => self is :narrowed(sent) and sent == logged
-    :filter(logged) => self is :filter(sent) and sent.bits.size == logged.bytes
+    :filter(logged) =>
+      self is :filter(sent) and sent.hashes == logged.hashes and sent.bits.size == logged.bytes
     :keys(_) => self is :confirmed(_)
     :records(logged) => self is :matches(page) and lists(logged.rows, page.matches)
   }
