@@ -56,6 +56,19 @@ fn answer_rounds(edit connection: Connection, peer: Caller, join: protocol.Join,
     }
   }
 
+  // The matches are those of a plain join of the snapshot with all that the peer's batches named,
+  // whichever messages named them and whatever filters came between.
+  claim before send_matches(_, _, joined) {
+    last Registers.snapshot_for returned snapshot
+      and identical(joined.snapshot, snapshot)
+      and has_confirmed_all_named(joined)
+  }
+
+  // The counts that the peer is told are those of the same join, as far as it has got.
+  claim before wire.send(_, reply) {
+    if reply is :confirmed(_) { last Rounds.confirm returned made and identical(reply, made) }
+  }
+
   snapshot = database.state().registers.snapshot_for(join.register, peer)
   request = Request {
     id: uuid.v4(Random.bytes(16)).text(),
@@ -73,6 +86,9 @@ fn answer_rounds(edit connection: Connection, peer: Caller, join: protocol.Join,
   wire.send(edit connection, rounds.propose(join.summary))
 
   loop {
+    invariant wire.send.calls.size == Gate.record.calls.size
+    invariant has_confirmed_all_named(rounds.matching)
+
     reply = match wire.receive(edit connection) {
       :narrow(filter) => rounds.narrow(filter)
       :filter(asked) => rounds.make_filter(asked.hashes)
@@ -91,6 +107,21 @@ fn answer_rounds(edit connection: Connection, peer: Caller, join: protocol.Join,
   }
 
   send_matches(edit connection, rounds.gate, take rounds.matching)
+}
+
+// How many of its rows the peer has named with this key, in all of its messages so far.
+spec fn rows_named(key: JoinKey) -> Int {
+  wire.receive.calls.sum(call => call.result?.rows_with(key) else 0)
+}
+
+spec fn has_confirmed_all_named(joined: Matching) -> Bool {
+  every key: JoinKey {
+    if joined.peer_rows_with(key) is some(total) {
+      total == rows_named(key) and total > 0
+    } else {
+      rows_named(key) == 0 or joined.snapshot.rows_with(key) == 0
+    }
+  }
 }
 
 // A request that hasn't released any records yet.
@@ -186,6 +217,8 @@ fn Rounds.make_filter(edit self, hashes: bloom.Hashes) -> Reply {
 }
 
 fn Rounds.confirm(edit self, batch: Batch) -> Reply {
+  claim if succeeds { result is :confirmed(tally) and tally == @matching.tally }
+
   shared = disclosures.SharedKeys { keys: @matching.confirm(batch) }
   @gate.record(:keys(shared))
   :confirmed(@matching.tally)
@@ -230,6 +263,11 @@ fn send_matches(edit connection: Connection, gate: Gate, take matching: Matching
     }
   }
 
+  // It sends only pages, each with an entry of its own, and the answer to a cancel.
+  claim before wire.send(_, reply) {
+    reply is :canceled or (reply is :matches(_) and wire.send.calls.size < Gate.record.calls.size)
+  }
+
   // It goes on to the last page, unless the peer cancels.
   claim if succeeds {
     (last wire.send(_, reply) returned _ and reply is :matches(page) and not page.more)
@@ -238,6 +276,7 @@ fn send_matches(edit connection: Connection, gate: Gate, take matching: Matching
 
   var release = matching.finish()
   loop {
+    invariant wire.send.calls.size == Gate.record.calls.size
     invariant every id: RowId {
       release.owes(id) == ((old matching).peer_rows_for(id) is not none and not was_sent(id))
     }

@@ -102,6 +102,8 @@ pub fn Matching.confirm(edit self, batch: Batch) -> List<JoinKey> {
   shared_keys
 }
 
+pub spec fn Matching.peer_rows_with(self, key: JoinKey) -> Int? { @confirmed.get(key) }
+
 // How many of the peer's rows pair with the row that has this id. It's none if that's no match.
 pub spec fn Matching.peer_rows_for(self, id: RowId) -> Int? {
   @confirmed.get(try @snapshot.key_of(id))
