@@ -10,6 +10,8 @@ pub fn Candidates.new(snapshot: Snapshot) -> Candidates {
   Candidates { left: snapshot.fingerprints() }
 }
 
+pub spec fn Candidates.has(self, key: JoinKey) -> Bool { @left.has(bloom.fingerprint(key)) }
+
 pub fn Candidates.count(self) -> Size { @left.size }
 
 pub fn Candidates.narrowed(self, filter: Filter) -> Candidates {

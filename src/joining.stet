@@ -69,6 +69,18 @@ fn answer_rounds(edit connection: Connection, peer: Caller, join: protocol.Join,
     if reply is :confirmed(_) { last Rounds.confirm returned made and identical(reply, made) }
   }
 
+  // The node's filter passes each of the register's keys that all of the peer's filters have
+  // passed.
+  claim before wire.send(_, reply) {
+    if reply is :filter(sent) {
+      last Registers.snapshot_for returned snapshot and every id: RowId {
+        if snapshot.key_of(id) is some(key) and has_passed_every_filter(key) {
+          sent.passes(bloom.fingerprint(key))
+        }
+      }
+    }
+  }
+
   snapshot = database.state().registers.snapshot_for(join.register, peer)
   request = Request {
     id: uuid.v4(Random.bytes(16)).text(),
@@ -88,6 +100,11 @@ fn answer_rounds(edit connection: Connection, peer: Caller, join: protocol.Join,
   loop {
     invariant wire.send.calls.size == Gate.record.calls.size
     invariant has_confirmed_all_named(rounds.matching)
+    invariant every id: RowId {
+      if rounds.matching.snapshot.key_of(id) is some(key) and has_passed_every_filter(key) {
+        rounds.is_candidate(key)
+      }
+    }
 
     reply = match wire.receive(edit connection) {
       :narrow(filter) => rounds.narrow(filter)
@@ -121,6 +138,12 @@ spec fn has_confirmed_all_named(joined: Matching) -> Bool {
     } else {
       rows_named(key) == 0 or joined.snapshot.rows_with(key) == 0
     }
+  }
+}
+
+spec fn has_passed_every_filter(key: JoinKey) -> Bool {
+  every wire.receive returned message {
+    if message is :narrow(theirs) { theirs.passes(bloom.fingerprint(key)) }
   }
 }
 
@@ -171,13 +194,36 @@ fn Rounds.propose(self, summary: planner.Summary) -> Reply {
   })
 }
 
+// Until the first filter, each of the register's keys is a candidate.
+spec fn Rounds.is_candidate(self, key: JoinKey) -> Bool {
+  if @candidates is some(left) { left.has(key) } else { true }
+}
+
 fn Rounds.take_candidates(edit self) -> Candidates {
+  claim if succeeds {
+    every id: RowId {
+      if @matching.snapshot.key_of(id) is some(key) and (old self).is_candidate(key) {
+        result.has(key)
+      }
+    }
+  }
+
   @candidates.take() else compute(() => Candidates(@matching.snapshot))
 }
 
 fn Rounds.narrow(edit self, filter: bloom.Filter) -> Reply {
   claim if succeeds {
     @candidates is some(left) and result is :narrowed(sent) and sent.candidates == left.count()
+  }
+
+  claim if succeeds {
+    every id: RowId {
+      if @matching.snapshot.key_of(id) is some(key)
+          and (old self).is_candidate(key)
+          and filter.passes(bloom.fingerprint(key)) {
+        @is_candidate(key)
+      }
+    }
   }
 
   before = @take_candidates()
@@ -199,6 +245,14 @@ fn Rounds.make_filter(edit self, hashes: bloom.Hashes) -> Reply {
       and last Gate.record(_, disclosed) returned _
       and disclosed is :filter(logged)
       and logged.candidates == left.count()
+  }
+
+  claim if succeeds {
+    result is :filter(sent) and every id: RowId {
+      if @matching.snapshot.key_of(id) is some(key) and (old self).is_candidate(key) {
+        @is_candidate(key) and sent.passes(bloom.fingerprint(key))
+      }
+    }
   }
 
   left = @take_candidates()
