@@ -1,0 +1,138 @@
+// The rounds of a request that come before its matches. Each one logs its reply and returns it.
+part of joining
+
+// A request that hasn't released any records yet.
+type Rounds {
+  gate: Gate,
+  matching: Matching,
+  candidates: Candidates? = none,  // This takes a scan, so it waits for the first filter.
+}
+  claim @gate.request.version == @matching.snapshot.version
+
+// Whether a round has saved one entry, which describes its reply.
+spec fn is_logged(reply: Reply) -> Bool {
+  Gate.record.calls.size == 1
+    and last Gate.record(passed, disclosed) returned _
+    and reply.is_described_by(passed.request, disclosed)
+}
+
+fn Rounds.propose(self, summary: planner.Summary) -> Reply {
+  claim if succeeds { is_logged(result) }
+
+  // The entry lists the sampled keys that the register has, and the plan is made from those.
+  claim if succeeds {
+    last Gate.record(_, disclosed) returned _
+      and disclosed is :proposal(logged)
+      and logged.rows == @matching.snapshot.row_count()
+      and logged.keys == @matching.snapshot.key_count
+      and (every key: JoinKey {
+        logged.sample_hits.has(key)
+          == (summary.sample.has(key) and @matching.snapshot.rows_with(key) > 0)
+      })
+      and result is :proposal(sent)
+      and identical(sent.plan, planner.propose(summary, logged.keys, logged.sample_hits.size))
+  }
+
+  snapshot = @matching.snapshot
+  (rows, keys) = (snapshot.row_count(), snapshot.key_count)
+  sample_hits = summary.sample.keys().filter(key => snapshot.count_with(key) > 0)
+  plan = planner.propose(summary, keys, sample_hits.size)
+
+  @gate.record(:proposal(disclosures.Proposed { method: plan.method, rows, keys, sample_hits }))
+  :proposal(protocol.Proposal {
+    request: @gate.request.id,
+    version: snapshot.version,
+    rows,
+    keys,
+    plan,
+  })
+}
+
+// Until the first filter, each of the register's keys is a candidate.
+spec fn Rounds.is_candidate(self, key: JoinKey) -> Bool {
+  if @candidates is some(left) { left.has(key) } else { true }
+}
+
+fn Rounds.take_candidates(edit self) -> Candidates {
+  claim if succeeds {
+    every id: RowId {
+      if @matching.snapshot.key_of(id) is some(key) and (old self).is_candidate(key) {
+        result.has(key)
+      }
+    }
+  }
+
+  @candidates.take() else compute(() => Candidates(@matching.snapshot))
+}
+
+fn Rounds.narrow(edit self, filter: bloom.Filter) -> Reply {
+  claim if succeeds {
+    @candidates is some(left) and result is :narrowed(sent) and sent.candidates == left.count()
+  }
+
+  claim if succeeds {
+    every id: RowId {
+      if @matching.snapshot.key_of(id) is some(key)
+          and (old self).is_candidate(key)
+          and filter.passes(bloom.fingerprint(key)) {
+        @is_candidate(key)
+      }
+    }
+  }
+
+  before = @take_candidates()
+  left = compute(() => before.narrowed(filter))
+  narrowed = disclosures.Narrowed { candidates: left.count() }
+  @candidates = left
+  @gate.record(:narrowed(narrowed))
+  :narrowed(narrowed)
+}
+
+fn Rounds.make_filter(edit self, hashes: bloom.Hashes) -> Reply {
+  claim if succeeds { is_logged(result) }
+
+  // The entry counts the candidates that the filter was made from.
+  claim if succeeds {
+    @candidates is some(left)
+      and result is :filter(sent)
+      and identical(sent, left.to_filter(hashes, sent.seed))
+      and last Gate.record(_, disclosed) returned _
+      and disclosed is :filter(logged)
+      and logged.candidates == left.count()
+  }
+
+  claim if succeeds {
+    result is :filter(sent) and every id: RowId {
+      if @matching.snapshot.key_of(id) is some(key) and (old self).is_candidate(key) {
+        @is_candidate(key) and sent.passes(bloom.fingerprint(key))
+      }
+    }
+  }
+
+  left = @take_candidates()
+  seed = u32(Random.below(1 << 32))
+  filter = compute(() => left.to_filter(hashes, seed))
+  prove identical(filter, left.to_filter(hashes, seed))
+  sent = disclosures.SentFilter {
+    candidates: left.count(),
+    hashes: filter.hashes,
+    bytes: filter.bits.size,
+  }
+
+  @candidates = left
+  @gate.record(:filter(sent))
+  :filter(filter)
+}
+
+fn Rounds.confirm(edit self, batch: Batch) -> Reply {
+  claim if succeeds { result is :confirmed(tally) and tally == @matching.tally }
+
+  shared = disclosures.SharedKeys { keys: @matching.confirm(batch) }
+  @gate.record(:keys(shared))
+  :confirmed(@matching.tally)
+}
+
+// Runs work that grows with the register, without holding up the other connections.
+fn compute<T: Copy + Owned>(work: pure fn() -> T allowing tasks.Pauses) -> T {
+  cores.compute(work) else fail Refusal.busy
+}
