@@ -56,10 +56,43 @@ pub fn propose(peer: Summary, node_keys: Size, sample_hits: Size) -> Plan {
     if result.costs.of(method) is some(cost) { lowest <= cost }
   }
 
+  // The cost of `bloom` is that of the filters that are listed, and there are none without it.
+  claim if result.costs.bloom is some(cost) {
+    is_allowed(result.filters)
+      and cost_of(result.filters, peer, peer.keys, node_keys, result.shared_keys) == cost
+  } else {
+    result.filters.is_empty()
+  }
+
+  // No other allowed plan costs less, and `bloom` is left out only if none of them fits.
+  claim every other: List<PlannedFilter> {
+    if is_allowed(other)
+        and cost_of(other, peer, peer.keys, node_keys, result.shared_keys) is some(cost) {
+      result.costs.bloom is some(lowest) and lowest <= cost
+    }
+  }
+
+  // Exact keys cost what a plan with no filters would.
+  claim cost_of([], peer, peer.keys, node_keys, result.shared_keys) == result.costs.keys
+  claim result.costs.rows >= peer.row_bytes + round_cost
+  claim min(sample_hits, node_keys) <= result.shared_keys <= min(peer.keys, node_keys)
+
   shared = estimate_shared(peer, node_keys, sample_hits)
   left = KeysLeft { peer: peer.keys, node: node_keys, shared }
   var best: Exchange? = none
   for count in 1..=max_filters {
+    invariant if best is some(exchange) {
+      is_allowed(exchange.filters) and left.cost_of(exchange.filters, peer) == exchange.cost
+    }
+
+    invariant every other: List<PlannedFilter> {
+      if 1 <= other.size < count
+          and takes_turns(other)
+          and left.cost_of(other, peer) is some(cost) {
+        best is some(exchange) and exchange.cost <= cost
+      }
+    }
+
     if cheapest_exchange(peer, left, count) is some(found) and is_cheaper(found.cost, best) {
       best = found
     }
@@ -122,13 +155,40 @@ fn is_cheaper(cost: Int, best: Exchange?) -> Bool {
 // Finds the best exchange of exactly `count` filters. The sides take turns and the node goes last,
 // since only its filter cuts down the keys that the peer has to send.
 fn cheapest_exchange(peer: Summary, left: KeysLeft, count: Size) -> Exchange? {
+  claim if result is some(found) {
+    found.filters.size == count
+      and takes_turns(found.filters)
+      and left.cost_of(found.filters, peer) == found.cost
+  }
+
+  claim every other: List<PlannedFilter> {
+    if other.size == count and takes_turns(other) and left.cost_of(other, peer) is some(cost) {
+      result is some(found) and found.cost <= cost
+    }
+  }
+
   if count == 0 {
     return Exchange { filters: [], cost: keys_cost(peer, left.peer) }
   }
 
   sender: Side = if count % 2 == 1 { :node } else { :peer }
   var best: Exchange? = none
-  for hashes in hash_choices {
+  for tried, hashes in hash_choices {
+    invariant if best is some(found) {
+      found.filters.size == count
+        and takes_turns(found.filters)
+        and left.cost_of(found.filters, peer) == found.cost
+    }
+
+    invariant every other: List<PlannedFilter> {
+      if other.size == count
+          and takes_turns(other)
+          and hash_choices[..tried].has(other[0].hashes)
+          and left.cost_of(other, peer) is some(price) {
+        best is some(found) and found.cost <= price
+      }
+    }
+
     bytes = bloom.bytes_for(left.at(sender), hashes)
     cost = bytes.ceil_div(3) * 4 + round_cost  // The bits travel as base64.
     if bytes > bloom.max_bytes or not is_cheaper(cost, best) { break }
@@ -143,4 +203,51 @@ fn cheapest_exchange(peer: Summary, left: KeysLeft, count: Size) -> Exchange? {
   }
 
   best
+}
+
+// ## What a plan of filters should cost
+
+// The plans that are tried.
+spec fn is_allowed(filters: [PlannedFilter]) -> Bool {
+  1 <= filters.size <= max_filters and takes_turns(filters)
+}
+
+spec fn takes_turns(filters: [PlannedFilter]) -> Bool {
+  first = filters.first() else return true
+  (first.sender == :node) == (filters.size % 2 == 1)
+    and hash_choices.has(first.hashes)
+    and takes_turns(filters[1..])
+}
+
+// The bytes and round trips of these filters, and then of the peer's keys that pass them. It's none
+// if a filter is too large to send.
+spec fn cost_of(
+  filters: [PlannedFilter],
+  peer: Summary,
+  theirs: Int,
+  ours: Int,
+  shared: Int,
+) -> Int? {
+  claim if result is some(cost) and theirs >= shared >= 0 { cost >= 0 }
+
+  first = filters.first() else {
+    key_size = if peer.keys == 0 { 0 } else { peer.key_bytes.ceil_div(peer.keys) }
+    return theirs * (key_size + key_overhead) + (theirs.ceil_div(max_batch) + 1) * round_cost
+  }
+
+  held = if first.sender == :peer { theirs } else { ours }
+  bytes = max((held * first.hashes * 3).ceil_div(16), 1)
+  if bytes > bloom.max_bytes { return none }
+
+  rest = try if first.sender == :peer {
+    cost_of(filters[1..], peer, theirs, shared + ((ours - shared) >> first.hashes), shared)
+  } else {
+    cost_of(filters[1..], peer, shared + ((theirs - shared) >> first.hashes), ours, shared)
+  }
+
+  bytes.ceil_div(3) * 4 + round_cost + rest
+}
+
+spec fn KeysLeft.cost_of(self, filters: [PlannedFilter], peer: Summary) -> Int? {
+  cost_of(filters, peer, @peer, @node, @shared)
 }

@@ -46,3 +46,78 @@ test "any summary gets a plan" (peer: Summary, node_keys: u32, hits: u8) {
   expect plan.shared_keys <= min(peer.keys, Int(node_keys))
   expect plan.senders().last() != some(:peer)
 }
+
+// ## Against a plain search
+// This takes its numbers from PROTOCOL.md, and none from the planner.
+
+fn plain_cost(filters: [PlannedFilter], peer: Summary, node_keys: Int, shared: Int) -> Int? {
+  var theirs: Int = peer.keys, ours = node_keys, moved = 0
+  for filter in filters {
+    held = if filter.sender == :peer { theirs } else { ours }
+    bytes = max((held * filter.hashes * 3).ceil_div(2).ceil_div(8), 1)
+    if bytes > 2 * 1_024 * 1_024 { return none }
+    moved += 4 * bytes.ceil_div(3)
+
+    edit other = if filter.sender == :peer { ours } else { theirs }
+    other = shared + (other - shared) / 2.pow(filter.hashes)
+  }
+
+  round_trips = filters.size + theirs.ceil_div(10_000) + 1
+  key_size = peer.key_bytes.ceil_div(max(peer.keys, 1))
+  moved + theirs * (key_size + `"":1,`.size) + 1_500 * round_trips
+}
+
+// Every plan of up to four filters, in which the sides take turns and the node goes last.
+fn every_plan() -> List<List<PlannedFilter>> {
+  choices: List<Hashes> = [1, 2, 3, 4, 6, 8, 12, 16]
+  senders: List<Side> = [:node, :peer, :node, :peer]
+  var plans = List<List<PlannedFilter>>(), longest: List<List<PlannedFilter>> = [[]]
+  for sender in senders {
+    longest =
+      longest.flat_map(rest => choices.map(hashes => [PlannedFilter { sender, hashes }] + rest))
+    plans.extend(longest)
+  }
+
+  plans
+}
+
+fn expect_plain_search(peer: Summary, node_keys: Size, hits: Size) {
+  plan = propose(peer, node_keys, hits)
+  lowest = every_plan()
+    .filter_map(each_plan => plain_cost(each_plan, peer, node_keys, plan.shared_keys))
+    .min()
+  expect plan.costs.bloom == lowest
+  if lowest is not none {
+    expect plain_cost(plan.filters, peer, node_keys, plan.shared_keys) == lowest
+  }
+
+  expect plan.costs.keys == plain_cost([], peer, node_keys, plan.shared_keys)
+
+  messages = max(max(peer.rows.ceil_div(10_000), peer.row_bytes.ceil_div(4 * 1_024 * 1_024)), 1)
+  expect plan.costs.rows == peer.row_bytes + 1_500 * messages
+}
+
+test "the costs agree with a plain search, up to the sizes at which no filter fits" {
+  keys: Count = each(0, 300, 40_000, 1_000_000, 11_184_810, 1_000_000_000)
+  node_keys: Size = each(0, 5_000, 1_000_000, 11_184_810, 11_184_811)
+  sampled = min(keys, 200)
+  expect_plain_search(peer_with(keys, sampled), node_keys, each(0, sampled / 2, sampled))
+}
+
+test "the costs agree with a plain search for any summary" (
+  peer: Summary,
+  node_keys: u32,
+  hits: u8,
+) {
+  expect_plain_search(peer, node_keys, min(Int(hits), peer.sample.size))
+}
+
+test "the estimate of shared keys scales the sample up, and is half without one" {
+  expect propose(peer_with(10_000, 0), 1_000_000, 0).shared_keys == 5_000
+  expect propose(peer_with(10_098, 98), 1_000_000, 9).shared_keys == 9 + 1_000
+  expect propose(peer_with(98, 98), 1_000_000, 9).shared_keys == 9
+}
+
+test "exact keys win a tie" {
+  expect Costs { keys: 9, bloom: 9, rows: 9 }.cheapest() == :keys
+}
