@@ -66,6 +66,11 @@ fn answer_rounds(edit connection: Connection, peer: Caller, join: protocol.Join,
       and has_confirmed_all_named(joined)
   }
 
+  // A page is sent only while that call runs.
+  claim before wire.send(_, reply) {
+    if reply is :matches(_) { send_matches.calls.size == 0 and Matching.finish called }
+  }
+
   // The counts that the peer is told are those of the same join, as far as it has got.
   claim before wire.send(_, reply) {
     if reply is :confirmed(_) { last Rounds.confirm returned made and identical(reply, made) }

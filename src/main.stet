@@ -10,6 +10,9 @@ import server/listener
 import server/saved_state
 import server/saved_state_disk
 import ./gate { Gate, LogQuota }
+import ./joining
+import ./matching { Matching, Release }
+import ./registers { Snapshot }
 import ./state { database }
 import ./talk
 import ./wire
@@ -23,6 +26,10 @@ claim before wire.send(_, reply) inside talk.handle_connection {
 }
 
 claim never uses listener.Connection.send except [wire.send]
+
+// Records are read only to make the pages of a join.
+claim never uses Snapshot.next_with except [Release.next_page]
+claim never uses Matching.finish except [joining.send_matches]
 
 data Options {
   listen: net.Address,          // where peers and keepers connect

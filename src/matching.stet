@@ -166,6 +166,9 @@ pub fn Matching.finish(take self) -> Release {
 pub fn Release.next_page(edit self, limits: PageLimits = PageLimits {}) -> Page {
   claim identical(@snapshot, old @snapshot)
 
+  // A record isn't even read unless its key was confirmed.
+  claim before Snapshot.next_with(_, key, _) { (old @pending).has(key) }
+
   // A record is released only if its own key was confirmed, and carries the peer's count of that
   // key.
   claim every found in result.matches {
@@ -203,6 +206,10 @@ pub fn Release.next_page(edit self, limits: PageLimits = PageLimits {}) -> Page 
     }
 
     invariant is_in_order(matches) and @owes_only_after(matches)
+    invariant every key: JoinKey {
+      if @pending.has(key) { (old @pending).has(key) }
+    }
+
     invariant if matches.size == 0 { bytes == 0 }
 
     (key, peer_rows) = (next.key, next.value)

@@ -1,4 +1,6 @@
 // The registers that this node holds, and who may join against each.
+part privacy
+
 import json
 import server/store
 import ./bloom
@@ -29,9 +31,20 @@ pub fn Registers.is_shared_with(self, register: Name, peer: Caller) -> Bool {
   @headers.get(register) is some(header) and header.partners.has(peer)
 }
 
+// Whether every other register has the partners, the version and the rows that it had.
+spec fn Registers.keeps_others(self, register: Name, before: Registers) -> Bool {
+  every other: Name {
+    other == register
+      or (identical(@headers.row(other), before.headers.row(other)) and every id: RowId {
+        identical(@rows.row((other, id)), before.rows.row((other, id)))
+      })
+  }
+}
+
 // Replaces a register's partners, and creates the register if it's new.
 pub fn Registers.share(edit self, register: Name, partners: List<Caller>) {
   claim every peer: Caller { @is_shared_with(register, peer) == partners.has(peer) }
+  claim @keeps_others(register, old self)
 
   var header = @headers.get(register) else Header {}
   header.partners = partners
@@ -40,6 +53,11 @@ pub fn Registers.share(edit self, register: Name, partners: List<Caller>) {
 
 // Removes some rows and then puts others, and returns the register's new version.
 pub fn Registers.update(edit self, register: Name, remove: [RowId], put: [Row]) -> Int {
+  claim @keeps_others(register, old self)
+  claim every peer: Caller {
+    @is_shared_with(register, peer) == (old self).is_shared_with(register, peer)
+  }
+
   var header = @headers.get(register) else fail Refusal.no_register
   for id in remove { @remove_row(register, edit header, id) }
 
@@ -77,7 +95,7 @@ pub type Snapshot {
 
 // A peer can't tell a register that doesn't exist from one that isn't shared with it.
 pub fn Registers.snapshot_for(self, register: Name, peer: Caller) -> Snapshot {
-  claim succeeds == @is_shared_with(register, peer)
+  claim if @is_shared_with(register, peer) { succeeds } else { fails Refusal.no_register }
 
   if not @is_shared_with(register, peer) { fail Refusal.no_register }
   header = @headers.get(register) else panic("a register that's shared has a header")
@@ -154,14 +172,21 @@ pub fn Snapshot.next_with(self, key: JoinKey, after: RowId?) -> Row? {
   none
 }
 
+spec fn Snapshot.has_key_with(self, print: bloom.Fingerprint) -> Bool {
+  any id: RowId { @key_of(id) is some(key) and bloom.fingerprint(key) == print }
+}
+
 // Returns one fingerprint for each distinct key. This visits every row.
 pub fn Snapshot.fingerprints(self) -> List<bloom.Fingerprint> {
   claim every id: RowId {
     if @key_of(id) is some(key) { result.has(bloom.fingerprint(key)) }
   }
 
+  claim every print in result { @has_key_with(print) }
+
   var found = List<bloom.Fingerprint>(), previous: JoinKey? = none
   for row in @rows.all_by(it => it.key).under(@register) {
+    invariant every print in found { @has_key_with(print) }
     invariant if previous is some(latest) { found.has(bloom.fingerprint(latest)) }
     invariant every id: RowId {
       if @key_of(id) is some(held) {

@@ -1,0 +1,103 @@
+// Proves that what a peer may not see makes no difference to anything that is read for it. Nothing
+// calls this code. The proofs change one row or header, and any larger difference is a series of
+// those.
+part of registers
+
+// Every way to read a snapshot. Add a case for each new one.
+pub type Question =
+  | sizes
+  | count_with(JoinKey)
+  | next_with(JoinKey, RowId?)
+  | has_fingerprint(bloom.Fingerprint)
+
+type Answer =
+  | sizes(version: Int, keys: Int, rows: Int)
+  | count_with(Int)
+  | next_with(Row?)
+  | has_fingerprint(Bool)
+  | refused(Refusal)
+
+inline fn Registers.answer(self, peer: Caller, register: Name, question: Question) -> Answer {
+  snapshot = @snapshot_for(register, peer) catch refusal { return :refused(refusal) }
+  match question {
+    :sizes => :sizes(snapshot.version, snapshot.key_count, snapshot.row_count())
+    :count_with(key) => :count_with(snapshot.count_with(key))
+    :next_with(key, after) => :next_with(snapshot.next_with(key, after))
+    :has_fingerprint(print) => :has_fingerprint(snapshot.fingerprints().has(print))
+  }
+}
+
+// What a record holds shows only in `next_with` for its own key, which is only ever asked about
+// confirmed keys.
+pub fn unmatched_record_is_hidden(
+  edit registers: Registers,
+  peer: Caller,
+  asked: Name,
+  question: Question,
+  register: Name,
+  id: RowId,
+  other_record: Text,
+) -> ProofOnly<Bool> fails nothing {
+  claim result
+
+  key = registers.rows.get((register, id))?.key else return proof_only(true)
+  if register == asked and question is :next_with(confirmed, _) and confirmed == key {
+    return proof_only(true)
+  }
+
+  before = registers.answer(peer, asked, question)
+  registers.rows.put((register, id), StoredRow { key, record: other_record })
+  after = registers.answer(peer, asked, question)
+  proof_only(identical(before, after))
+}
+
+// Adding, changing or removing a row of a register that isn't shared with the peer shows nowhere.
+pub fn unshared_row_is_hidden(
+  edit registers: Registers,
+  peer: Caller,
+  asked: Name,
+  question: Question,
+  register: Name,
+  id: RowId,
+  row: (JoinKey, Text)?,
+) -> ProofOnly<Bool> fails nothing {
+  claim result
+
+  if registers.headers.get(register) is some(header) and header.partners.has(peer) {
+    return proof_only(true)
+  }
+
+  before = registers.answer(peer, asked, question)
+  if row is some((key, record)) {
+    registers.rows.put((register, id), StoredRow { key, record })
+  } else {
+    registers.rows.remove((register, id))
+  }
+
+  after = registers.answer(peer, asked, question)
+  proof_only(identical(before, after))
+}
+
+// Nor does whether such a register exists, or its version, its count of keys or its other partners.
+pub fn unshared_register_is_hidden(
+  edit registers: Registers,
+  peer: Caller,
+  asked: Name,
+  question: Question,
+  register: Name,
+  partners: List<Caller>,
+  version: Int,
+  key_count: Size,
+) -> ProofOnly<Bool> fails nothing {
+  claim result
+
+  if partners.has(peer)
+      or (registers.headers.get(register) is some(header) and header.partners.has(peer)) {
+    return proof_only(true)
+  }
+
+  before = registers.answer(peer, asked, question)
+  registers.headers.put(register, Header { partners, version, key_count })
+  after = registers.answer(peer, asked, question)
+  proof_only(identical(before, after))
+}
