@@ -10,7 +10,7 @@ import ./matching
 import ./planner
 import ./protocol
 import ./samples
-import ./values { JoinKey, Row }
+import ./values { JoinKey, Name, Row }
 
 with scenarios
 
@@ -673,4 +673,102 @@ test "every method agrees with a plain join on any rows that run onto a second p
 ) {
   set_time_limit(120s)
   expect_plain_join(ours, theirs, batch_size, rounds, filler: page_size - room)
+}
+
+// ## What a peer can't tell
+
+// What's hidden from "trade" in one world. Its other register has ids and keys from "monuments".
+data Secrets { unmatched_record: Text, other_register: OtherName?, other_rows: Streets }
+
+type OtherName = monument | monuments_2  // The store keeps these on either side of "monuments".
+
+// With this, both worlds give their requests the same ids and their filters the same seeds.
+shared type NoChance {}
+
+NoChance is Random {
+  fn below(self, n: Int) -> Int { max(n, 0) / 2 }
+  fn bytes(self, n: Int) -> List<u8> { List.filled(n, u8(7)) }
+}
+
+fn main_without_chance() -> u8 {
+  with Random = NoChance {} { main() }
+}
+
+fn street_rows(streets: [Street]) -> List<Row> {
+  List.filled_by(streets.size, i => samples.row("m{i}", "tänav-{streets[i]}"))
+}
+
+fn add_other_register(register: Name, streets: [Street]) {
+  for message in [
+    protocol.Message.share(protocol.Share { register, partners: ["tax"] }),
+    :update(protocol.Update { register, put: street_rows(streets) }),
+    :update(protocol.Update { register, remove: ["m0"] }),
+  ] {
+    expect type_of(send("keeper", json.encode(message))) != "error"
+  }
+}
+
+// Returns every reply that "trade" gets, from a join by each method and from asking for the other
+// registers.
+fn replies_beside(secrets: Secrets, ours: [Street], theirs: [Street]) -> List<Text> {
+  keys = street_rows(theirs).map(row => row.key)
+  rows = keys.map(key => protocol.PeerRow { key, record: json.encode_raw("a cafe") })
+  var put = street_rows(ours)
+  for edit row in put {
+    if not keys.has(row.key) { row.record = json.encode_raw(secrets.unmatched_record) }
+  }
+
+  // The sample and the filters cover every key, so the unmatched rows take part in those rounds.
+  sample = Set.of(street_rows(List.filled_by(12, i => Street(i))).map(row => row.key))
+  summary = planner.Summary { rows: 30, row_bytes: 900, keys: 12, key_bytes: 96, sample }
+  begin =
+    protocol.Message.join(protocol.Join { register: "monuments", purpose: "licences", summary })
+  batch = protocol.Message.keys(protocol.KeyBatch {
+    keys: protocol.RowBatch { rows, more: false }.count_keys(),
+  })
+
+  mine = bloom.Filter.holding(keys.map(key => bloom.fingerprint(key)), 1, 7)
+  ask_filter = protocol.Message.filter(protocol.AskForFilter { hashes: 8 })
+  messages = [
+    begin,
+    batch,
+    :fetch,
+    begin,
+    ask_filter,
+    :narrow(mine),
+    ask_filter,
+    batch,
+    :fetch,
+    begin,
+    :rows(protocol.RowBatch { rows, more: false }),
+  ]
+
+  var replies = List<Text>()
+  scenarios.run(main_without_chance, settings: node_settings, () => {
+    sign_in("keeper", "heritage")
+    _ = send("keeper", share)
+    load(put)
+    if secrets.other_register is some(other) {
+      add_other_register(Name(other.name), secrets.other_rows)
+    }
+
+    sign_in("peer", "trade")
+    for message in messages { replies.push(ask(message)) }
+    expect replies.all(reply => type_of(reply) != "error")
+    for other in OtherName.all {
+      sign_in(other.name, "trade")
+      replies.push(send(other.name, join.replace("monuments", other.name)))
+    }
+  })
+
+  replies
+}
+
+test "no reply depends on an unmatched record, or on a register that isn't shared" (
+  secrets: Secrets,
+  ours: Streets,
+  theirs: Streets,
+) {
+  nothing = Secrets { unmatched_record: "", other_register: none, other_rows: [] }
+  expect replies_beside(secrets, ours, theirs) == replies_beside(nothing, ours, theirs)
 }
