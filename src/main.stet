@@ -9,10 +9,12 @@ import server/config
 import server/listener
 import server/saved_state
 import server/saved_state_disk
+import ./disclosures { DisclosureLog }
 import ./gate { Gate, LogQuota }
 import ./joining
+import ./keeper { Keeper }
 import ./matching { Matching, Release }
-import ./registers { Snapshot }
+import ./registers { Registers, Snapshot }
 import ./state { database }
 import ./talk
 import ./wire
@@ -26,6 +28,24 @@ claim before wire.send(_, reply) inside talk.handle_connection {
 }
 
 claim never uses listener.Connection.send except [wire.send]
+
+// Nothing else writes to a socket, but for a parting error and the listener's own work.
+claim never uses Net.write except [
+  wire.send,
+  talk.send_goodbye,
+  listener.serve,
+  listener.Connection.start_tls,
+  listener.Connection.read_line,
+]
+
+// Only a keeper's messages change a register or read the log, and only the gate adds to it.
+claim never uses Registers.share except [Keeper.share]
+claim never uses Registers.update except [Keeper.update]
+claim never uses DisclosureLog.excerpt except [Keeper.read_log]
+claim never uses DisclosureLog.append except [Gate.record]
+
+// Only a join reads a register's rows.
+claim never uses Registers.snapshot_for except [joining.answer_rounds]
 
 // Records are read only to make the pages of a join.
 claim never uses Snapshot.next_with except [Release.next_page]

@@ -45,6 +45,8 @@ spec fn Registers.keeps_others(self, register: Name, before: Registers) -> Bool 
 pub fn Registers.share(edit self, register: Name, partners: List<Caller>) {
   claim every peer: Caller { @is_shared_with(register, peer) == partners.has(peer) }
   claim @keeps_others(register, old self)
+  claim identical(@rows, old @rows)
+  claim @headers.row(register)?.version == ((old self).headers.row(register)?.version else 0)
 
   var header = @headers.get(register) else Header {}
   header.partners = partners
@@ -56,6 +58,12 @@ pub fn Registers.update(edit self, register: Name, remove: [RowId], put: [Row]) 
   claim @keeps_others(register, old self)
   claim every peer: Caller {
     @is_shared_with(register, peer) == (old self).is_shared_with(register, peer)
+  }
+
+  // No two states of a register's rows have the same version.
+  claim if succeeds {
+    (old self).headers.row(register)?.version == result - 1
+      and @headers.row(register)?.version == result
   }
 
   var header = @headers.get(register) else fail Refusal.no_register
@@ -96,6 +104,13 @@ pub type Snapshot {
 // A peer can't tell a register that doesn't exist from one that isn't shared with it.
 pub fn Registers.snapshot_for(self, register: Name, peer: Caller) -> Snapshot {
   claim if @is_shared_with(register, peer) { succeeds } else { fails Refusal.no_register }
+
+  // It has the register's version and rows as they are now.
+  claim if succeeds {
+    result.register == register
+      and @headers.row(register)?.version == result.version
+      and identical(result.rows.value, @rows)
+  }
 
   if not @is_shared_with(register, peer) { fail Refusal.no_register }
   header = @headers.get(register) else panic("a register that's shared has a header")

@@ -11,6 +11,7 @@ import ./joining
 import ./keeper
 import ./protocol
 import ./refusal { Refusal }
+import ./registers { Registers }
 import ./values { Caller, max_line_bytes }
 import ./wire
 
@@ -53,6 +54,13 @@ pub fn handle_connection(edit connection: listener.Connection, access: Access) {
 }
 
 fn converse(edit connection: listener.Connection, access: Access) {
+  // Every permission is tested for the caller who signed in, and for nobody else.
+  claim before keeper.authorize(who, keepers) {
+    last sign_in returned name and who == name and keepers == access.keepers
+  }
+
+  claim before Registers.snapshot_for(_, _, peer) { last sign_in returned name and peer == name }
+
   caller = sign_in(edit connection, access.tokens)
   loop {
     reply = match wire.receive(edit connection) {
@@ -71,6 +79,16 @@ fn converse(edit connection: listener.Connection, access: Access) {
 }
 
 fn sign_in(edit connection: listener.Connection, tokens: config.Tokens) -> Caller {
+  claim if succeeds {
+    last wire.receive returned message
+      and message is :hello(hello)
+      and last auth_throttle.verify_token_text(_, token, listed) returned verdict
+      and token == hello.token
+      and identical(listed, tokens)
+      and verdict is :valid(name)
+      and name == result
+  }
+
   :hello(hello) = wire.receive(edit connection, max_hello_bytes) else fail Refusal.bad_token
   match auth_throttle.verify_token_text(connection.socket, hello.token, tokens) {
     :valid(name) => {
