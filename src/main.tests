@@ -191,6 +191,43 @@ test "a join by whole rows gives the same matches, and the peer's rows aren't ke
   })
 }
 
+fn nested(depth: Size) -> Text { "[".repeat(depth) + "]".repeat(depth) }
+
+fn put_record(record: Str) -> Text {
+  `{"type":"update","register":"monuments","put":[{"id":"m9","key":"uus-9","record":`
+    + record
+    + "}]}"
+}
+
+test "a record that repeats a name, or is nested too deeply, is refused and changes nothing" {
+  with_monuments(() => {
+    expect error_for("keeper", put_record(each(`{"b":1,"b":2}`, nested(10_001)))) == "malformed"
+    expect json.parse(send("peer", join)).at("version").int() == 1
+  })
+}
+
+test "a record arrives as it was stored, even after a restart" {
+  record = each(
+    `null`,
+    `[1e400,-0.0,12345678901234567890123.10]`,
+    `{"b":1,"a":{},"c":"\u00f5 õ \ud800 \n \"}"}`,
+    nested(10_000),
+  )
+
+  with_monuments(() => {
+    expect type_of(send("keeper", put_record(record))) == "updated"
+    start([])
+
+    sign_in("later", "trade")
+    begin_join("later")
+    _ = send("later", `{"type":"keys","keys":{"uus-9":1}}`)
+    expect send("later", fetch)
+      == `{"type":"matches","matches":[{"key":"uus-9","peer_rows":1,"id":"m9","record":`
+        + record
+        + `}],"more":false}`
+  })
+}
+
 test "a canceled join releases nothing, and the next one starts afresh" {
   with_monuments(() => {
     begin_join()

@@ -30,6 +30,15 @@ test "registers don't see each other's rows" {
   expect snapshot.next_with("a", "1") is none
 }
 
+test "an update removes before it puts, its later row wins, and even an empty one is a version" {
+  var registers = registers_of([row("1", "a")])
+  expect registers.update("monuments", ["1", "9"], [row("1", "b"), row("1", "c")]) == 2
+  expect registers.update("monuments", [], []) == 3
+
+  snapshot = registers.snapshot_for("monuments", "trade")
+  expect (snapshot.row_count(), snapshot.key_count, snapshot.count_with("c")) == (1, 1, 1)
+}
+
 type Letter = a | b | c
 type Step = put(Letter, Letter) | remove(Letter)
 
@@ -51,6 +60,7 @@ test "a register's counts agree with a plain map of ids to keys" (steps: List<St
   snapshot = registers.snapshot_for("monuments", "trade")
   expect snapshot.row_count() == model.size
   expect snapshot.key_count == Set.of(model.values()).size
+  expect snapshot.fingerprints().size == snapshot.key_count
   for key in Letter.all {
     expect snapshot.count_with(key.name) == model.values().count(held => held == key)
   }
