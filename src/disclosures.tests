@@ -34,3 +34,13 @@ test "the excerpts have every entry once and in order, however small they are" {
 test "an excerpt from past the end is empty, and keeps its position" {
   expect log_of([entry(1)]).excerpt(9) == Excerpt { entries: [], next: 9, more: false }
 }
+
+// No code tries to rewrite the log, so nothing else would notice if this rule were weakened.
+test "a log extends an earlier one only if no entry was changed or removed" {
+  before = log_of([entry(1), entry(2)])
+  var added = copy before, changed = copy before, removed = copy before
+  added.append(entry(3))
+  changed.entries.put(2, entry(3))
+  removed.entries.remove(1)
+  expect added.extends(before) and not changed.extends(before) and not removed.extends(before)
+}
