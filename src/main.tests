@@ -801,11 +801,25 @@ fn replies_beside(secrets: Secrets, ours: [Street], theirs: [Street]) -> List<Te
   replies
 }
 
+fn expect_hidden(secrets: Secrets, ours: [Street], theirs: [Street]) {
+  nothing = Secrets { unmatched_record: "", other_register: none, other_rows: [] }
+  expect replies_beside(secrets, ours, theirs) == replies_beside(nothing, ours, theirs)
+}
+
+test "no reply depends on a large unmatched record, or on a register with the same keys" {
+  secrets = Secrets {
+    unmatched_record: "x".repeat(60_000),
+    other_register: each(OtherName.all),
+    other_rows: [3, 3, 2, 9, 1, 5, 11],
+  }
+
+  expect_hidden(secrets, [3, 1, 3, 10, 5, 5], [10, 3, 2, 3])
+}
+
 test "no reply depends on an unmatched record, or on a register that isn't shared" (
   secrets: Secrets,
   ours: Streets,
   theirs: Streets,
 ) {
-  nothing = Secrets { unmatched_record: "", other_register: none, other_rows: [] }
-  expect replies_beside(secrets, ours, theirs) == replies_beside(nothing, ours, theirs)
+  expect_hidden(secrets, ours, theirs)
 }
