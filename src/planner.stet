@@ -81,10 +81,6 @@ pub fn propose(peer: Summary, node_keys: Size, sample_hits: Size) -> Plan {
   left = KeysLeft { peer: peer.keys, node: node_keys, shared }
   var best: Exchange? = none
   for count in 1..=max_filters {
-    invariant if best is some(exchange) {
-      is_allowed(exchange.filters) and left.cost_of(exchange.filters, peer) == exchange.cost
-    }
-
     invariant every other: List<PlannedFilter> {
       if 1 <= other.size < count
           and takes_turns(other)

@@ -171,6 +171,8 @@ pub fn Snapshot.next_with(self, key: JoinKey, after: RowId?) -> Row? {
 
   start: (Name, RowId)? = after.map(id => (@register, id))
   walk = @rows.all_with_key(it => it.key, (@register, key)).after(start)
+
+  // The walk still has every later row. The prover sees that only once it looks inside `row`.
   spec ahead = walk.plan.rows
   prove every id: RowId {
     if @key_of(id) == key and follows(id, after) { ahead.has((@register, id)) }
