@@ -4,6 +4,7 @@
 - **Whose whole rows are exchanged?** We chose the peer's. Sending this node's would release records that match nothing. The node uses only each row's key, so the method's one gain is a round trip, and it's proposed only for a few small rows.
 - **May a partner learn that a key is in the register without holding it?** The node can't tell a key that a peer holds from one that it guessed, and a peer can test guesses against the node's filter in private. We trust a register's partners that far, and record each filter and each confirmed key. A register with guessable, sensitive keys may need more.
 - **Must the log keep a released record's contents?** It keeps the record's id and key, and the register's version. Old versions aren't kept, so a record that's removed doesn't live on in the log.
+- **Must a record that repeats a name be accepted?** One such as `{"a":1,"a":2}` is refused as malformed, in an update or among a peer's rows. We kept that, since readers disagree on what it means, and the same strict parsing refuses a batch that names a key twice.
 
 ## Rules that must always hold
 1. I get exactly the same matches whichever method I use, and a repeated key counts as often as it's repeated, on both sides.
@@ -13,6 +14,7 @@
 5. Nothing about a register's rows reaches a peer before it's in the disclosure log on disk, and the log is never rewritten.
 6. Only a register's partners can join against it, and only a keeper can change it or read the log.
 7. The method that's proposed is the one with the lowest estimated cost.
+8. Nothing that I'm told depends on the contents of a record that I didn't match, or on a register that isn't shared with me.
 
 ## Other rules
 - The log may say that a peer was told something that never arrived, since the entry is saved first.

@@ -37,18 +37,48 @@ Add `--method keys`, `bloom` or `rows` to the join, and it prints the same five 
 
 ## What's proved
 
-These take the library's store at its word.
+The proofs run from a message that has been parsed to a reply that's about to be written as JSON. They take the library's store and its check of tokens at their word. They don't promise an answer, since a round can be refused for a limit or a failed disk.
 
-- A filter that the node builds passes every key that was put in it. Every key of the register starts as a candidate, and stays one as long as the peer's filters pass it.
-- A batch confirms each of its keys that the register has, adds up their repeats, and confirms no key that it doesn't name. A page of matches has only rows whose own keys were confirmed, each with that count.
-- A request takes one snapshot of the register at most, and only if the peer is a partner. A round's log entry is saved only while it still is one.
-- No round gets an answer about the register until its entry has been saved in the log. The entry for a page lists exactly that page's ids and keys. No entry is ever changed or removed.
+**The matches**
+- The pages of a join hold exactly the snapshot's records whose keys the peer named, whether by keys or by whole rows, and whatever filters came between. So passing a filter releases nothing. Each record comes once, in order, with the sum of the peer's counts for its key, and as read from its stored text.
+- `more` is false exactly when no match is left, and every earlier page has at least one.
+- A `confirmed` reply counts the keys, records and pairs of the result so far.
+- Each of the node's filters passes every key of the register that all of the peer's filters have passed. A filter that passed everything would do that too, so that filters rule keys out is only tested.
+
+**Versions**
+- A request takes one snapshot at most, which has the register's rows and version at that moment. Its matches, its counts and its filters come from that snapshot.
+- Each update adds one to its register's version, and changes no other register and nobody's access. Sharing changes no row and no version.
+
+**The log**
+- Each reply that tells a peer about a register has an entry of its own, which is saved first. No entry is ever changed or removed.
+- The entry names the peer, its purpose, the register, and the snapshot's version, which is the one in the proposal.
+- It has the proposal's method and counts, and exactly the sampled keys that the register has; or the count that a `narrowed` reply gave; or a filter's hashes and size, and how many candidates it was made from; or exactly the batch's keys that the register has; or exactly the page's ids and keys.
+
+**Who may do what**
+- A snapshot is taken only for the caller whose token signed in, and only if it's a partner. A round's entry is saved only while it still is one.
+- Only a caller on the list of keepers can share or update a register, or read the log.
+
+**What a peer can't tell**
+- A record is read for a peer only if its key was confirmed.
+- The contents of any other record, and everything about a register that isn't shared with the peer, make no difference to what's read for it: the version, the counts of rows and keys, a key's count and its records, which keys are candidates, or a refusal to join. That covers the reads that src/privacy.stet lists. It leaves out how many candidates there are, the replies that are built from those reads, and timing.
+
+**The proposal**
 - No method has a lower estimated cost than the one that's proposed.
+- `costs.bloom` is the cost of the listed `filters` and of the keys that are expected to pass them, and `costs.keys` is that cost with no filters.
+- No plan costs less than `costs.bloom`, among those of up to four filters with 1, 2, 3, 4, 6, 8, 12 or 16 hashes, in which the sides take turns and the node goes last. It's left out only if none of those fits in messages.
+
+## What's checked at run time
+
+- The limits on each value in a message, as it's parsed, and a peer's quota, open joins and half hour.
+- That the log isn't rewritten, which is proved and also checked at each change.
 
 ## What's only tested
 
-- That all three methods give the same matches as a plain join, that the pages leave out and repeat nothing, and that each record arrives as it was stored.
-- That the rounds pass the peer's own keys and filters to the proved steps, and that the log names the right sampled and confirmed keys.
-- That a snapshot stays the same while a keeper updates the register, and that confirmed updates and log entries survive crashes and power cuts.
-- That the estimates are close to the bytes that really move.
-- Signing in, keeping others from a keeper's messages, TLS, and the limits.
+- That valid requests are answered, and that all three methods agree with a plain join over the wire, on one page or several. The peer's side of a filter round is only tested too.
+- That an update stores the rows that it was given, that a record's text arrives unchanged, and that a register's counts of rows and keys are right.
+- That there's one candidate for each key, that a filter drops the candidates that fail it, and that its bits are the ones that PROTOCOL.md describes.
+- What happens between two pages: an update, a removed partner, a cancel, a message out of turn, a failing disk or the end of the half hour.
+- That a snapshot stays the same while a keeper updates the register, that confirmed updates and log entries survive crashes and power cuts, and that a keeper can read the whole log back.
+- That a peer gets the same bytes from two nodes that differ only in unmatched records and in a register that isn't shared with it. Nothing checks how long the replies take.
+- The exact `costs.rows` and `shared_keys`, which are proved only to be within bounds, and that the estimates are close to the bytes that really move.
+- Reading the tokens and the keepers from the settings, TLS, and the limits.
