@@ -60,7 +60,7 @@ The proofs run from a message that has been parsed to a reply that's about to be
 
 **What a peer can't tell**
 - A record is read for a peer only if its key was confirmed.
-- The contents of any other record, and everything about a register that isn't shared with the peer, make no difference to what's read for it: the version, the counts of rows and keys, a key's count and its records, which keys are candidates, or a refusal to join. That covers the reads that src/privacy.stet lists. It leaves out how many candidates there are, the replies that are built from those reads, and timing.
+- The contents of any other record, and everything about a register that isn't shared with the peer, make no difference to what's read for it: the version, the counts of rows and keys, any key's count, a confirmed key's records, which keys start as candidates, or a refusal to join. That covers the reads that src/privacy.stet lists. It leaves out how many candidates there are, the replies that are built from those reads, and timing.
 
 **The proposal**
 - No method has a lower estimated cost than the one that's proposed.
@@ -80,5 +80,5 @@ The proofs run from a message that has been parsed to a reply that's about to be
 - What happens between two pages: an update, a removed partner, a cancel, a message out of turn, a failing disk or the end of the half hour.
 - That a snapshot stays the same while a keeper updates the register, that confirmed updates and log entries survive crashes and power cuts, and that a keeper can read the whole log back.
 - That a peer gets the same bytes from two nodes that differ only in unmatched records and in a register that isn't shared with it. Nothing checks how long the replies take.
-- The exact `costs.rows` and `shared_keys`, which are proved only to be within bounds, and that the estimates are close to the bytes that really move.
+- The exact `costs.rows` and `shared_keys`. It's proved only that the first covers the rows and one round trip, and that the second is between the sample's hits and either side's count of keys. Also that the estimates are close to the bytes that really move.
 - Reading the tokens and the keepers from the settings, TLS, and the limits.
