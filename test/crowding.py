@@ -1,0 +1,58 @@
+#!/usr/bin/env python3
+"""Checks that one caller can't use up what the others need, on a built node with little memory."""
+import contextlib
+import os
+import pathlib
+import subprocess
+import sys
+import tempfile
+
+sys.dont_write_bytecode = True
+sys.path.insert(0, str(pathlib.Path(__file__).resolve().parent.parent / "demo"))
+import peer
+
+PORT = int(os.environ["PORT"])
+CALLERS = "heritage", "trade", "tax"
+
+
+def connect(name):
+    return peer.Node("127.0.0.1", PORT, f"the-token-of-{name}")
+
+
+@contextlib.contextmanager
+def node_with(memory):
+    tokens = ",".join(f"{name}:the-token-of-{name}" for name in CALLERS)
+    settings = os.environ | {"NO_TLS": "1", "TOKENS": tokens, "STET_MEMORY": memory}
+    command = [os.environ["PROGRAM"], "--listen", f"127.0.0.1:{PORT}", "--keeper", "heritage"]
+    with (
+        tempfile.TemporaryDirectory(dir=".") as folder,
+        subprocess.Popen(command, cwd=folder, env=settings, stdout=subprocess.PIPE) as server,
+    ):
+        try:
+            assert b"listening" in server.stdout.readline()
+            yield
+        finally:
+            server.terminate()
+    assert server.returncode == 0, f"the node exited with {server.returncode}"
+
+
+def connect_until_busy(name):
+    held = []
+    for _ in range(500):
+        try:
+            held.append(connect(name))
+        except peer.Refused as refusal:
+            assert str(refusal).startswith("busy"), refusal
+            return held
+    raise AssertionError(f"{name} was never refused")
+
+
+def check_keeper_can_remove_a_greedy_partner():
+    with node_with("1G"):
+        connect("heritage").ask("share", register="monuments", partners=["trade"])
+        held = connect_until_busy("trade")
+        connect("heritage").ask("share", register="monuments", partners=[])
+        assert len(held) >= 8, "a peer needs a connection for each of its joins"
+
+
+check_keeper_can_remove_a_greedy_partner()
