@@ -559,6 +559,20 @@ test "a peer can have eight joins open, and a dropped connection frees one" {
   })
 }
 
+const hello_from_tax = `{"type":"hello","token":"the-token-of-tax"}`
+
+test "a caller can have sixteen connections, and closing one makes room for another" {
+  with_node(() => {
+    for i in 0..16 { sign_in("tax-{i}", "tax") }
+    expect error_for("one more", hello_from_tax) == "busy"
+    sign_in("keeper", "heritage")
+
+    close("tax-0")
+    wait(1s)
+    sign_in("another", "tax")
+  })
+}
+
 test "a peer that uses up its share of the log doesn't stop the others" {
   scenarios.run(main, settings: node_settings + ["--log-quota", "1"], () => {
     sign_in("keeper", "heritage")

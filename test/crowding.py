@@ -55,4 +55,14 @@ def check_keeper_can_remove_a_greedy_partner():
         assert len(held) >= 8, "a peer needs a connection for each of its joins"
 
 
+def check_no_caller_shuts_out_another():
+    for memory in "128M", "256M", "2G":
+        for greedy in CALLERS:
+            with node_with(memory):
+                held = connect_until_busy(greedy)
+                assert held
+                held += [connect(other) for other in CALLERS if other != greedy]
+
+
 check_keeper_can_remove_a_greedy_partner()
+check_no_caller_shuts_out_another()
