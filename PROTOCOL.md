@@ -94,7 +94,7 @@ An error is `{"type":"error","code":"…","message":"…"}`, and **closes the co
 | `too_many_rows` | Your batches name more rows than your summary did |
 | `expired` | The join has been open for over 30 minutes |
 | `over_quota` | You've used up your share of the log for the last 24 hours |
-| `busy` | You already have 8 joins open, or the node is short of room |
+| `busy` | You already have 8 joins open or your share of the connections, or the node is short of room |
 | `unavailable` | The node couldn't use its storage. A keeper's change may or may not have been saved |
 
 | Value | Limit |
@@ -106,5 +106,6 @@ An error is `{"type":"error","code":"…","message":"…"}`, and **closes the co
 | A batch, a sample or an update | 10,000 keys or rows |
 | A peer's rows in one join | 1,000,000,000 |
 | A filter | 1 byte to 2 MiB |
+| A caller's connections | 16, or half of the node's if that's fewer. The node has one for each 16 MiB of its memory |
 
 The node closes a connection that's silent for 5 minutes, or takes over 2 minutes to send one line. If it runs out of memory, it may reset one.

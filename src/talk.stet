@@ -6,6 +6,7 @@ import tls { Tls }
 import server/auth_throttle
 import server/config
 import server/listener
+import server/slots
 import ./gate { LogQuota }
 import ./joining
 import ./keeper
@@ -16,6 +17,7 @@ import ./values { Caller, max_line_bytes }
 import ./wire
 
 const max_hello_bytes = 1_024  // A stranger can't make the node hold a long line.
+const max_connections_per_caller = 16
 
 pub const options: listener.Options = listener.Options {
   idle_timeout: 5m,
@@ -62,6 +64,18 @@ fn converse(edit connection: listener.Connection, access: Access) {
   claim before Registers.snapshot_for(_, _, peer) { last sign_in returned name and peer == name }
 
   caller = sign_in(edit connection, access.tokens)
+  slots.try_run(caller_limit(), caller, () => answer_messages(edit connection, caller, access))
+    else fail Refusal.busy
+}
+
+// The listener never evicts a client that has signed in, so one caller mustn't be able to fill it.
+fn caller_limit() -> slots.Limit {
+  half = options.effective_max_connections().ceil_div(2)
+  slots.Limit { name: "connections", max_per_key: min(max_connections_per_caller, half) }
+}
+
+fn answer_messages(edit connection: listener.Connection, caller: Caller, access: Access) {
+  wire.send(edit connection, :welcome(protocol.Welcome { name: caller }))
   loop {
     reply = match wire.receive(edit connection) {
       :share(share) => keeper.authorize(caller, access.keepers).share(share)
@@ -91,10 +105,7 @@ fn sign_in(edit connection: listener.Connection, tokens: config.Tokens) -> Calle
 
   :hello(hello) = wire.receive(edit connection, max_hello_bytes) else fail Refusal.bad_token
   match auth_throttle.verify_token_text(connection.socket, hello.token, tokens) {
-    :valid(name) => {
-      wire.send(edit connection, :welcome(protocol.Welcome { name }))
-      name
-    }
+    :valid(name) => name
     :invalid => fail Refusal.bad_token
     :try_later => fail Refusal.busy
   }
