@@ -547,6 +547,37 @@ test "a request can't hold an old version for over half an hour" {
   })
 }
 
+// Takes a join on "peer" to about 20 seconds before its half hour, with a page of 1 MiB to fetch.
+fn near_the_half_hour(scene: fn()) {
+  with_monuments(() => {
+    record = json.encode_raw("x".repeat(65_000))
+    load(List.filled_by(20, i => Row { id: "p{i}", key: "aia-5", record }))
+    begin_join()
+    _ = send("peer", long_key)
+    for _ in 0..7 {
+      wait(254s, jumps: 2)
+      expect type_of(send("peer", passes_everything)) == "narrowed"
+    }
+
+    scene()
+  })
+}
+
+// A join holds its snapshot for as long as it counts as one of the peer's eight.
+fn expect_no_open_join() {
+  for i in 0..8 {
+    sign_in("peer-{i}", "trade")
+    begin_join("peer-{i}")
+  }
+}
+
+test "a join ends at its half hour even if the peer says nothing more" {
+  near_the_half_hour(() => {
+    wait(4m, jumps: 2)
+    expect_no_open_join()
+  })
+}
+
 test "a peer can have eight joins open, and a dropped connection frees one" {
   with_monuments(() => {
     for i in 0..9 { sign_in("peer-{i}", "trade") }
