@@ -578,6 +578,31 @@ test "a join ends at its half hour even if the peer says nothing more" {
   })
 }
 
+type Stall = silence | half_a_line | unread_page
+
+test "however a peer stalls, its join ends at the half hour, and no error follows half a page" {
+  stall = each(Stall.all)
+  near_the_half_hour(() => {
+    sent: Text = match stall {
+      :silence => ""
+      :half_a_line => fetch
+      :unread_page => "{fetch}\n"
+    }
+
+    _ = write_bytes("peer", sent, 0s)
+    wait(25s)
+    expect_no_open_join()
+
+    reply = write_bytes("peer", "", 10s)
+    expect reply.is_closed()
+    if stall == :unread_page {
+      expect not reply.bytes().has('\n')
+    } else {
+      expect reply.bytes().utf8_lossy() == protocol.refused(:expired).line()
+    }
+  })
+}
+
 test "a peer can have eight joins open, and a dropped connection frees one" {
   with_monuments(() => {
     for i in 0..9 { sign_in("peer-{i}", "trade") }
