@@ -8,23 +8,17 @@ import ./disclosures { Disclosure, Entry, Request }
 import ./refusal { Refusal }
 import ./state { database }
 
-// An open request keeps replaced rows in memory, and can still release them.
-const request_lifetime = 30m
-
 // How many megabytes one peer may add to the log in a day, so that it can't soon fill the disk.
 pub type LogQuota = Int where 1 <= it <= 1_000_000
 
-pub type Gate { pub readonly request: Request, quota: LogQuota, deadline: MonotonicTime }
+pub type Gate { pub readonly request: Request, quota: LogQuota }
 
-pub fn Gate.new(take request: Request, quota: LogQuota) -> Gate {
-  Gate { request, quota, deadline: Clock.monotonic() + request_lifetime }
-}
+pub fn Gate.new(take request: Request, quota: LogQuota) -> Gate { Gate { request, quota } }
 
 // Returns once the entry is on disk.
 pub fn Gate.record(self, disclosed: Disclosure) {
   claim if succeeds { saved_state.Database.change returned _ }
 
-  if Clock.monotonic() > @deadline { fail Refusal.expired }
   @spend_quota(disclosed)
 
   request = @request

@@ -11,6 +11,7 @@ import ./bloom
 import ./candidates { Candidates }
 import ./disclosures { ReleasedRow, Request }
 import ./gate { Gate, LogQuota }
+import ./lifetime
 import ./matching { Batch, Matching, is_in_order, lists }
 import ./planner
 import ./protocol { Reply }
@@ -24,8 +25,9 @@ const joins_per_peer = slots.Limit { name: "open joins", max_per_key: 8 }
 
 // Returns once the last match has been sent, or the peer has canceled.
 pub fn run(edit connection: Connection, peer: Caller, join: protocol.Join, quota: LogQuota) {
-  slots.try_run(joins_per_peer, peer, () => answer_rounds(edit connection, peer, join, quota))
-    else fail Refusal.busy
+  slots.try_run(joins_per_peer, peer, () => {
+    lifetime.limit(() => answer_rounds(edit connection, peer, join, quota))
+  }) else fail Refusal.busy
 }
 
 fn answer_rounds(edit connection: Connection, peer: Caller, join: protocol.Join, quota: LogQuota) {

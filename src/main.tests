@@ -603,6 +603,20 @@ test "however a peer stalls, its join ends at the half hour, and no error follow
   })
 }
 
+test "a fetch that was sent ahead isn't answered after the half hour" {
+  near_the_half_hour(() => {
+    set_disk_fault(:slow(25s))  // The time runs out while the first page's entry is being saved.
+    reply = write_bytes("peer", "{fetch}\n{fetch}\n", 2m)
+    lines = reply.bytes().utf8_lossy()
+    expect lines.lines().map(line => type_of(line)) == ["matches", "error"]
+    expect lines.ends_with(protocol.refused(:expired).line())
+
+    set_disk_fault(:ok)
+    sign_in("auditor", "heritage")
+    expect logged_pages("auditor") == [17]
+  })
+}
+
 test "a peer can have eight joins open, and a dropped connection frees one" {
   with_monuments(() => {
     for i in 0..9 { sign_in("peer-{i}", "trade") }
