@@ -3,6 +3,7 @@
 import contextlib
 import os
 import pathlib
+import random
 import subprocess
 import sys
 import tempfile
@@ -64,5 +65,32 @@ def check_no_caller_shuts_out_another():
                 held += [connect(other) for other in CALLERS if other != greedy]
 
 
+def rows_with(numbers, letter, record_size):
+    return [{"id": f"m{n}", "key": str(n), "record": letter * record_size} for n in numbers]
+
+
+OUR_ROWS = [{"key": "0", "record": "a business"}]
+
+
+def begin_join(name, register):
+    node = connect(name)
+    node.propose(register, "licences", OUR_ROWS)
+    return node
+
+
+def check_updates_get_past_open_joins():
+    """Each update touches most of the table's pages, so each join keeps a copy of its own."""
+    with node_with("256M"):
+        keeper = connect("heritage")
+        keeper.load("monuments", ["trade"], rows_with(range(100_000), "a", 300))
+        held = []
+        for letter in "bcdefghi":
+            held.append(begin_join("trade", "monuments"))
+            changed = rows_with(random.sample(range(100_000), 10_000), letter, 300)
+            keeper.ask("update", register="monuments", put=changed)
+
+
+random.seed(1)
 check_keeper_can_remove_a_greedy_partner()
 check_no_caller_shuts_out_another()
+check_updates_get_past_open_joins()
