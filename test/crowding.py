@@ -90,7 +90,42 @@ def check_updates_get_past_open_joins():
             keeper.ask("update", register="monuments", put=changed)
 
 
+def outcome_of(join):
+    try:
+        return [match["record"] for match in join.matches(OUR_ROWS, "keys")]
+    except peer.Refused as refusal:
+        return str(refusal).split(":")[0]
+
+
+def joins_through_updates(memory):
+    """Opens a join before each update, and returns which of them could still finish."""
+    with node_with(memory):
+        keeper = connect("heritage")
+        keeper.load("monuments", ["trade", "tax"], rows_with([0], "a", 500))
+        keeper.load("land", ["tax"], rows_with(range(0, 240_000, 3), "a", 500))
+        joins = []
+        for turn in range(15):
+            joins.append(begin_join(*[("tax", "land"), ("trade", "monuments")][turn % 2]))
+            numbers = random.sample(range(3, 240_000, 3), 10_000)
+            keeper.ask("update", register="land", **[
+                {"remove": [f"m{n}" for n in numbers]},
+                {"put": rows_with(numbers, "b", 300)},
+                {"put": rows_with([n + 1 for n in numbers], "c", 1)},
+            ][turn % 3])
+
+        assert outcome_of(begin_join("trade", "monuments")) == ["a" * 500]
+        outcomes = [outcome_of(join) for join in joins]
+        assert all(outcome in (["a" * 500], "busy") for outcome in outcomes), outcomes
+        return [outcome != "busy" for outcome in outcomes]
+
+
+def check_joins_give_way_only_if_memory_is_short():
+    assert not joins_through_updates("256M")[0]
+    assert all(joins_through_updates("2G"))
+
+
 random.seed(1)
 check_keeper_can_remove_a_greedy_partner()
 check_no_caller_shuts_out_another()
 check_updates_get_past_open_joins()
+check_joins_give_way_only_if_memory_is_short()
