@@ -94,7 +94,7 @@ An error is `{"type":"error","code":"…","message":"…"}`, and **closes the co
 | `too_many_rows` | Your batches name more rows than your summary did |
 | `expired` | The join has been open for 30 minutes. This is sent at once, even between messages, and a reply that's under way is cut off instead |
 | `over_quota` | You've used up your share of the log for the last 24 hours |
-| `busy` | You already have 8 joins open or your share of the connections, or the node is short of room |
+| `busy` | You already have 8 joins open or your share of the connections, or the node is short of room. If an update leaves it short, every open join is ended in the same way as for `expired` |
 | `unavailable` | The node couldn't use its storage. A keeper's change may or may not have been saved |
 
 | Value | Limit |

@@ -34,6 +34,9 @@ Add `--method keys`, `bloom` or `rows` to the join, and it prints the same five 
 | `TLS_CERT`, `TLS_KEY` | The files of the node's certificate and key, which are required unless `NO_TLS=1` |
 | `--data DIR` | The folder for the registers and the log. The default is `data` |
 | `--log-quota MB` | How much one peer may add to the log in 24 hours. The default is 2,000 |
+| `STET_MEMORY` | The node's memory limit, such as `2G`. The default is the container's or the machine's |
+
+Give the node at least 1 GB, and three times what its registers take. An open join holds about 50 bytes for each key that it has confirmed, and keeps the old version of whatever is updated. If an update takes the registers and those old versions to within 64 MB of 70% of the limit, the node ends every open join with `busy`.
 
 ## What's proved
 

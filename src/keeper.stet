@@ -1,6 +1,7 @@
 // What only a keeper may do.
 import server/rules
 import server/store
+import ./lifetime
 import ./protocol { Reply }
 import ./refusal { Refusal }
 import ./state { database }
@@ -28,6 +29,7 @@ pub fn Keeper.update(self, update: protocol.Update) -> Reply {
     rules.no_caller(),
     (state, _) => state.registers.update(update.register, update.remove, update.put),
   )
+  lifetime.note_update()
   :updated(protocol.Updated { version })
 }
 

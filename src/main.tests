@@ -228,6 +228,18 @@ test "a record arrives as it was stored, even after a restart" {
   })
 }
 
+test "a shutdown doesn't wait for an open join, and isn't taken for a limit on it" {
+  with_monuments(() => {
+    begin_join()
+    since = checkpoint()
+    send_sigterm()
+    expect since.exit_codes() == [0] and checkpoint().at - since.at < 1000
+
+    reply = write_bytes("peer", "", 1s)
+    expect reply.is_closed() and reply.bytes().is_empty()
+  })
+}
+
 test "a canceled join releases nothing, and the next one starts afresh" {
   with_monuments(() => {
     begin_join()

@@ -93,7 +93,7 @@ fn has_key(rows: RowTable, register: Name, key: JoinKey) -> Bool {
 // ## Snapshots
 
 // One version of one register, which no method changes. Its table shares memory with the live one,
-// so it costs only the rows that have been replaced since.
+// but it keeps each page of rows that has been edited since, in any register.
 pub type Snapshot {
   pub readonly register: Name,
   pub readonly version: Int,
