@@ -103,6 +103,33 @@ def check_largest_messages():
         expect_refusal(code, connect("heritage"), "update", register="wide", **change)
 
 
+def check_time_hides_record_sizes():
+    """Each round's best time of many is compared, since a busy machine only adds to it."""
+    sizes = {"small": 1, "large": 65_000}
+    for register, size in sizes.items():
+        rows = [{"id": str(n), "key": str(n), "record": "x" * size} for n in range(1_000)]
+        connect("heritage").load(register, ["trade"], rows)
+
+    node = connect("trade")
+    summary = {"rows": 1_000, "row_bytes": 10**5, "keys": 1_000, "key_bytes": 3_000}
+    summary["sample"] = [str(n) for n in range(1_000)]
+    times = collections.defaultdict(list)
+    for register in list(sizes) * 100:
+        rounds = {
+            "join": {"register": register, "purpose": "timing", "summary": summary},
+            "filter": {"hashes": 1},
+            "fetch": {},
+        }
+        for kind, fields in rounds.items():
+            started = time.monotonic()
+            node.ask(kind, **fields)
+            times[kind, register].append(time.monotonic() - started)
+
+    for kind in rounds:
+        ratio = min(times[kind, "large"]) / min(times[kind, "small"])
+        assert ratio < 3, f"large unmatched records make a {kind} {ratio:.1f} times as slow"
+
+
 def main():
     random.seed(1)  # The estimates depend on which keys are sampled.
     settings = {"NO_TLS": "1", "TOKENS": "heritage:the-token-of-heritage,trade:the-token-of-trade"}
@@ -110,7 +137,7 @@ def main():
     with subprocess.Popen(command, env=os.environ | settings, stdout=subprocess.PIPE) as server:
         try:
             assert b"listening" in server.stdout.readline()
-            for check in check_methods, check_largest_messages:
+            for check in check_methods, check_largest_messages, check_time_hides_record_sizes:
                 started = time.monotonic()
                 check()
                 print(f"{check.__name__} took {time.monotonic() - started:.1f} s")
