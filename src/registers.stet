@@ -211,7 +211,8 @@ pub fn Snapshot.fingerprints(self) -> List<bloom.Fingerprint> {
       }
     }
 
-    key = row.value().key
+    // Copying the row would let a peer tell how large the records are by timing this scan.
+    key = row.read(stored => stored.key)
     if previous == key { continue }
     found.push(bloom.fingerprint(key))
     previous = key
