@@ -41,5 +41,12 @@ done
 releases=$(as heritage log | grep -c '"type":"records"')
 [ "$releases" = 3 ] || { echo "the log has $releases releases"; exit 1; }
 
+# No register has a key that's empty, missing or too long, so these rows add no pair.
+printf '%s\n' "Rändkaupmees," "Veebipood" "Pikk nimi,$(printf '%0257d' 0)" |
+  cat "$demo/licences.csv" - > odd.csv
+for method in keys bloom rows; do
+  as trade join monuments odd.csv --key building --purpose test --method $method | diff expected -
+done
+
 kill "$pid"
 wait "$pid" || { echo "the node didn't exit cleanly on SIGTERM"; exit 1; }
