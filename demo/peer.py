@@ -15,6 +15,7 @@ import sys
 MAX_BATCH = 10_000
 MAX_BATCH_BYTES = 4_000_000
 MAX_FILTER_BYTES = 2 << 20
+MAX_KEY_BYTES = 256
 MASK = 2**64 - 1
 
 
@@ -173,6 +174,8 @@ def run(options):
         yield node.load(options.register, options.partners, rows)
         return
 
+    # No register has a key that's empty or too long, and the node refuses a message with one.
+    rows = [row for row in rows if row["key"] and len(row["key"].encode()) <= MAX_KEY_BYTES]
     ours = collections.defaultdict(list)
     for row in rows:
         ours[row["key"]].append(row["record"])
