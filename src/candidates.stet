@@ -15,6 +15,10 @@ pub spec fn Candidates.has(self, key: JoinKey) -> Bool { @left.has(bloom.fingerp
 pub fn Candidates.count(self) -> Size { @left.size }
 
 pub fn Candidates.narrowed(self, filter: Filter) -> Candidates {
+  claim every key: JoinKey {
+    result.has(key) == (@has(key) and filter.passes(bloom.fingerprint(key)))
+  }
+
   Candidates { left: @left.filter(key => filter.passes(key)) }
 }
 

@@ -1,9 +1,11 @@
 // What only a keeper may do.
 import server/rules
+import server/saved_state
 import server/store
 import ./lifetime
 import ./protocol { Reply }
 import ./refusal { Refusal }
+import ./registers { Registers }
 import ./state { database }
 import ./values { Caller }
 
@@ -17,18 +19,31 @@ pub fn authorize(caller: Caller, keepers: [Caller]) -> Keeper {
 }
 
 pub fn Keeper.share(self, share: protocol.Share) -> Reply {
-  database.change(
-    rules.no_caller(),
-    (state, _) => state.registers.share(share.register, share.partners),
-  )
+  claim if succeeds { saved_state.Database.change returned _ }
+
+  database.change(rules.no_caller(), (state, _) => {
+    claim every peer: Caller {
+      state.registers.is_shared_with(share.register, peer) == share.partners.has(peer)
+    }
+
+    state.registers.share(share.register, share.partners)
+  })
+
   :shared
 }
 
 pub fn Keeper.update(self, update: protocol.Update) -> Reply {
-  version = database.change(
-    rules.no_caller(),
-    (state, _) => state.registers.update(update.register, update.remove, update.put),
-  )
+  claim if succeeds { saved_state.Database.change returned _ }
+
+  version = database.change(rules.no_caller(), (state, _) => {
+    claim Registers.update.calls.size == 1
+    claim before Registers.update(_, register, remove, put) {
+      register == update.register and remove == update.remove and identical(put, update.put[..])
+    }
+
+    state.registers.update(update.register, update.remove, update.put)
+  })
+
   lifetime.note_update()
   :updated(protocol.Updated { version })
 }

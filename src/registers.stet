@@ -66,6 +66,23 @@ pub fn Registers.update(edit self, register: Name, remove: [RowId], put: [Row]) 
       and @headers.row(register)?.version == result
   }
 
+  // Each row that's put is stored as it was given, unless a later one has its id.
+  claim if succeeds {
+    every i, row in put {
+      @stores(register, row) or any later in i + 1..put.size { put[later].id == row.id }
+    }
+  }
+
+  // Any other row is gone if it was removed, and is otherwise as it was.
+  claim if succeeds {
+    every id: RowId {
+      if every row in put { row.id != id } {
+        @rows.row((register, id))
+          == if remove.has(id) { none } else { (old @rows).row((register, id)) }
+      }
+    }
+  }
+
   var header = @headers.get(register) else fail Refusal.no_register
   for id in remove { @remove_row(register, edit header, id) }
 
@@ -78,6 +95,12 @@ pub fn Registers.update(edit self, register: Name, remove: [RowId], put: [Row]) 
   header.version += 1
   @headers.put(register, header)
   header.version
+}
+
+spec fn Registers.stores(self, register: Name, row: Row) -> Bool {
+  @rows.row((register, row.id)) is some(stored)
+    and stored.key == row.key
+    and stored.record == row.record.text()
 }
 
 fn Registers.remove_row(edit self, register: Name, edit header: Header, id: RowId) {
@@ -105,10 +128,11 @@ pub type Snapshot {
 pub fn Registers.snapshot_for(self, register: Name, peer: Caller) -> Snapshot {
   claim if @is_shared_with(register, peer) { succeeds } else { fails Refusal.no_register }
 
-  // It has the register's version and rows as they are now.
+  // It has the register's version, count of keys and rows as they are now.
   claim if succeeds {
     result.register == register
       and @headers.row(register)?.version == result.version
+      and @headers.row(register)?.key_count == result.key_count
       and identical(result.rows.value, @rows)
   }
 
