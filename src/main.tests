@@ -524,6 +524,19 @@ test "what can't be logged isn't sent" {
   })
 }
 
+test "an update that a full disk refused is never seen, and the node carries on once there's room" {
+  with_monuments(() => {
+    set_disk_fault(:full)
+    expect error_for("keeper", update([("m5", "uus-9")], remove: ["m1"])) == "unavailable"
+    set_disk_fault(:ok)
+    wait(1m)
+
+    expect json.parse(send("peer", join)).at("version").int() == 1
+    _ = send("peer", two_keys)
+    expect matches_in(send("peer", fetch)) == ["pikk-1/m1 x 3", "pikk-1/m2 x 3"]
+  })
+}
+
 test "whatever fails, what a peer received is in the log, and a confirmed update is kept" {
   with_monuments(() => {
     begin_join()
