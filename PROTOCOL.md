@@ -101,7 +101,7 @@ An error is `{"type":"error","code":"…","message":"…"}`, and **closes the co
 |-|-|
 | A register's name | 1 to 64 of `a-z`, `0-9`, `-` and `_` |
 | A key or a row's id | 1 to 256 bytes |
-| A record | Any JSON, up to 64 KiB and 10,000 levels deep, in which no object repeats a name |
+| A record | Any JSON, up to 64 KiB and 10,000 levels deep, in which no object repeats a name. Whitespace between its values is dropped |
 | A purpose | Up to 512 bytes, and not blank |
 | A batch, a sample or an update | 10,000 keys or rows |
 | A peer's rows in one join | 1,000,000,000 |

@@ -49,8 +49,9 @@ The proofs run from a message that has been parsed to a reply that's about to be
 - Each of the node's filters passes every key of the register that all of the peer's filters have passed. A filter that passed everything would do that too, so that filters rule keys out is only tested.
 
 **Versions**
-- A request takes one snapshot at most, which has the register's rows and version at that moment. Its matches, its counts and its filters come from that snapshot.
+- A request takes one snapshot at most, which has the register's rows, version and stored count of keys at that moment. Its matches, its counts and its filters come from that snapshot.
 - Each update adds one to its register's version, and changes no other register and nobody's access. Sharing changes no row and no version.
+- An update stores each row of the keeper's message, the later one winning if an id comes twice. It removes the other rows that it names, and leaves the rest as they were.
 
 **The log**
 - Each reply that tells a peer about a register has an entry of its own, which is saved first. No entry is ever changed or removed.
@@ -60,9 +61,10 @@ The proofs run from a message that has been parsed to a reply that's about to be
 **Who may do what**
 - A snapshot is taken only for the caller whose token signed in, and only if it's a partner. A round's entry is saved only while it still is one.
 - Only a caller on the list of keepers can share or update a register, or read the log.
+- After a `share`, a register's partners are exactly those in the message.
 
 **What a peer can't tell**
-- A record is read for a peer only if its key was confirmed.
+- A record is looked up for a peer only if its key was confirmed. The scan for a join's first filter visits every row, for its key.
 - The contents of any other record, and everything about a register that isn't shared with the peer, make no difference to what's read for it: the version, the counts of rows and keys, any key's count, a confirmed key's records, which keys start as candidates, or a refusal to join. That covers the reads that src/privacy.stet lists. It leaves out how many candidates there are, the replies that are built from those reads, and timing.
 
 **The proposal**
@@ -72,16 +74,17 @@ The proofs run from a message that has been parsed to a reply that's about to be
 
 ## What's checked at run time
 
-- The limits on each value in a message, as it's parsed, and a peer's quota, open joins and half hour.
+- The limits on each value in a message, as it's parsed, and a peer's quota, connections, open joins and half hour.
 - That the log isn't rewritten, which is proved and also checked at each change.
 
 ## What's only tested
 
 - That valid requests are answered, and that all three methods agree with a plain join over the wire, on one page or several. The peer's side of a filter round is only tested too.
-- That an update stores the rows that it was given, that a record's text arrives unchanged, and that a register's counts of rows and keys are right.
-- That there's one candidate for each key, that a filter drops the candidates that fail it, and that its bits are the ones that PROTOCOL.md describes.
+- That a record's text arrives unchanged, apart from the whitespace between its values, that an `updated` reply has the new version, and that a register's counts of rows and keys are right.
+- That there's one candidate for each key, that each round drops the candidates that fail the peer's filter, and that a filter's bits are the ones that PROTOCOL.md describes.
 - What happens between two pages: an update, a removed partner, a cancel, a message out of turn, a failing disk or the end of the half hour.
 - That a snapshot stays the same while a keeper updates the register, that confirmed updates and log entries survive crashes and power cuts, and that a keeper can read the whole log back.
-- That a peer gets the same bytes from two nodes that differ only in unmatched records and in a register that isn't shared with it. Nothing checks how long the replies take.
+- That a peer gets the same bytes from two nodes that differ only in unmatched records and in a register that isn't shared with it. Of timing, it's only tested that the largest records don't make a round three times as slow.
 - The exact `costs.rows` and `shared_keys`. It's proved only that the first covers the rows and one round trip, and that the second is between the sample's hits and either side's count of keys. Also that the estimates are close to the bytes that really move.
+- That no one caller can take every connection, and that updates get through when open joins hold old versions in a node with little memory.
 - Reading the tokens and the keepers from the settings, TLS, and the limits.
