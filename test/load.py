@@ -1,7 +1,11 @@
 #!/usr/bin/env python3
 """Checks that the demo changes nothing on the built node when it can't load a file."""
+import csv
+import io
+import json
 import os
 import pathlib
+import random
 import subprocess
 import sys
 
@@ -68,7 +72,84 @@ def check_a_bad_last_row():
         expect_refused(good + last + b"\n", 10_002, fault)
 
 
+def text_of(size):
+    """Returns text that has this many bytes in UTF-8."""
+    letter = random.choice("xõ€𝄞")
+    count, rest = divmod(size, len(letter.encode()))
+    return letter * count + "x" * rest
+
+
+def csv_text(fields, ending="\r\n"):
+    text = io.StringIO()
+    csv.writer(text).writerow(fields)
+    return text.getvalue().removesuffix("\r\n") + ending
+
+
+def json_bytes(value):
+    text = json.dumps(value, ensure_ascii=False, separators=(",", ":"))
+    return text.encode(errors="surrogateescape")
+
+
+def row_of(header, fields):
+    [record] = csv.DictReader([csv_text(header), csv_text(fields)])
+    return {"id": record["id"], "key": record["building"], "record": record}
+
+
+def draw_fields(header, number):
+    """Returns a row's fields, with one part at or near a limit, and the name of that part."""
+    id, key = f"m{number}", str(number)
+    odd = random.choice(["", " ", '"\0\\,', "a\nb\r\nc", "\1" * 256, text_of(256), text_of(257)])
+    room = 65_536 - len(json_bytes(row_of(header, [id, key, ""])["record"]))
+    size = room + random.choice([0, 0, 1, 100_000])
+    return random.choice([
+        ([odd, key, "ait"], "the id"),
+        ([id, odd, "ait"], "the key"),
+        ([id, key][:random.choice([1, 2])], "the key"),
+        ([id, key, random.choice([odd, "a\n\nb", "\x7f\u2028\uffff", "\udcf5"])], "the record"),
+        ([id, key, random.choice([text_of(size), "\1" * 99 + text_of(size - 594)])], "the record"),
+        ([id, key, "ait", "more fields", "than the header"], "the record"),
+    ])
+
+
+def node_accepts(row):
+    node = connect("heritage")
+    node.ask("share", register="trials", partners=[])
+    node.stream.write(json_bytes({"type": "update", "register": "trials", "put": [row]}) + b"\n")
+    node.stream.flush()
+    reply = json.loads(node.stream.readline())
+    assert reply["type"] == "updated" or reply["code"] == "malformed", reply
+    return reply["type"] == "updated"
+
+
+def check_a_drawn_file(register):
+    """A file is loaded whole if the node accepts each of its rows, and otherwise not at all."""
+    header = ["id", "building", random.choice(["name", "null"])]
+    ending = random.choice(["\n", "\r\n"])
+    text = random.choice(["", "\ufeff"]) + csv_text(header, ending)
+    rows, faults = [], []
+    for number in range(random.randint(1, 4)):
+        text += ending * random.choice([0, 0, 2])
+        fields, part = draw_fields(header, number)
+        rows.append(row_of(header, fields))
+        if not node_accepts(rows[-1]):
+            faults.append((text.count("\n") + 1, part))
+        text += csv_text(fields, ending)
+
+    contents = text.encode(errors="surrogateescape")
+    if faults:
+        return expect_refused(contents, *faults[0])
+
+    run = load(register, contents, "--partners", "tax")
+    assert run.returncode == 0, run.stderr
+    node = connect("tax")
+    assert node.propose(register, "test", rows)["version"] == 1
+    found = {match["id"]: match["record"] for match in node.matches(rows, "keys")}
+    assert found == json.loads(json_bytes({row["id"]: row["record"] for row in rows}))
+
+
 def main():
+    random.seed(1)
+    csv.field_size_limit(sys.maxsize)
     tokens = ",".join(f"{name}:the-token-of-{name}" for name in CALLERS)
     settings = os.environ | {"NO_TLS": "1", "TOKENS": tokens}
     command = [os.environ["PROGRAM"], "--listen", f"127.0.0.1:{PORT}", "--keeper", "heritage"]
@@ -78,6 +159,8 @@ def main():
             monuments = (DEMO / "monuments.csv").read_bytes()
             load("monuments", monuments, "--partners", "trade").check_returncode()
             check_a_bad_last_row()
+            for number in range(120):
+                check_a_drawn_file(f"drawn-{number}")
         finally:
             server.terminate()
 
