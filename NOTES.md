@@ -17,6 +17,7 @@
 6. Only a register's partners can join against it, and only a keeper can change it or read the log.
 7. The method that's proposed is the one with the lowest estimated cost.
 8. Nothing that I'm told depends on the contents of a record that I didn't match, or on a register that isn't shared with me.
+9. A file that can't be loaded because of what it holds changes nothing on the node.
 
 ## Other rules
 - The log may say that a peer was told something that never arrived, since the entry is saved first.

@@ -24,6 +24,8 @@ In another terminal, load a register, join against it, and read the log:
 
 Add `--method keys`, `bloom` or `rows` to the join, and it prints the same five pairs.
 
+`load` checks the whole file first. If the node would refuse any row, it changes nothing, says on which line the first such row begins and what's wrong with it, and exits with 1.
+
 ## Settings
 
 | Setting | Meaning |
@@ -87,4 +89,5 @@ The proofs run from a message that has been parsed to a reply that's about to be
 - That a peer gets the same bytes from two nodes that differ only in unmatched records and in a register that isn't shared with it. Of timing, it's only tested that the largest records don't make a round three times as slow.
 - The exact `costs.rows` and `shared_keys`. It's proved only that the first covers the rows and one round trip, and that the second is between the sample's hits and either side's count of keys. Also that the estimates are close to the bytes that really move.
 - That no one caller can take every connection, and that updates get through when open joins hold old versions in a node with little memory.
+- That the demo loads a file only if the node accepts each of its rows, and otherwise changes nothing.
 - Reading the tokens and the keepers from the settings, TLS, and the limits.

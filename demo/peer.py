@@ -15,7 +15,8 @@ import sys
 MAX_BATCH = 10_000
 MAX_BATCH_BYTES = 4_000_000
 MAX_FILTER_BYTES = 2 << 20
-MAX_KEY_BYTES = 256
+MAX_KEY_BYTES = 256  # An id has the same limit.
+MAX_RECORD_BYTES = 65_536
 MASK = 2**64 - 1
 
 
@@ -140,6 +141,53 @@ class Node:
             yield from excerpt["entries"]
 
 
+def numbered_records(lines):
+    """Yields each record of a CSV file, after the number of the line on which it begins."""
+    reader = csv.DictReader(lines)
+    if reader.fieldnames is None:
+        return
+    start = reader.line_num
+    for record in reader:
+        while not lines[start].strip("\r\n"):  # The reader skips empty lines.
+            start += 1
+        yield start + 1, record
+        start = reader.line_num
+
+
+def fault_in(record, id_column, key_column):
+    """Says why the node would refuse this row, or returns None if it wouldn't."""
+    try:
+        record_size = len(encode(record))
+    except UnicodeEncodeError:
+        return "the record isn't UTF-8, in this row or in the header"
+    for part, column in ("id", id_column), ("key", key_column):
+        if column not in record:
+            return f"the {part} is missing, since the header has no column {column!r}"
+        if not record[column]:
+            return f"the {part} is blank"
+        if (size := len(record[column].encode())) > MAX_KEY_BYTES:
+            return f"the {part} has {size} bytes, and the limit is {MAX_KEY_BYTES}"
+    if record_size > MAX_RECORD_BYTES:
+        return f"the record has {record_size} bytes as JSON, and the limit is {MAX_RECORD_BYTES}"
+    if None in record and "null" in record:
+        return "the record repeats the name 'null', which is given to fields beyond the header's"
+    return None
+
+
+def rows_to_load(path, id_column, key_column):
+    """Checks the whole file first, since a load is several messages and none can be taken back."""
+    # A field that's too long or isn't UTF-8 is let through here, to be reported with its line.
+    csv.field_size_limit(2**31 - 1)
+    with open(path, encoding="utf-8-sig", errors="surrogateescape", newline="") as file:
+        lines = file.readlines()
+    rows = []
+    for line, record in numbered_records(lines):
+        if fault := fault_in(record, id_column, key_column):
+            raise Refused(f"{path}, line {line}: {fault}. Nothing was changed.")
+        rows.append({"id": record[id_column], "key": record[key_column], "record": record})
+    return rows
+
+
 def parse_arguments():
     parser = argparse.ArgumentParser(description=__doc__)
     parser.add_argument("--host", default="127.0.0.1")
@@ -167,12 +215,13 @@ def run(options):
         yield from node.log()
         return
 
-    with open(options.file, encoding="utf-8-sig", newline="") as file:
-        rows = [{"key": record[options.key], "record": record} for record in csv.DictReader(file)]
     if options.command == "load":
-        rows = [{"id": row["record"][options.id], **row} for row in rows]
+        rows = rows_to_load(options.file, options.id, options.key)
         yield node.load(options.register, options.partners, rows)
         return
+
+    with open(options.file, encoding="utf-8-sig", newline="") as file:
+        rows = [{"key": record[options.key], "record": record} for record in csv.DictReader(file)]
 
     # No register has a key that's empty or too long, and the node refuses a message with one.
     rows = [row for row in rows if row["key"] and len(row["key"].encode()) <= MAX_KEY_BYTES]

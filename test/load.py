@@ -72,6 +72,12 @@ def check_a_bad_last_row():
         expect_refused(good + last + b"\n", 10_002, fault)
 
 
+def check_a_bad_header():
+    expect_refused(b"id,house\nm1,1\n", 2, "the key is missing")
+    expect_refused(b"code,building\nm1,1\n", 2, "the id is missing")
+    expect_refused(b"id,building,t\xe4nav\nm1,1,Pikk\n", 2, "the record isn't UTF-8")
+
+
 def text_of(size):
     """Returns text that has this many bytes in UTF-8."""
     letter = random.choice("xõ€𝄞")
@@ -159,6 +165,7 @@ def main():
             monuments = (DEMO / "monuments.csv").read_bytes()
             load("monuments", monuments, "--partners", "trade").check_returncode()
             check_a_bad_last_row()
+            check_a_bad_header()
             for number in range(120):
                 check_a_drawn_file(f"drawn-{number}")
         finally:
