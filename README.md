@@ -26,6 +26,8 @@ Add `--method keys`, `bloom` or `rows` to the join, and it prints the same five 
 
 `load` checks the whole file first. If the node would refuse any row, it changes nothing, says on which line the first such row begins and what's wrong with it, and exits with 1.
 
+A large file is loaded as several updates, after the register has been shared, and each update is a version of its own. So a join can see part of a load, and a load that's cut off, as by a lost connection or a node that's out of room, stays part done. To keep partners from seeing that, load with an empty `--partners`, and share the register afterwards.
+
 ## Settings
 
 | Setting | Meaning |
@@ -39,6 +41,8 @@ Add `--method keys`, `bloom` or `rows` to the join, and it prints the same five 
 | `STET_MEMORY` | The node's memory limit, such as `2G`. The default is the container's or the machine's |
 
 Give the node at least 1 GB, and three times what its registers take. An open join holds about 50 bytes for each key that it has confirmed, and keeps the old version of whatever is updated. If an update takes the registers and those old versions to within 64 MB of 70% of the limit, the node ends every open join with `busy`.
+
+A peer has no share of the node's memory or time. So one peer's open joins can confirm enough keys to leave the others `busy` for half an hour, and its filters and long lines can slow them by seconds. Several callers together can take every connection.
 
 ## What's proved
 
