@@ -6,12 +6,14 @@ part of registers
 // Every way to read a snapshot. Add a case for each new one.
 pub type Question =
   | sizes
+  | allows_filters
   | count_with(JoinKey)
   | next_with(JoinKey, RowId?)
   | has_fingerprint(bloom.Fingerprint)
 
 type Answer =
   | sizes(version: Int, keys: Int, rows: Int)
+  | allows_filters(Bool)
   | count_with(Int)
   | next_with(Row?)
   | has_fingerprint(Bool)
@@ -21,6 +23,7 @@ inline fn Registers.answer(self, peer: Caller, register: Name, question: Questio
   snapshot = @snapshot_for(register, peer) catch refusal { return :refused(refusal) }
   match question {
     :sizes => :sizes(snapshot.version, snapshot.key_count, snapshot.row_count())
+    :allows_filters => :allows_filters(snapshot.allows_filters)
     :count_with(key) => :count_with(snapshot.count_with(key))
     :next_with(key, after) => :next_with(snapshot.next_with(key, after))
     :has_fingerprint(print) => :has_fingerprint(snapshot.fingerprints().has(print))
@@ -78,7 +81,8 @@ pub fn unshared_row_is_hidden(
   proof_only(identical(before, after))
 }
 
-// Nor does whether such a register exists, or its version, its count of keys or its other partners.
+// Nor does whether such a register exists, or its version, its count of keys, its setting for
+// filters or its other partners.
 pub fn unshared_register_is_hidden(
   edit registers: Registers,
   peer: Caller,
@@ -88,6 +92,7 @@ pub fn unshared_register_is_hidden(
   partners: List<Caller>,
   version: Int,
   key_count: Size,
+  allows_filters: Bool,
 ) -> ProofOnly<Bool> fails nothing {
   claim result
 
@@ -97,7 +102,7 @@ pub fn unshared_register_is_hidden(
   }
 
   before = registers.answer(peer, asked, question)
-  registers.headers.put(register, Header { partners, version, key_count })
+  registers.headers.put(register, Header { partners, version, key_count, allows_filters })
   after = registers.answer(peer, asked, question)
   proof_only(identical(before, after))
 }

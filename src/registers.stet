@@ -7,7 +7,12 @@ import ./bloom
 import ./refusal { Refusal }
 import ./values { Caller, JoinKey, Name, Record, Row, RowId }
 
-data Header { partners: List<Caller> = [], version: Int = 0, key_count: Size = 0 }
+data Header {
+  partners: List<Caller> = [],
+  version: Int = 0,
+  key_count: Size = 0,
+  allows_filters: Bool = true,
+}
 
 data StoredRow { key: JoinKey, record: Text }
 data RowIndexes { key: store.Index<(Name, JoinKey)> }
@@ -31,7 +36,11 @@ pub fn Registers.is_shared_with(self, register: Name, peer: Caller) -> Bool {
   @headers.get(register) is some(header) and header.partners.has(peer)
 }
 
-// Whether every other register has the partners, the version and the rows that it had.
+pub fn Registers.has_filters_off(self, register: Name) -> Bool {
+  @headers.get(register) is some(header) and not header.allows_filters
+}
+
+// Whether every other register has the partners, the setting, the version and the rows that it had.
 spec fn Registers.keeps_others(self, register: Name, before: Registers) -> Bool {
   every other: Name {
     other == register
@@ -41,15 +50,19 @@ spec fn Registers.keeps_others(self, register: Name, before: Registers) -> Bool 
   }
 }
 
-// Replaces a register's partners, and creates the register if it's new.
-pub fn Registers.share(edit self, register: Name, partners: List<Caller>) {
+// Replaces a register's partners, and creates the register if it's new. `filters` turns them on or
+// off, and none leaves them as they are.
+pub fn Registers.share(edit self, register: Name, partners: List<Caller>, filters: Bool? = none) {
   claim every peer: Caller { @is_shared_with(register, peer) == partners.has(peer) }
+  claim @has_filters_off(register)
+    == if filters is some(are_on) { not are_on } else { (old self).has_filters_off(register) }
   claim @keeps_others(register, old self)
   claim identical(@rows, old @rows)
   claim @headers.row(register)?.version == ((old self).headers.row(register)?.version else 0)
 
   var header = @headers.get(register) else Header {}
   header.partners = partners
+  if filters is some(are_on) { header.allows_filters = are_on }
   @headers.put(register, header)
 }
 
@@ -59,6 +72,8 @@ pub fn Registers.update(edit self, register: Name, remove: [RowId], put: [Row]) 
   claim every peer: Caller {
     @is_shared_with(register, peer) == (old self).is_shared_with(register, peer)
   }
+
+  claim @has_filters_off(register) == (old self).has_filters_off(register)
 
   // No two states of a register's rows have the same version.
   claim if succeeds {
@@ -121,6 +136,7 @@ pub type Snapshot {
   pub readonly register: Name,
   pub readonly version: Int,
   pub readonly key_count: Size,
+  pub readonly allows_filters: Bool,  // This is for the proposal. The gate decides later rounds.
   rows: Frozen<RowTable>,
 }
 
@@ -128,18 +144,24 @@ pub type Snapshot {
 pub fn Registers.snapshot_for(self, register: Name, peer: Caller) -> Snapshot {
   claim if @is_shared_with(register, peer) { succeeds } else { fails Refusal.no_register }
 
-  // It has the register's version, count of keys and rows as they are now.
+  // It has the register's version, count of keys, setting and rows as they are now.
   claim if succeeds {
     result.register == register
       and @headers.row(register)?.version == result.version
       and @headers.row(register)?.key_count == result.key_count
+      and result.allows_filters == not @has_filters_off(register)
       and identical(result.rows.value, @rows)
   }
 
   if not @is_shared_with(register, peer) { fail Refusal.no_register }
   header = @headers.get(register) else panic("a register that's shared has a header")
-  rows = Frozen.of(copy @rows)
-  Snapshot { register, version: header.version, key_count: header.key_count, rows }
+  Snapshot {
+    register,
+    version: header.version,
+    key_count: header.key_count,
+    allows_filters: header.allows_filters,
+    rows: Frozen.of(copy @rows),
+  }
 }
 
 // The key of the row that has this id, if there is one.

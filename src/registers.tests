@@ -9,6 +9,20 @@ test "a register is shared with its latest partners alone" {
   expect not registers.is_shared_with("land", "trade")
 }
 
+test "filters are on at first, and only a share that names the setting changes it" {
+  var registers = registers_of([row("1", "a")])
+  expect registers.snapshot_for("monuments", "trade").allows_filters
+
+  for are_on in [false, true] {
+    registers.share("monuments", ["trade"], are_on)
+    registers.share("monuments", ["tax"])
+    registers.share("land", ["tax"], not are_on)
+    _ = registers.update("monuments", [], [])
+    expect registers.snapshot_for("monuments", "tax").allows_filters == are_on
+    expect registers.has_filters_off("land") == are_on
+  }
+}
+
 test "a snapshot doesn't see later updates" {
   var registers = registers_of([row("1", "a"), row("2", "b")])
   before = registers.snapshot_for("monuments", "trade")
