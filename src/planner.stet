@@ -29,7 +29,7 @@ pub type Side = peer | node
 
 pub data PlannedFilter { sender: Side, hashes: Hashes }
 
-// `bloom` is none if every plan needs a filter that's too large to send.
+// `bloom` is none if filters are off, or if every plan needs one that's too large to send.
 pub data Costs { keys: Int, bloom: Int?, rows: Int }
 
 spec fn Costs.of(self, method: Method) -> Int? {
@@ -48,13 +48,21 @@ pub data Plan {
 }
 
 // `sample_hits` is how many of the sampled keys the register has.
-pub fn propose(peer: Summary, node_keys: Size, sample_hits: Size) -> Plan {
+pub fn propose(
+  peer: Summary,
+  node_keys: Size,
+  sample_hits: Size,
+  allows_filters: Bool = true,
+) -> Plan {
   require sample_hits <= peer.sample.size
 
   // The proposed method has a cost, and no method's is lower.
   claim result.costs.of(result.method) is some(lowest) and every method: Method {
     if result.costs.of(method) is some(cost) { lowest <= cost }
   }
+
+  // Exact keys win a tie.
+  claim if result.costs.of(result.method) == result.costs.keys { result.method == :keys }
 
   // The cost of `bloom` is that of the filters that are listed, and there are none without it.
   claim if result.costs.bloom is some(cost) {
@@ -64,9 +72,15 @@ pub fn propose(peer: Summary, node_keys: Size, sample_hits: Size) -> Plan {
     result.filters.is_empty()
   }
 
-  // No other allowed plan costs less, and `bloom` is left out only if none of them fits.
+  // A peer is never advised to use filters that it would be refused.
+  claim if not allows_filters {
+    result.method != :bloom and result.costs.bloom is none and result.filters.is_empty()
+  }
+
+  // With filters on, no other allowed plan costs less, and `bloom` is left out only if none fits.
   claim every other: List<PlannedFilter> {
-    if is_allowed(other)
+    if allows_filters
+        and is_allowed(other)
         and cost_of(other, peer, peer.keys, node_keys, result.shared_keys) is some(cost) {
       result.costs.bloom is some(lowest) and lowest <= cost
     }
@@ -79,23 +93,20 @@ pub fn propose(peer: Summary, node_keys: Size, sample_hits: Size) -> Plan {
 
   shared = estimate_shared(peer, node_keys, sample_hits)
   left = KeysLeft { peer: peer.keys, node: node_keys, shared }
-  var best: Exchange? = none
-  for count in 1..=max_filters {
-    invariant every other: List<PlannedFilter> {
-      if 1 <= other.size < count
-          and takes_turns(other)
-          and left.cost_of(other, peer) is some(cost) {
-        best is some(exchange) and exchange.cost <= cost
-      }
-    }
-
-    if cheapest_exchange(peer, left, count) is some(found) and is_cheaper(found.cost, best) {
-      best = found
-    }
-  }
-
+  best = if allows_filters { best_exchange(peer, left) } else { none }
   costs = Costs { keys: keys_cost(peer, peer.keys), bloom: best?.cost, rows: rows_cost(peer) }
   Plan { method: costs.cheapest(), costs, shared_keys: shared, filters: best?.filters else [] }
+}
+
+// Turning filters off changes none of a plan's other numbers.
+pub proof fn other_numbers_ignore_filters(peer: Summary, node_keys: Size, sample_hits: Size) {
+  require sample_hits <= peer.sample.size
+
+  spec on = propose(peer, node_keys, sample_hits, true)
+  spec off = propose(peer, node_keys, sample_hits, false)
+  claim on.costs.keys == off.costs.keys
+    and on.costs.rows == off.costs.rows
+    and on.shared_keys == off.shared_keys
 }
 
 // A filter reveals more of the register, and whole rows more of the peer, so neither wins a tie
@@ -146,6 +157,26 @@ data Exchange { filters: List<PlannedFilter>, cost: Int }
 
 fn is_cheaper(cost: Int, best: Exchange?) -> Bool {
   if best is some(exchange) { cost < exchange.cost } else { true }
+}
+
+// Finds the best exchange of any number of filters.
+fn best_exchange(peer: Summary, left: KeysLeft) -> Exchange? {
+  var best: Exchange? = none
+  for count in 1..=max_filters {
+    invariant every other: List<PlannedFilter> {
+      if 1 <= other.size < count
+          and takes_turns(other)
+          and left.cost_of(other, peer) is some(cost) {
+        best is some(exchange) and exchange.cost <= cost
+      }
+    }
+
+    if cheapest_exchange(peer, left, count) is some(found) and is_cheaper(found.cost, best) {
+      best = found
+    }
+  }
+
+  best
 }
 
 // Finds the best exchange of exactly `count` filters. The sides take turns and the node goes last,

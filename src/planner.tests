@@ -41,6 +41,13 @@ test "an empty side needs no special plan" {
   expect propose(peer_with(50_000, 0), 0, 0).senders() == [:node]
 }
 
+test "with filters off, the cheaper of keys and rows is proposed, and keys win a tie" {
+  (row_bytes, method) = each((2_899, Method.rows), (2_900, Method.keys), (2_901, Method.keys))
+  plan = propose(Summary { ..peer_with(100, 0), row_bytes }, 3, 0, allows_filters: false)
+  expect plan.costs == Costs { keys: 4_400, bloom: none, rows: row_bytes + 1_500 }
+  expect plan.method == method
+}
+
 test "any summary gets a plan" (peer: Summary, node_keys: u32, hits: u8) {
   plan = propose(peer, node_keys, min(Int(hits), peer.sample.size))
   expect plan.shared_keys <= min(peer.keys, Int(node_keys))
@@ -95,6 +102,13 @@ fn expect_plain_search(peer: Summary, node_keys: Size, hits: Size) {
 
   messages = max(max(peer.rows.ceil_div(10_000), peer.row_bytes.ceil_div(4 * 1_024 * 1_024)), 1)
   expect plan.costs.rows == peer.row_bytes + 1_500 * messages
+
+  expect propose(peer, node_keys, hits, allows_filters: false) == Plan {
+    method: if plan.costs.keys <= plan.costs.rows { :keys } else { :rows },
+    costs: Costs { ..plan.costs, bloom: none },
+    shared_keys: plan.shared_keys,
+    filters: [],
+  }
 }
 
 test "the costs agree with a plain search, up to the sizes at which no filter fits" {

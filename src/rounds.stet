@@ -30,13 +30,18 @@ fn Rounds.propose(self, summary: planner.Summary) -> Reply {
           == (summary.sample.has(key) and @matching.snapshot.rows_with(key) > 0)
       })
       and result is :proposal(sent)
-      and identical(sent.plan, planner.propose(summary, logged.keys, logged.sample_hits.size))
+      and identical(
+        sent.plan,
+        planner.propose(
+          summary, logged.keys, logged.sample_hits.size, @matching.snapshot.allows_filters,
+        ),
+      )
   }
 
   snapshot = @matching.snapshot
   (rows, keys) = (snapshot.row_count(), snapshot.key_count)
   sample_hits = summary.sample.keys().filter(key => snapshot.count_with(key) > 0)
-  plan = planner.propose(summary, keys, sample_hits.size)
+  plan = planner.propose(summary, keys, sample_hits.size, snapshot.allows_filters)
 
   @gate.record(:proposal(disclosures.Proposed { method: plan.method, rows, keys, sample_hits }))
   :proposal(protocol.Proposal {
