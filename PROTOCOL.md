@@ -24,6 +24,8 @@ A connection carries one join at a time. It sees the register as it was at the `
 
 `rows` and `keys` in the reply are the register's. Each cost estimates the bytes that move before the matches do, plus 1,500 for each round trip. `filters` is the best plan that was found for `bloom`, and `costs.bloom` is left out if no filter would fit in a message. The proposal is advice: you may use another method, or mix them.
 
+If the register's keeper has turned filters off, `costs.bloom` is left out, `filters` is empty, and the cheaper of `keys` and `rows` is proposed. `keys` wins a tie.
+
 ### 2. The rounds
 
 **`keys`.** Send each key with the number of your rows that have it, in as many batches as you need. A key's counts add up across batches. The reply is the size of the result so far, so you can still cancel before any record moves.
@@ -37,6 +39,8 @@ A connection carries one join at a time. It sees the register as it was at the `
     < {"type":"narrowed","candidates":3}
     > {"type":"filter","hashes":8}
     < {"type":"filter","seed":…,"hashes":8,"bits":"…"}
+
+While the register's filters are off, both messages get `no_filters`. What counts is the setting at that round, and not at the proposal. An open join that sends neither can still finish by keys or rows.
 
 **`rows`.** Send your rows, as in `{"type":"rows","rows":[{"key":"101000002","record":{"business":"Pagar Jüri"}}],"more":false}`. A batch with `"more":true` gets `confirmed`, and the last one gets the first page of matches. The node keeps none of your records.
 
@@ -66,7 +70,7 @@ Plans assume 1.5 bits for each key and hash. The node uses fewer hashes than you
 
 | Message | Reply | What it does |
 |-|-|-|
-| `{"type":"share","register":"monuments","partners":["trade"]}` | `{"type":"shared"}` | Replaces the list of who may join, and creates the register if it's new. A removed partner's open joins are refused at their next round |
+| `{"type":"share","register":"monuments","partners":["trade"],"filters":false}` | `{"type":"shared"}` | Replaces the list of who may join, and creates the register if it's new. A removed partner's open joins are refused at their next round. `filters`, true or false, turns filters on or off for the whole register, open joins included. If it's left out, the register keeps its setting, which at first is on. No row or version changes |
 | `{"type":"update","register":"monuments","remove":["m4"],"put":[{"id":"m5","key":"101000004","record":{}}]}` | `{"type":"updated","version":2}` | Removes rows by id and then adds or replaces others, all as one new version. Either list may be left out. The reply comes once it's on disk |
 | `{"type":"log","after":0}` | `{"type":"log","entries":[…],"next":5,"more":false}` | Reads the disclosure log, about 1 MiB at a time. Pass `next` as `after` to go on |
 
@@ -90,6 +94,7 @@ An error is `{"type":"error","code":"…","message":"…"}`, and **closes the co
 | `too_long` | The line is over 4 MiB, or a hello is over 1 KiB |
 | `bad_token`, `forbidden` | You haven't signed in, or aren't a keeper |
 | `no_register` | The register doesn't exist, or isn't shared with you |
+| `no_filters` | You sent `narrow` or `filter`, and the register's filters are off |
 | `out_of_turn` | That message can't be sent at this point |
 | `too_many_rows` | Your batches name more rows than your summary did |
 | `expired` | The join has been open for 30 minutes. This is sent at once, even between messages, and a reply that's under way is cut off instead |

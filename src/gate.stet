@@ -6,6 +6,7 @@ import server/rules
 import server/saved_state
 import ./disclosures { Disclosure, Entry, Request }
 import ./refusal { Refusal }
+import ./registers { Registers }
 import ./state { database }
 
 // How many megabytes one peer may add to the log in a day, so that it can't soon fill the disk.
@@ -23,20 +24,41 @@ pub fn Gate.record(self, disclosed: Disclosure) {
 
   request = @request
   database.change(rules.no_caller(), (state, tx) => {
-    claim succeeds == (old state).registers.is_shared_with(request.register, request.peer)
+    claim if not (old state).registers.is_shared_with(request.register, request.peer) {
+      fails Refusal.no_register
+    } else if (old state).registers.has_filters_off(request.register)
+        and disclosed is :narrowed(_) | :filter(_) {
+      fails Refusal.no_filters
+    } else {
+      succeeds
+    }
+
+    // With filters off, a peer is told only what the log has the keys for.
+    claim if succeeds and state.registers.has_filters_off(request.register) {
+      disclosed is :proposal(_) | :keys(_) | :records(_)
+    }
+
     claim if succeeds {
       any disclosures.DisclosureLog.append(_, entry) returned _ {
         entry.request == request and entry.disclosed == disclosed
       }
     }
 
-    // This isn't read from the snapshot, so that a keeper can cut off a request that has begun.
-    if not state.registers.is_shared_with(request.register, request.peer) {
-      fail Refusal.no_register
-    }
-
+    check_round(state.registers, request, uses_filter: disclosed is :narrowed(_) | :filter(_))
     state.log.append(Entry { at: tx.now, request, disclosed })
   })
+}
+
+// Refuses a filter round before its work is done, since the time that takes depends on the
+// register's keys. A keeper may act during that work, so `record` checks again.
+pub fn Gate.admit_filter_round(self) {
+  check_round(database.state().registers, @request, uses_filter: true)
+}
+
+// This doesn't read the snapshot, so a keeper's change reaches a request that has begun.
+fn check_round(registers: Registers, request: Request, uses_filter: Bool) {
+  if not registers.is_shared_with(request.register, request.peer) { fail Refusal.no_register }
+  if uses_filter and registers.has_filters_off(request.register) { fail Refusal.no_filters }
 }
 
 fn Gate.spend_quota(self, disclosed: Disclosure) {

@@ -26,7 +26,12 @@ pub fn Keeper.share(self, share: protocol.Share) -> Reply {
       state.registers.is_shared_with(share.register, peer) == share.partners.has(peer)
     }
 
-    state.registers.share(share.register, share.partners)
+    claim state.registers.has_filters_off(share.register) == match share.filters {
+      some(are_on) => not are_on
+      none => (old state).registers.has_filters_off(share.register)
+    }
+
+    state.registers.share(share.register, share.partners, share.filters)
   })
 
   :shared

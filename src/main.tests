@@ -335,6 +335,129 @@ test "a filter with no bits, or with a count of hashes that's out of range, is r
   })
 }
 
+// ## Turning filters off
+
+const filters_off = `{"type":"share","register":"monuments","partners":["trade"],"filters":false}`
+const filters_on = `{"type":"share","register":"monuments","partners":["trade"],"filters":true}`
+
+const large_join = `{"type":"join","register":"monuments","purpose":"licences","summary":`
+  + `{"rows":100000,"row_bytes":8000000,"keys":100000,"key_bytes":900000}}`
+
+fn expect_shared(message: Str, connection: Str = "keeper") {
+  expect send(connection, message) == `{"type":"shared"}`
+}
+
+// Like `with_monuments`, with the keys of demo/monuments.csv.
+fn with_buildings(scene: fn()) {
+  with_node(() => {
+    sign_in("keeper", "heritage")
+    expect_shared(share)
+    rows =
+      update([("m1", "101000001"), ("m2", "101000001"), ("m3", "101000002"), ("m4", "101000003")])
+    expect send("keeper", rows) == `{"type":"updated","version":1}`
+    sign_in("peer", "trade")
+    scene()
+  })
+}
+
+test "with filters off, a proposal leaves them out and keeps its other numbers" {
+  with_buildings(() => {
+    before = json.parse(send("peer", large_join))
+    expect before.at("plan").at("method").text() == "bloom"
+    expect before.at("plan").at("costs").json() == `{"keys":1416500,"bloom":4568,"rows":8015000}`
+
+    expect_shared(filters_off)
+    sign_in("large", "trade")
+    expect send("large", large_join).ends_with(
+      `"version":1,"rows":4,"keys":3,"plan":{"method":"keys",`
+        + `"costs":{"keys":1416500,"rows":8015000},"shared_keys":3,"filters":[]}}`
+    )
+    expect logged()[1] == `{"type":"proposal","method":"keys","rows":4,"keys":3,"sample_hits":[]}`
+
+    sign_in("small", "trade")
+    small_join = `{"type":"join","register":"monuments","purpose":"licence review","summary":`
+      + `{"rows":4,"row_bytes":320,"keys":3,"key_bytes":27,"sample":["101000002"]}}`
+    expect json.parse(send("small", small_join)).at("plan").json()
+      == `{"method":"rows","costs":{"keys":3042,"rows":1820},"shared_keys":2,"filters":[]}`
+  })
+}
+
+test "with filters off, a filter round is refused and leaves no entry" {
+  with_buildings(() => {
+    expect_shared(filters_off)
+    for i, message in [ask_for_filter, passes_everything] {
+      sign_in("peer-{i}", "trade")
+      begin_join("peer-{i}")
+      expect error_for("peer-{i}", message) == "no_filters"
+    }
+
+    expect logged().map(entry => type_of(entry)) == ["proposal", "proposal"]
+  })
+}
+
+test "turning filters off reaches open joins, which can still finish by keys or rows" {
+  with_buildings(() => {
+    for i in 0..3 {
+      sign_in("peer-{i}", "trade")
+      _ = send("peer-{i}", large_join)
+      expect send("peer-{i}", passes_everything) == `{"type":"narrowed","candidates":3}`
+    }
+
+    expect_shared(filters_off)
+    expect error_for("peer-0", each(ask_for_filter, passes_everything)) == "no_filters"
+
+    expect send("peer-1", `{"type":"keys","keys":{"101000001":2}}`)
+      == `{"type":"confirmed","keys":1,"records":2,"pairs":4}`
+    expect matches_in(send("peer-1", fetch)) == ["101000001/m1 x 2", "101000001/m2 x 2"]
+
+    rows = `{"type":"rows","rows":[{"key":"101000002","record":0}],"more":false}`
+    expect matches_in(send("peer-2", rows)) == ["101000002/m3 x 1"]
+  })
+}
+
+test "filters stay off through a share, an update and a power cut, in that register alone" {
+  with_buildings(() => {
+    expect_shared(share.replace("monuments", "land"))
+    expect_shared(filters_off)
+    expect_shared(share.replace(`"trade"`, `"trade","tax"`))
+    load([samples.row("m5", "101000004")])
+    expect_filters_from("land", "before")
+
+    power_loss()
+    start([])
+    sign_in("other", "tax")
+    begin_join("other")
+    expect error_for("other", ask_for_filter) == "no_filters"
+    expect_filters_from("land", "after")
+
+    sign_in("later", "heritage")
+    expect_shared(filters_on, "later")
+    for register in ["monuments", "land"] { expect_filters_from(register, register) }
+  })
+}
+
+fn expect_filters_from(register: Str, connection: Str) {
+  sign_in(connection, "trade")
+  _ = send(connection, join.replace("monuments", register))
+  expect type_of(send(connection, ask_for_filter)) == "filter"
+}
+
+test "a removed partner isn't told that filters are off" {
+  with_buildings(() => {
+    begin_join()
+    expect_shared(filters_off.replace(`"trade"`, ""))
+    expect error_for("peer", each(ask_for_filter, passes_everything)) == "no_register"
+  })
+}
+
+test "a share whose setting isn't true or false changes nothing" {
+  with_buildings(() => {
+    message = filters_off.replace(`"trade"`, "").replace("false", each(`"off"`, "0", "null"))
+    expect error_for("keeper", message) == "malformed"
+    expect_filters_from("monuments", "later")
+  })
+}
+
 // ## Versions
 
 test "every round sees the version that the request began with" {

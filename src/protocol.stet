@@ -23,7 +23,11 @@ pub type Message =
 pub Message is Json { tag = :member("type") }
 
 pub data Hello { token: Text }
-pub data Share { register: Name, partners: List<Caller> }
+
+// Without `filters`, the register keeps its setting.
+pub data Share { register: Name, partners: List<Caller>, filters: Bool? = none }
+
+pub Share is Json { null_is_none = false }
 
 pub data Update { register: Name, remove: List<RowId> = [], put: List<Row> = [] }
   where remove.size + put.size <= max_batch, "may change at most 10,000 rows"

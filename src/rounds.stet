@@ -85,6 +85,7 @@ fn Rounds.narrow(edit self, filter: bloom.Filter) -> Reply {
     }
   }
 
+  @gate.admit_filter_round()
   before = @take_candidates()
   left = compute(() => before.narrowed(filter))
   narrowed = disclosures.Narrowed { candidates: left.count() }
@@ -114,6 +115,7 @@ fn Rounds.make_filter(edit self, hashes: bloom.Hashes) -> Reply {
     }
   }
 
+  @gate.admit_filter_round()
   left = @take_candidates()
   seed = u32(Random.below(1 << 32))
   filter = compute(() => left.to_filter(hashes, seed))
