@@ -442,6 +442,60 @@ fn expect_filters_from(register: Str, connection: Str) {
   expect type_of(send(connection, ask_for_filter)) == "filter"
 }
 
+test "a join that began with filters off can use them once they're on" {
+  with_buildings(() => {
+    expect_shared(filters_off)
+    begin_join()
+    expect_shared(filters_on)
+    expect type_of(send("peer", ask_for_filter)) == "filter"
+  })
+}
+
+test "a filter round that begins while the setting is being saved is refused" {
+  with_buildings(() => {
+    begin_join()
+    set_disk_fault(:slow(2s))
+    _ = write_bytes("keeper", "{filters_off}\n", 0s)
+    wait(1s)
+    expect error_for("peer", each(ask_for_filter, passes_everything)) == "no_filters"
+  })
+}
+
+test "if filter rounds race with turning filters off, the log has just those that were answered" {
+  with_buildings(() => {
+    sign_in("other", "trade")
+    for connection in ["peer", "other"] { begin_join(connection) }
+    (filter, narrowed, _) = simulate(only: [], () => {
+      tasks.all(
+        () => send("peer", ask_for_filter),
+        () => send("other", passes_everything),
+        () => send("keeper", filters_off),
+      )
+    })
+
+    entries = logged().map(entry => type_of(entry))
+    for (reply, kind) in [(filter, "filter"), (narrowed, "narrowed")] {
+      if entries.has(kind) {
+        expect type_of(reply) == kind
+      } else {
+        expect json.parse(reply).at("code").text() == "no_filters"
+      }
+    }
+  })
+}
+
+test "whatever fails, filters stay off once the keeper has been told that they are" {
+  with_buildings(() => {
+    reply = simulate(() => send("keeper", filters_off))
+    power_loss()
+    start([])
+
+    sign_in("later", "trade")
+    begin_join("later")
+    if reply == `{"type":"shared"}` { expect error_for("later", ask_for_filter) == "no_filters" }
+  })
+}
+
 test "a removed partner isn't told that filters are off" {
   with_buildings(() => {
     begin_join()
@@ -576,6 +630,13 @@ test "between two pages, anything but a fetch or a cancel ends the join" {
     )
     expect error_for("peer", "{message}\n{fetch}") == "out_of_turn"
     expect logged().size == 3
+  })
+}
+
+test "between two pages, a filter round is out of turn even with filters off" {
+  after_first_page(() => {
+    expect_shared(filters_off)
+    expect error_for("peer", each(ask_for_filter, passes_everything)) == "out_of_turn"
   })
 }
 
@@ -901,7 +962,16 @@ fn expect_plain_join(
     _ = send("keeper", share)
     load(put)
     sign_in("peer", "trade")
-    for method in planner.Method.all {
+    joins: List<(Str, planner.Method)> = [
+      (filters_on, :keys),
+      (filters_on, :bloom),
+      (filters_on, :rows),
+      (filters_off, :keys),
+      (filters_off, :rows),
+    ]
+
+    for (setting, method) in joins {
+      expect_shared(setting)
       _ = ask(:join(protocol.Join { register: "monuments", purpose: "licences", summary }))
       page = match method {
         :keys => join_by_keys(keys, batch_size)
