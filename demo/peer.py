@@ -127,9 +127,9 @@ class Node:
                 keys = passing(keys, self.ask("filter", hashes=planned["hashes"]))
         return keys
 
-    def load(self, register, partners, rows):
-        """Each row is {"id": ..., "key": ..., "record": ...}."""
-        self.ask("share", register=register, partners=partners)
+    def load(self, register, partners, rows, **setting):
+        """Each row is {"id": ..., "key": ..., "record": ...}. `filters=` turns those on or off."""
+        self.ask("share", register=register, partners=partners, **setting)
         for part in batches(rows):
             reply = self.ask("update", register=register, put=part)
         return reply
@@ -203,6 +203,7 @@ def parse_arguments():
         command.add_argument("--key", required=True, help="the column to join on")
     load.add_argument("--id", default="id", help="the column that identifies a row")
     load.add_argument("--partners", nargs="*", required=True, help="all who may join")
+    load.add_argument("--filters", choices=["on", "off"], help="by default, they stay as they are")
     join.add_argument("--purpose", required=True)
     join.add_argument("--method", choices=["keys", "bloom", "rows"], help="ignore the proposal")
     return parser.parse_args()
@@ -217,7 +218,8 @@ def run(options):
 
     if options.command == "load":
         rows = rows_to_load(options.file, options.id, options.key)
-        yield node.load(options.register, options.partners, rows)
+        setting = {"filters": options.filters == "on"} if options.filters else {}
+        yield node.load(options.register, options.partners, rows, **setting)
         return
 
     with open(options.file, encoding="utf-8-sig", newline="") as file:

@@ -48,5 +48,19 @@ for method in keys bloom rows; do
   as trade join monuments odd.csv --key building --purpose test --method $method | diff expected -
 done
 
+# Loads with the flags after $1, and expects the same pairs from a register whose filters are $1.
+expect_filters() {
+  as heritage load monuments "$demo/monuments.csv" --key building --partners trade "${@:2}"
+  as trade join monuments "$demo/licences.csv" --key building --purpose test 2> proposed |
+    diff expected -
+  if grep -q bloom proposed; then found=on; else found=off; fi
+  [ $found = "$1" ] || { echo "filters are $found after a load with '${*:2}'"; exit 1; }
+}
+
+expect_filters off --filters off
+expect_filters off
+expect_filters on --filters on
+expect_filters on
+
 kill "$pid"
 wait "$pid" || { echo "the node didn't exit cleanly on SIGTERM"; exit 1; }

@@ -48,7 +48,8 @@ def expect_refused(contents, line, fault):
     """Tries the file on a register that's shared with trade, and on one that doesn't exist."""
     before = proposal("trade", "monuments")
     assert (before["version"], before["rows"]) == (1, 4)
-    runs = [load(register, contents, "--partners", "tax") for register in ("monuments", "new")]
+    flags = "--partners", "tax", "--filters", "off"
+    runs = [load(register, contents, *flags) for register in ("monuments", "new")]
 
     assert proposal("trade", "monuments") == before, "a refused load changed what a partner gets"
     assert proposal("tax", "monuments") == "no_register", "a refused load added a partner"
