@@ -1,7 +1,7 @@
 # Notes
 
 ## Open questions
-None.
+- **Should the log quota stop depending on which keys match?** An entry is charged by its size, which grows with the keys that the register has. So a partner that has spent all but its last kilobyte can word a sample to get `over_quota` just if a key is there, and that refusal leaves no entry. It works with filters off, so it's a gap beside rule 10. We left it, since the quota is to stay as it is. Charging for every key that's named, whether it matches or not, would close it, and would make large joins use more of the quota.
 
 ## Rules that must always hold
 1. I get exactly the same matches whichever method I use, and a repeated key counts as often as it's repeated, on both sides.

@@ -28,6 +28,18 @@ Add `--method keys`, `bloom` or `rows` to the join, and it prints the same five 
 
 A large file is loaded as several updates, after the register has been shared, and each update is a version of its own. So a join can see part of a load, and a load that's cut off, as by a lost connection or a node that's out of room, stays part done. To keep partners from seeing that, load with an empty `--partners`, and share the register afterwards.
 
+## When to turn filters off
+
+Filters save bytes, but they give keys away without the log naming them. A partner can test guesses against the node's filter in private. If the keys can be guessed, as building codes and personal codes can, two filters are enough to list them all, even for a partner that says it has no rows. A `narrow` whose filter holds one key also tells it whether that key is there. The log has only those rounds' counts and sizes. No record is released that way.
+
+Filters are on at first. Turn them off if being in the register is itself sensitive, as in a register of people, or if the log has to name each key that a partner is told is there:
+
+    TOKEN=the-token-of-heritage demo/peer.py load monuments demo/monuments.csv --key building --partners trade --filters off
+
+A `share` with `"filters":false` does the same without loading anything. The setting reaches open joins, and stays until you change it. Joins get the same matches by keys or rows, and large ones move more bytes.
+
+A partner keeps the filters that it already has. It can also still guess keys, but those that are confirmed are logged. One gap is known: a partner that has nearly used up its log quota can infer a key from `over_quota`, which leaves no entry (see NOTES.md).
+
 ## Settings
 
 | Setting | Meaning |
@@ -49,7 +61,7 @@ A peer has no share of the node's memory or time. So one peer's open joins can c
 The proofs run from a message that has been parsed to a reply that's about to be written as JSON. They take the library's store and its check of tokens at their word. They don't promise an answer, since a round can be refused for a limit or a failed disk.
 
 **The matches**
-- The pages of a join hold exactly the snapshot's records whose keys the peer named, whether by keys or by whole rows, and whatever filters came between. So passing a filter releases nothing. Each record comes once, in order, with the sum of the peer's counts for its key, and as read from its stored text.
+- The pages of a join hold exactly the snapshot's records whose keys the peer named, whether by keys or by whole rows, and whatever filters came between, with filters on or off. So passing a filter releases nothing. Each record comes once, in order, with the sum of the peer's counts for its key, and as read from its stored text.
 - `more` is false exactly when no match is left, and every earlier page has at least one.
 - A `confirmed` reply counts the keys, records and pairs of the result so far.
 - Each of the node's filters passes every key of the register that all of the peer's filters have passed. A filter that passed everything would do that too, so that filters rule keys out is only tested.
@@ -69,14 +81,19 @@ The proofs run from a message that has been parsed to a reply that's about to be
 - Only a caller on the list of keepers can share or update a register, or read the log.
 - After a `share`, a register's partners are exactly those in the message.
 
+**Turning filters off**
+- After a `share`, the register's filters are as the message says, or as they were if it doesn't say, and on if the register is new. No update changes the setting, and nor does sharing another register.
+- While a register's filters are off, no `narrow` or `filter` round's entry is saved, and without its entry no round is answered. Only proposals, confirmed keys and pages get through, whose entries name their keys. A round whose entry was saved before the change may still be answered.
+
 **What a peer can't tell**
 - A record is looked up for a peer only if its key was confirmed. The scan for a join's first filter visits every row, for its key.
-- The contents of any other record, and everything about a register that isn't shared with the peer, make no difference to what's read for it: the version, the counts of rows and keys, any key's count, a confirmed key's records, which keys start as candidates, or a refusal to join. That covers the reads that src/privacy.stet lists. It leaves out how many candidates there are, the replies that are built from those reads, and timing.
+- The contents of any other record, and everything about a register that isn't shared with the peer, make no difference to what's read for it: the version, the counts of rows and keys, whether filters are on, any key's count, a confirmed key's records, which keys start as candidates, or a refusal to join. That covers the reads that src/privacy.stet lists. It leaves out how many candidates there are, the replies that are built from those reads, and timing.
 
 **The proposal**
-- No method has a lower estimated cost than the one that's proposed.
+- No method that the register allows has a lower estimated cost than the one that's proposed, and `keys` wins a tie.
+- If filters were off when the snapshot was taken, the proposal has no `costs.bloom` and no `filters`, and its other costs and `shared_keys` are the same as with filters on.
 - `costs.bloom` is the cost of the listed `filters` and of the keys that are expected to pass them, and `costs.keys` is that cost with no filters.
-- No plan costs less than `costs.bloom`, among those of up to four filters with 1, 2, 3, 4, 6, 8, 12 or 16 hashes, in which the sides take turns and the node goes last. It's left out only if none of those fits in messages.
+- With filters on, no plan costs less than `costs.bloom`, among those of up to four filters with 1, 2, 3, 4, 6, 8, 12 or 16 hashes, in which the sides take turns and the node goes last. It's left out only if none of those fits in messages.
 
 ## What's checked at run time
 
@@ -90,6 +107,7 @@ The proofs run from a message that has been parsed to a reply that's about to be
 - That there's one candidate for each key, that each round drops the candidates that fail the peer's filter, and that a filter's bits are the ones that PROTOCOL.md describes.
 - What happens between two pages: an update, a removed partner, a cancel, a message out of turn, a failing disk or the end of the half hour.
 - That a snapshot stays the same while a keeper updates the register, that confirmed updates and log entries survive crashes and power cuts, and that a keeper can read the whole log back.
+- That the setting for filters survives crashes and power cuts, which error a refused filter round gets over the wire, and that an open join can still finish once filters are off.
 - That a peer gets the same bytes from two nodes that differ only in unmatched records and in a register that isn't shared with it. Of timing, it's only tested that the largest records don't make a round three times as slow.
 - The exact `costs.rows` and `shared_keys`. It's proved only that the first covers the rows and one round trip, and that the second is between the sample's hits and either side's count of keys. Also that the estimates are close to the bytes that really move.
 - That no one caller can take every connection, and that updates get through when open joins hold old versions in a node with little memory.
