@@ -1,19 +1,21 @@
 # Notes
 
 ## Open questions
-- **Should the log quota stop depending on which keys match?** An entry is charged by its size, which grows with the keys that the register has. So a partner that has spent all but its last kilobyte can word a sample to get `over_quota` just if a key is there, and that refusal leaves no entry. It works with filters off, so it's a gap beside rule 10. We left it, since the quota is to stay as it is. Charging for every key that's named, whether it matches or not, would close it, and would make large joins use more of the quota.
+None.
 
 ## Rules that must always hold
-1. I get exactly the same matches whichever method I use, and a repeated key counts as often as it's repeated, on both sides.
+1. With any fields and conditions, I get exactly the same matches whichever method I use, and a repeated key counts as often as it's repeated, on both sides.
 2. A filter never loses a key that both sides hold.
 3. A record is released only after I've named its exact key. Passing a filter is never enough.
 4. All rounds of my request see the same version of the register.
 5. Nothing about a register's rows reaches a peer before it's in the disclosure log on disk, and the log is never rewritten.
 6. Only a register's partners can join against it, and only a keeper can change it or read the log.
 7. The method that's proposed has the lowest estimated cost of those that the register allows, and the matches are the same with filters on or off.
-8. Nothing that I'm told depends on the contents of a record that I didn't match, or on a register that isn't shared with me.
+8. Timing and memory aside, nothing that I'm told depends on a field outside my grant, on the contents of a record whose key I didn't name, or on a register that isn't shared with me.
 9. A file that can't be loaded because of what it holds changes nothing on the node.
 10. From when I'm told that my register's filters are off until I turn them on, no new filter round on it is answered, so the log names each key that a partner is told is there.
+11. The log tells me which fields each released record was limited to.
+12. Whether my proposal or my batch gets `over_quota` never depends on which of its keys matched.
 
 ## Other rules
 - The whole rows that are exchanged are the peer's. The node uses only each row's key.
