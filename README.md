@@ -38,7 +38,7 @@ Filters are on at first. Turn them off if being in the register is itself sensit
 
 A `share` with `"filters":false` does the same without loading anything. The setting reaches open joins, and stays until you change it. Joins get the same matches by keys or rows, and large ones move more bytes.
 
-A partner keeps the filters that it already has. It can also still guess keys, but those that are confirmed are logged. One gap is known: a partner that has nearly used up its log quota can infer a key from `over_quota`, which leaves no entry (see NOTES.md).
+A partner keeps the filters that it already has. It can also still guess keys, but those that are confirmed are logged.
 
 ## Settings
 
@@ -49,7 +49,7 @@ A partner keeps the filters that it already has. It can also still guess keys, b
 | `--keeper NAME` | A caller who may change the registers, choose their partners and read the log. It may be repeated |
 | `TLS_CERT`, `TLS_KEY` | The files of the node's certificate and key, which are required unless `NO_TLS=1` |
 | `--data DIR` | The folder for the registers and the log. The default is `data` |
-| `--log-quota MB` | How much one peer may add to the log in 24 hours. The default is 2,000 |
+| `--log-quota MB` | How much one peer may add to the log in 24 hours, counting each key that it names as if it had matched. The default is 2,000 |
 | `STET_MEMORY` | The node's memory limit, such as `2G`. The default is the container's or the machine's |
 
 Give the node at least 1 GB, and three times what its registers take. An open join holds about 50 bytes for each key that it has confirmed, and keeps the old version of whatever is updated. If an update takes the registers and those old versions to within 64 MB of 70% of the limit, the node ends every open join with `busy`.

@@ -4,10 +4,12 @@ import json
 import server/rate
 import server/rules
 import server/saved_state
-import ./disclosures { Disclosure, Entry, Request }
+import ./disclosures { Disclosure, Entry, Proposed, Request, SharedKeys }
+import ./planner
 import ./refusal { Refusal }
 import ./registers { Registers }
 import ./state { database }
+import ./values { JoinKey }
 
 // How many megabytes one peer may add to the log in a day, so that it can't soon fill the disk.
 pub type LogQuota = Int where 1 <= it <= 1_000_000
@@ -16,11 +18,15 @@ pub type Gate { pub readonly request: Request, quota: LogQuota }
 
 pub fn Gate.new(take request: Request, quota: LogQuota) -> Gate { Gate { request, quota } }
 
-// Returns once the entry is on disk.
-pub fn Gate.record(self, disclosed: Disclosure) {
+// Returns once the entry is on disk. `named` is every key of the round's sample or batch, which the
+// peer is charged for.
+pub fn Gate.record(self, disclosed: Disclosure, named: [JoinKey] = []) {
   claim if succeeds { saved_state.Database.change returned _ }
+  claim before Gate.spend_quota(_, charged) {
+    identical(charged, as_if_all_matched(disclosed, named))
+  }
 
-  @spend_quota(disclosed)
+  @spend_quota(as_if_all_matched(disclosed, named))
 
   request = @request
   database.change(rules.no_caller(), (state, tx) => {
@@ -59,6 +65,33 @@ pub fn Gate.admit_filter_round(self) {
 fn check_round(registers: Registers, request: Request, uses_filter: Bool) {
   if not registers.is_shared_with(request.register, request.peer) { fail Refusal.no_register }
   if uses_filter and registers.has_filters_off(request.register) { fail Refusal.no_filters }
+}
+
+// A refusal leaves no entry, so a charge that depended on which keys matched would give them away
+// unlogged. The sample's hits also decide the method, so that counts as the longest.
+fn as_if_all_matched(disclosed: Disclosure, named: [JoinKey]) -> Disclosure {
+  match disclosed {
+    :proposal(proposed) => :proposal(Proposed { ..proposed, method: :bloom, sample_hits: named })
+    :keys(_) => :keys(SharedKeys { keys: named })
+    :narrowed(_) | :filter(_) | :records(_) => disclosed
+  }
+}
+
+pub proof fn charge_hides_which_keys_matched(
+  named: List<JoinKey>,
+  proposed: Proposed,
+  method: planner.Method,
+  hits: List<JoinKey>,
+) {
+  claim identical(
+    as_if_all_matched(:proposal(Proposed { ..proposed, method, sample_hits: hits }), named),
+    as_if_all_matched(:proposal(proposed), named),
+  )
+
+  claim identical(
+    as_if_all_matched(:keys(SharedKeys { keys: hits }), named),
+    as_if_all_matched(:keys(SharedKeys { keys: [] }), named),
+  )
 }
 
 fn Gate.spend_quota(self, disclosed: Disclosure) {

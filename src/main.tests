@@ -877,6 +877,70 @@ test "a peer that uses up its share of the log doesn't stop the others" {
   })
 }
 
+// Like `with_monuments`, with these rows and a quota of 1,000 kilobytes.
+fn with_small_quota(rows: List<Row>, scene: fn()) {
+  scenarios.run(main, settings: node_settings + ["--log-quota", "1"], () => {
+    sign_in("keeper", "heritage")
+    expect_shared(share)
+    load(rows)
+    sign_in("peer", "trade")
+    scene()
+  })
+}
+
+fn long_keys(count: Size) -> List<JoinKey> {
+  List.filled_by(count, i => JoinKey.of(i.zero_pad(200)) else panic("it has 200 bytes"))
+}
+
+fn join_of(summary: planner.Summary) -> Text {
+  json.encode(protocol.Message.join(protocol.Join {
+    register: "monuments",
+    purpose: "licences",
+    summary,
+  }))
+}
+
+fn batch_of(keys: [JoinKey]) -> Text {
+  json.encode(protocol.Message.keys(protocol.KeyBatch { keys: Map.of(keys, key => (key, 1)) }))
+}
+
+const long_summary: planner.Summary = planner.Summary {
+  rows: 10_000,
+  row_bytes: 3_000_000,
+  keys: 10_000,
+  key_bytes: 2_000_000,
+}
+
+test "a sample or a batch is charged for its keys, even if none of them matches" {
+  keys = long_keys(10_000)
+  rows = keys.map(key => protocol.PeerRow { key, record: json.encode_raw(0) })
+  with_small_quota([], () => {
+    for i, batch in [
+      batch_of(keys),
+      json.encode(protocol.Message.rows(protocol.RowBatch { rows, more: true })),
+    ] {
+      sign_in("peer-{i}", "trade")
+      expect type_of(send("peer-{i}", join_of(long_summary))) == "proposal"
+      expect error_for("peer-{i}", batch) == "over_quota"
+    }
+
+    sampled = planner.Summary { ..long_summary, sample: Set.of(keys) }
+    expect error_for("peer", join_of(sampled)) == "over_quota"
+    expect logged().size == 2
+  })
+}
+
+test "a peer's quota runs out at the same batch whichever keys match, and only those are saved" {
+  keys = long_keys(1_000)
+  held = each(0, 1, 1_000)
+  with_small_quota(keys.first_items(held).map(key => samples.row(key, key)), () => {
+    _ = send("peer", join_of(planner.Summary { ..long_summary, sample: Set.of(keys) }))
+    for _ in 0..3 { expect type_of(send("peer", batch_of(keys))) == "confirmed" }
+    expect error_for("peer", batch_of(keys)) == "over_quota"
+    expect (count_writes_containing(keys[999]) > 0) == (held == 1_000)
+  })
+}
+
 // ## Every method against a plain join
 
 type Street = u8 where it < 12  // With so few keys, both sides often repeat one.

@@ -18,6 +18,7 @@ spec fn is_logged(reply: Reply) -> Bool {
 
 fn Rounds.propose(self, summary: planner.Summary) -> Reply {
   claim if succeeds { is_logged(result) }
+  claim before Gate.record(_, _, named) { named == summary.sample.keys() }
 
   // The entry lists the sampled keys that the register has, and the plan is made from those.
   claim if succeeds {
@@ -43,7 +44,8 @@ fn Rounds.propose(self, summary: planner.Summary) -> Reply {
   sample_hits = summary.sample.keys().filter(key => snapshot.count_with(key) > 0)
   plan = planner.propose(summary, keys, sample_hits.size, snapshot.allows_filters)
 
-  @gate.record(:proposal(disclosures.Proposed { method: plan.method, rows, keys, sample_hits }))
+  proposed = disclosures.Proposed { method: plan.method, rows, keys, sample_hits }
+  @gate.record(:proposal(proposed), named: summary.sample.keys())
   :proposal(protocol.Proposal {
     request: @gate.request.id,
     version: snapshot.version,
@@ -133,9 +135,10 @@ fn Rounds.make_filter(edit self, hashes: bloom.Hashes) -> Reply {
 
 fn Rounds.confirm(edit self, batch: Batch) -> Reply {
   claim if succeeds { result is :confirmed(tally) and tally == @matching.tally }
+  claim before Gate.record(_, _, named) { named == batch.keys() }
 
   shared = disclosures.SharedKeys { keys: @matching.confirm(batch) }
-  @gate.record(:keys(shared))
+  @gate.record(:keys(shared), named: batch.keys())
   :confirmed(@matching.tally)
 }
 
