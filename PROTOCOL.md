@@ -49,9 +49,15 @@ While the register's filters are off, both messages get `no_filters`. What count
     > {"type":"fetch"}
     < {"type":"matches","matches":[{"key":"101000002","peer_rows":1,"id":"m3","record":{"id":"m3","building":"101000002","name":"Vana ait"}}],"more":false}
 
-Each record is sent once, and pairs with each of the `peer_rows` rows of yours that have its key. Matches are in the order of their keys and then their ids. Send `fetch` again while `more` is true. **The result is complete only once `more` is false,** which ends the join. After the first page you can only fetch or cancel.
+Each record is sent once, and pairs with each of the `peer_rows` rows of yours that have its key. Matches are in the order of their keys and then their ids. A page ends once it has 1,000 matches, or 1 MiB of records as they're sent. Send `fetch` again while `more` is true. **The result is complete only once `more` is false,** which ends the join. After the first page you can only fetch or cancel.
 
 `{"type":"cancel"}` ends a join at any round, and gets `{"type":"canceled"}`. A join also ends with its connection, and can't be resumed.
+
+## Asking for less
+
+A `join` may have `"fields":["name"]`. A field is a top-level member of a record.
+
+Each match's record then has just those of the join's fields that it holds, in stored order, and written as they were stored. A record that isn't an object arrives as `{}`. The match's `key`, `id` and `peer_rows` are always sent. The proposal lists the join's `fields`, in the order given, unless records are whole.
 
 ## Filters
 
@@ -78,11 +84,11 @@ The log has an entry for each round. It has the time (`at`), the `request` (its 
 
 | `type` | Fields |
 |-|-|
-| `proposal` | The proposed `method`, the register's counts of `rows` and `keys`, and `sample_hits`, the sampled keys that it has |
+| `proposal` | The proposed `method`, the register's counts of `rows` and `keys`, and `sample_hits`, the sampled keys that it has. Also the join's `fields`, unless records are whole |
 | `narrowed` | How many `candidates` were left |
 | `filter` | How many `candidates` the node's filter held, and its `hashes` and `bytes` |
 | `keys` | The `keys` that were confirmed |
-| `records` | The `rows` that were released, each as its `id` and `key` |
+| `records` | The `rows` that were released, each as its `id` and `key`, and the `fields` that they were limited to, unless they were whole |
 
 ## Errors and limits
 
@@ -107,6 +113,7 @@ An error is `{"type":"error","code":"…","message":"…"}`, and **closes the co
 | A register's name | 1 to 64 of `a-z`, `0-9`, `-` and `_` |
 | A key or a row's id | 1 to 256 bytes |
 | A record | Any JSON, up to 64 KiB and 10,000 levels deep, in which no object repeats a name. Whitespace between its values is dropped |
+| A list of fields | 0 to 64 distinct names, of 1 to 256 bytes |
 | A purpose | Up to 512 bytes, and not blank |
 | A batch, a sample or an update | 10,000 keys or rows |
 | A peer's rows in one join | 1,000,000,000 |

@@ -2,6 +2,7 @@
 import json { Json }
 import server/store
 import ./planner { Method }
+import ./selection { Fields }
 import ./values { Caller, JoinKey, Name, Purpose, RowId }
 
 // One join request, which all of its rounds' entries name.
@@ -12,15 +13,22 @@ pub type Disclosure =
   | narrowed(Narrowed)  // how many of its keys have passed all of the peer's filters
   | filter(SentFilter)  // a filter of those keys
   | keys(SharedKeys)    // that the register has these keys, which the peer named
-  | records(Records)    // these rows' full records
+  | records(Records)    // these rows' records, which are whole unless it lists `fields`
 
 pub Disclosure is Json { tag = :member("type") }
 
-pub data Proposed { method: Method, rows: Int, keys: Int, sample_hits: List<JoinKey> }
+pub data Proposed {
+  method: Method,
+  rows: Int,
+  keys: Int,
+  sample_hits: List<JoinKey>,
+  fields: Fields? = none,
+}
+
 pub data Narrowed { candidates: Int }
 pub data SentFilter { candidates: Int, hashes: Int, bytes: Int }
 pub data SharedKeys { keys: List<JoinKey> }
-pub data Records { rows: List<ReleasedRow> }
+pub data Records { rows: List<ReleasedRow>, fields: Fields? = none }
 pub data ReleasedRow { id: RowId, key: JoinKey }
 
 pub data Entry is Json { at: Moment, request: Request, disclosed: Disclosure }

@@ -90,7 +90,7 @@ fn answer_rounds(edit connection: Connection, peer: Caller, join: protocol.Join,
     }
   }
 
-  snapshot = database.state().registers.snapshot_for(join.register, peer)
+  snapshot = database.state().registers.snapshot_for(join.register, peer, join.selection())
   request = Request {
     id: uuid.v4(Random.bytes(16)).text(),
     peer,

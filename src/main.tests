@@ -512,6 +512,122 @@ test "a share whose setting isn't true or false changes nothing" {
   })
 }
 
+// ## Fields
+
+const listed_rows: List<(Str, Str, Str)> = [
+  ("m1", "101", `{"name":"Elamu","status":"protected","owner":"48001010000","area":1.50}`),
+  ("m2", "101", `{"status":"delisted","name":"Portaal"}`),
+  ("m3", "102", `{"name":"Ait","status":"delisted","area":1.5}`),
+  ("m4", "103", `{"st\u0061tus":"p\u0065nding","owner":{"name":"Mari"}}`),
+  ("m5", "103", `"Veetorn"`),
+]
+
+const whole_listing: List<Text> = listed_rows.map(((id, _, record)) => "{id} {record}")
+
+const names_alone: List<Text> = [
+  `m1 {"name":"Elamu"}`,
+  `m2 {"name":"Portaal"}`,
+  `m3 {"name":"Ait"}`,
+  `m4 {}`,
+  `m5 {}`,
+]
+
+const share_with_both = `{"type":"share","register":"monuments","partners":["trade","tax"]}`
+const four_keys = `{"type":"keys","keys":{"101":2,"102":1,"103":1,"109":1}}`
+
+// Like `with_monuments`, with `listed_rows`, and with "tax" as a second partner on "other".
+fn with_listing(scene: fn()) {
+  with_node(() => {
+    sign_in("keeper", "heritage")
+    expect_shared(share_with_both)
+    load(listed_rows.map(((id, key, record)) => samples.row_holding(id, key, record)))
+    sign_in("peer", "trade")
+    sign_in("other", "tax")
+    scene()
+  })
+}
+
+// Returns a join request that also has these members.
+fn join_with(options: Str) -> Text {
+  `{"type":"join","register":"monuments","purpose":"licences","summary":`
+    + `{"rows":5,"row_bytes":400,"keys":4,"key_bytes":12,"sample":["102"]}`
+    + if options.is_empty() { "}" } else { ",{options}}" }
+}
+
+// Returns a page of matches as "id record", with each record's text as it was sent.
+fn records_in(reply: Str) -> List<Text> {
+  :matches(page) = json.decode<protocol.Reply>(reply) else panic("the reply isn't a page")
+  page.matches.map(found => "{found.id} {found.record.text()}")
+}
+
+// Runs a whole join for `four_keys`.
+fn records_for(connection: Str, options: Str) -> List<Text> {
+  expect type_of(send(connection, join_with(options))) == "proposal"
+  expect type_of(send(connection, four_keys)) == "confirmed"
+  records_in(send(connection, fetch))
+}
+
+// Returns the JSON of the `fields` in a reply or an entry.
+fn fields_in(text: Str) -> Text? { json.parse(text).root().get("fields")?.json() }
+
+test "a join gets just the fields that it asks for, or whole records if it doesn't ask" {
+  with_listing(() => {
+    expect records_for("peer", `"fields":["name"]`) == names_alone
+    expect records_for("peer", `"fields":[]`) == [`m1 {}`, `m2 {}`, `m3 {}`, `m4 {}`, `m5 {}`]
+    expect records_for("peer", "") == whole_listing
+    expect logged().map(entry => fields_in(entry) else "-")
+      == [`["name"]`, "-", `["name"]`, "[]", "-", "[]", "-", "-", "-"]
+  })
+}
+
+test "a proposal lists the fields in the order given, unless records are whole" {
+  with_listing(() => {
+    expect fields_in(send("peer", join_with(`"fields":["status","area","name"]`)))
+      == `["status","area","name"]`
+    expect fields_in(send("other", join_with(""))) is none
+  })
+}
+
+// Returns a JSON list of this many distinct strings of this size.
+fn names(count: Size, size: Size) -> Text {
+  json.encode(List.filled_by(count, i => i.zero_pad(size)))
+}
+
+test "a list of fields has up to 64 distinct names, of 1 to 256 bytes" {
+  fields = each(
+    `["name","name"]`,
+    `["name","n\u0061me"]`,
+    "null",
+    `"all"`,
+    `[""]`,
+    "[1]",
+    names(65, 2),
+    names(1, 257),
+  )
+
+  with_listing(() => {
+    expect error_for("peer", join_with(`"fields":` + fields)) == "malformed"
+    expect fields_in(send("other", join_with(`"fields":` + names(64, 256)))) == names(64, 256)
+  })
+}
+
+test "pages are cut by the size of the records as they're sent" {
+  (options, record, count) = each(
+    ("", `{"name":"Ait","owner":"` + "x".repeat(65_000) + `"}`, 17),
+    (`"fields":["owner"]`, `{"name":"Ait","owner":"` + "x".repeat(65_000) + `"}`, 17),
+    (`"fields":["name"]`, `{"name":"Ait","owner":"` + "x".repeat(65_000) + `"}`, 20),
+    (`"fields":["name"]`, `{"name":[` + " ".repeat(65_000) + "]}", 20),
+    ("", `{"name":[` + " ".repeat(65_000) + "]}", 20),
+  )
+
+  with_listing(() => {
+    for i in 0..20 { _ = send("keeper", put_record(record).replace("m9", "p{i}")) }
+    _ = send("peer", join_with(options))
+    _ = send("peer", `{"type":"keys","keys":{"uus-9":1}}`)
+    expect records_in(send("peer", fetch)).size == count
+  })
+}
+
 // ## Versions
 
 test "every round sees the version that the request began with" {

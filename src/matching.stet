@@ -145,7 +145,7 @@ pub spec fn lists(matches: [Match], id: RowId) -> Bool {
   any found in matches { found.id == id }
 }
 
-// A page ends once it has this many matches, or this many bytes of records.
+// A page ends once it has this many matches, or this many bytes of records as they're sent.
 pub data PageLimits { matches: Int = 1_000, bytes: Int = 1 << 20 } where matches > 0, bytes > 0
 
 pub data Page { matches: List<Match>, more: Bool }
@@ -179,7 +179,8 @@ pub fn Release.next_page(edit self, limits: PageLimits = PageLimits {}) -> Page 
     @pending.get(key) is none or @pending.get(key) == (old @pending).get(key)
   }
 
-  // What was owed is now either on this page, as it's stored, or still owed, and never both.
+  // What was owed is now either on this page, as the snapshot has it, or still owed, and never
+  // both.
   claim every found in result.matches {
     (old self).owes(found.id) and @snapshot.holds(found.id, found.key, found.record)
   }
@@ -224,7 +225,7 @@ pub fn Release.next_page(edit self, limits: PageLimits = PageLimits {}) -> Page 
       return Page { matches, more: true }
     }
 
-    bytes += row.record.text().size
+    bytes += row.record.json().size
     @after = row.id
     matches.push(Match { key: row.key, peer_rows, id: row.id, record: row.record })
   }

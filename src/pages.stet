@@ -3,8 +3,8 @@ part of joining
 
 // Sends the first page at once, and each of the others when the peer asks for it.
 fn send_matches(edit connection: Connection, gate: Gate, take matching: Matching) {
-  // A page has only matches, each as it's stored and with the peer's count, and none of them was
-  // sent before.
+  // A page has only matches, each as the snapshot has it and with the peer's count, and none of
+  // them was sent before.
   claim before wire.send(_, reply) {
     if reply is :matches(page) {
       every found in page.matches {
@@ -40,6 +40,12 @@ fn send_matches(edit connection: Connection, gate: Gate, take matching: Matching
     reply is :canceled or (reply is :matches(_) and wire.send.calls.size < Gate.record.calls.size)
   }
 
+  // Each entry lists the fields that its page's records were trimmed to.
+  claim before Gate.record(_, disclosed) {
+    disclosed is :records(logged)
+      and identical(logged.fields, (old matching).snapshot.selection.fields)
+  }
+
   // It goes on to the last page, unless the peer cancels.
   claim if succeeds {
     (last wire.send(_, reply) returned _ and reply is :matches(page) and not page.more)
@@ -56,7 +62,11 @@ fn send_matches(edit connection: Connection, gate: Gate, take matching: Matching
     connection.reserve_memory(max_line_bytes)
     page = release.next_page()
     rows = page.matches.map(found => ReleasedRow { id: found.id, key: found.key })
-    gate.record(:records(disclosures.Records { rows }))
+    gate.record(:records(disclosures.Records {
+      rows,
+      fields: copy release.snapshot.selection.fields,
+    }))
+
     wire.send(edit connection, :matches(page))
     if not page.more { return }
 

@@ -5,6 +5,7 @@ import ./disclosures
 import ./matching
 import ./planner
 import ./refusal { Refusal }
+import ./selection { Fields, Selection }
 import ./values { Caller, JoinKey, Name, Purpose, Record, Row, RowId, max_batch }
 
 pub type Message =
@@ -33,7 +34,12 @@ pub data Update { register: Name, remove: List<RowId> = [], put: List<Row> = [] 
   where remove.size + put.size <= max_batch, "may change at most 10,000 rows"
 
 pub data ReadLog { after: Size = 0 }
-pub data Join { register: Name, purpose: Purpose, summary: planner.Summary }
+pub data Join { register: Name, purpose: Purpose, summary: planner.Summary, fields: Fields? = none }
+
+pub Join is Json { null_is_none = false }
+
+pub fn Join.selection(self) -> Selection { Selection { fields: @fields } }
+
 pub data AskForFilter { hashes: bloom.Hashes }
 
 pub data KeyBatch { keys: matching.Batch }
@@ -81,7 +87,16 @@ pub Reply is Json { tag = :member("type") }
 
 pub data Welcome { name: Caller }
 pub data Updated { version: Int }
-pub data Proposal { request: Text, version: Int, rows: Int, keys: Int, plan: planner.Plan }
+
+pub data Proposal {
+  request: Text,
+  version: Int,
+  rows: Int,
+  keys: Int,
+  plan: planner.Plan,
+  fields: Fields?,
+}
+
 pub data Problem { code: Text, message: Text }
 
 pub fn refused(refusal: Refusal) -> Reply {
@@ -112,6 +127,7 @@ pub spec fn Reply.is_described_by(
     :proposal(logged) => self is :proposal(sent)
       and (sent.request, sent.version) == (request.id, request.version)
       and (sent.plan.method, sent.rows, sent.keys) == (logged.method, logged.rows, logged.keys)
+      and identical(sent.fields, logged.fields)
     :narrowed(logged) => self is :narrowed(sent) and sent == logged
     :filter(logged) =>
       self is :filter(sent) and sent.hashes == logged.hashes and sent.bits.size == logged.bytes

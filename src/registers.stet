@@ -1,10 +1,10 @@
 // The registers that this node holds, and who may join against each.
 part privacy
 
-import json
 import server/store
 import ./bloom
 import ./refusal { Refusal }
+import ./selection { Selection }
 import ./values { Caller, JoinKey, Name, Record, Row, RowId }
 
 data Header {
@@ -130,18 +130,24 @@ fn has_key(rows: RowTable, register: Name, key: JoinKey) -> Bool {
 
 // ## Snapshots
 
-// One version of one register, which no method changes. Its table shares memory with the live one,
-// but it keeps each page of rows that has been edited since, in any register.
+// One version of one register as one join sees it, which no method changes. Its table shares memory
+// with the live one, but it keeps each page of rows that has been edited since, in any register.
 pub type Snapshot {
   pub readonly register: Name,
   pub readonly version: Int,
   pub readonly key_count: Size,
   pub readonly allows_filters: Bool,  // This is for the proposal. The gate decides later rounds.
+  pub readonly selection: Selection,
   rows: Frozen<RowTable>,
 }
 
 // A peer can't tell a register that doesn't exist from one that isn't shared with it.
-pub fn Registers.snapshot_for(self, register: Name, peer: Caller) -> Snapshot {
+pub fn Registers.snapshot_for(
+  self,
+  register: Name,
+  peer: Caller,
+  asked: Selection = Selection {},
+) -> Snapshot {
   claim if @is_shared_with(register, peer) { succeeds } else { fails Refusal.no_register }
 
   // It has the register's version, count of keys, setting and rows as they are now.
@@ -160,6 +166,7 @@ pub fn Registers.snapshot_for(self, register: Name, peer: Caller) -> Snapshot {
     version: header.version,
     key_count: header.key_count,
     allows_filters: header.allows_filters,
+    selection: asked,
     rows: Frozen.of(copy @rows),
   }
 }
@@ -167,12 +174,11 @@ pub fn Registers.snapshot_for(self, register: Name, peer: Caller) -> Snapshot {
 // The key of the row that has this id, if there is one.
 pub spec fn Snapshot.key_of(self, id: RowId) -> JoinKey? { @rows.row((@register, id))?.key }
 
-// Whether the register has a row with this id, this key and this record.
+// Whether the register has a row with this id and this key, whose record is trimmed to this one.
 pub spec fn Snapshot.holds(self, id: RowId, key: JoinKey, record: Record) -> Bool {
   @rows.row((@register, id)) is some(row)
     and row.key == key
-    and json.RawJson.read_json(row.record) is some(stored)
-    and identical(stored, record)
+    and identical(@selection.trim(row.record), record)
 }
 
 pub fn Snapshot.row_count(self) -> Int { @rows.count_under(@register) }
@@ -205,7 +211,7 @@ pub spec fn follows(id: RowId, after: RowId?) -> Bool {
   if after is some(latest) { latest < id } else { true }
 }
 
-// Returns the next row that has this key, in the order of ids.
+// Returns the next row that has this key, in the order of ids, with just the join's fields.
 pub fn Snapshot.next_with(self, key: JoinKey, after: RowId?) -> Row? {
   claim if result is some(row) { row.key == key and @key_of(row.id) == key }
   claim if result is some(row) { follows(row.id, after) and @holds(row.id, key, row.record) }
@@ -228,8 +234,7 @@ pub fn Snapshot.next_with(self, key: JoinKey, after: RowId?) -> Row? {
 
   for found in walk {
     stored = found.value()
-    record: Record = json.RawJson.read_json(stored.record) else panic("a stored record is JSON")
-    return Row { id: found.key().1, key: stored.key, record }
+    return Row { id: found.key().1, key: stored.key, record: @selection.trim(stored.record) }
   }
 
   none

@@ -26,6 +26,7 @@ fn Rounds.propose(self, summary: planner.Summary) -> Reply {
       and disclosed is :proposal(logged)
       and logged.rows == @matching.snapshot.row_count()
       and logged.keys == @matching.snapshot.key_count
+      and identical(logged.fields, @matching.snapshot.selection.fields)
       and (every key: JoinKey {
         logged.sample_hits.has(key)
           == (summary.sample.has(key) and @matching.snapshot.rows_with(key) > 0)
@@ -44,7 +45,8 @@ fn Rounds.propose(self, summary: planner.Summary) -> Reply {
   sample_hits = summary.sample.keys().filter(key => snapshot.count_with(key) > 0)
   plan = planner.propose(summary, keys, sample_hits.size, snapshot.allows_filters)
 
-  proposed = disclosures.Proposed { method: plan.method, rows, keys, sample_hits }
+  fields = snapshot.selection.fields
+  proposed = disclosures.Proposed { method: plan.method, rows, keys, sample_hits, fields }
   @gate.record(:proposal(proposed), named: summary.sample.keys())
   :proposal(protocol.Proposal {
     request: @gate.request.id,
@@ -52,6 +54,7 @@ fn Rounds.propose(self, summary: planner.Summary) -> Reply {
     rows,
     keys,
     plan,
+    fields,
   })
 }
 

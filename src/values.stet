@@ -22,7 +22,7 @@ pub type JoinKey = Text where 1 <= it.size <= max_key_bytes
 // Tells a row from the others in its register. Any number of rows may share a key.
 pub type RowId = Text where 1 <= it.size <= 256
 
-// A row's full record, which is any JSON. The node passes it on unread.
+// A row's full record, which is any JSON.
 pub type Record = json.RawJson where it.text().size <= 65_536, "must be at most 65,536 bytes"
 
 pub data Row is Json { id: RowId, key: JoinKey, record: Record }

@@ -1,0 +1,45 @@
+// What a join asks for of each record. This is the only code that reads inside one.
+import json
+import ./values { Record }
+
+pub type FieldName = Text where 1 <= it.size <= 256
+
+// The names are in the order that they were given.
+pub type Fields = Set<FieldName> where it.size <= 64, "may have at most 64 names"
+
+// Without `fields`, records are whole.
+pub data Selection { fields: Fields? = none }
+
+// Returns what the peer is sent for a stored record.
+pub fn Selection.trim(self, stored: Str) -> Record {
+  fields = @fields else return read_record(stored)
+  object_of(members_of(stored).filter(member => fields.has(member.name)))
+}
+
+fn read_record(text: Str) -> Record {
+  json.RawJson.read_json(text) else panic("a stored record is JSON, and so are its members")
+}
+
+fn object_of(members: [Member]) -> Record {
+  read_record("\{" + members.map(member => member.written).join(",") + "}")
+}
+
+// A top-level member of a record. `written` is its name and its value, as they're stored.
+data Member { name: Text, written: Str }
+
+// A record that isn't an object has no members.
+fn members_of(stored: Str) -> List<Member> {
+  var members = List<Member>(), parts = json.Parts.of(stored), start = 0
+  while parts.next_member() is some((name, value)) {
+    end = stored.size - parts.bytes_left()
+    written = stored[start + stored[start..].find_or_end('"')..end]
+    start = end
+
+    // Half a surrogate pair is read as U+FFFD, and so could pass for a field that has that name.
+    if not json.has_lone_surrogate(written[..written.size - value.size]) {
+      members.push(Member { name, written })
+    }
+  }
+
+  members
+}
