@@ -55,9 +55,11 @@ Each record is sent once, and pairs with each of the `peer_rows` rows of yours t
 
 ## Asking for less
 
-A `join` may have `"fields":["name"]`. A field is a top-level member of a record.
+A `join` may have `"fields":["name"]`. A field is a top-level member of a record. The join's fields are those that it asks for, or else those that you're granted when it begins. With neither, records are whole.
 
 Each match's record then has just those of the join's fields that it holds, in stored order, and written as they were stored. A record that isn't an object arrives as `{}`. The match's `key`, `id` and `peer_rows` are always sent. The proposal lists the join's `fields`, in the order given, unless records are whole.
+
+If a keeper has granted you a list of fields, a join that names any other gets `no_field`, whether or not a record has it. So does an open join, at its next round, if the grant then doesn't cover it. No list covers whole records, and a wider grant leaves an open join unchanged.
 
 ## Filters
 
@@ -77,6 +79,7 @@ Plans assume 1.5 bits for each key and hash. The node uses fewer hashes than you
 | Message | Reply | What it does |
 |-|-|-|
 | `{"type":"share","register":"monuments","partners":["trade"],"filters":false}` | `{"type":"shared"}` | Replaces the list of who may join, and creates the register if it's new. A removed partner's open joins are refused at their next round. `filters`, true or false, turns filters on or off for the whole register, open joins included. If it's left out, the register keeps its setting, which at first is on. No row or version changes |
+| `{"type":"grant","register":"monuments","partner":"trade","fields":["name","status"]}` | `{"type":"granted"}` | Replaces the fields that this caller may use on this register, and `"fields":"all"` lifts its grant. Without one, every field is allowed. It makes nobody a partner and changes no version, and no `share` or `update` changes it, even by removing the partner. The reply comes once it's on disk |
 | `{"type":"update","register":"monuments","remove":["m4"],"put":[{"id":"m5","key":"101000004","record":{}}]}` | `{"type":"updated","version":2}` | Removes rows by id and then adds or replaces others, all as one new version. Either list may be left out. The reply comes once it's on disk |
 | `{"type":"log","after":0}` | `{"type":"log","entries":[…],"next":5,"more":false}` | Reads the disclosure log, about 1 MiB at a time. Pass `next` as `after` to go on |
 
@@ -100,6 +103,8 @@ An error is `{"type":"error","code":"…","message":"…"}`, and **closes the co
 | `too_long` | The line is over 4 MiB, or a hello is over 1 KiB |
 | `bad_token`, `forbidden` | You haven't signed in, or aren't a keeper |
 | `no_register` | The register doesn't exist, or isn't shared with you |
+| `no_caller` | A `grant` on a register that exists names a caller that has no token |
+| `no_field` | Your grant doesn't cover the join. It comes after `no_register`, and before `no_filters` |
 | `no_filters` | You sent `narrow` or `filter`, and the register's filters are off |
 | `out_of_turn` | That message can't be sent at this point |
 | `too_many_rows` | Your batches name more rows than your summary did |

@@ -8,15 +8,18 @@ import ./disclosures { Disclosure, Entry, Proposed, Request, SharedKeys }
 import ./planner
 import ./refusal { Refusal }
 import ./registers { Registers }
+import ./selection { Selection }
 import ./state { database }
 import ./values { JoinKey }
 
 // How many megabytes one peer may add to the log in a day, so that it can't soon fill the disk.
 pub type LogQuota = Int where 1 <= it <= 1_000_000
 
-pub type Gate { pub readonly request: Request, quota: LogQuota }
+pub type Gate { pub readonly request: Request, pub readonly selection: Selection, quota: LogQuota }
 
-pub fn Gate.new(take request: Request, quota: LogQuota) -> Gate { Gate { request, quota } }
+pub fn Gate.new(take request: Request, take selection: Selection, quota: LogQuota) -> Gate {
+  Gate { request, selection, quota }
+}
 
 // Returns once the entry is on disk. `named` is every key of the round's sample or batch, which the
 // peer is charged for.
@@ -26,12 +29,19 @@ pub fn Gate.record(self, disclosed: Disclosure, named: [JoinKey] = []) {
     identical(charged, as_if_all_matched(disclosed, named))
   }
 
+  // A page's charge may depend on a field that's no longer granted, so a refusal comes before it.
+  uses_filter = disclosed is :narrowed(_) | :filter(_)
+  @check_round(database.state().registers, uses_filter)
   @spend_quota(as_if_all_matched(disclosed, named))
 
   request = @request
   database.change(rules.no_caller(), (state, tx) => {
     claim if not (old state).registers.is_shared_with(request.register, request.peer) {
       fails Refusal.no_register
+    } else if not @selection.is_covered_by(
+      (old state).registers.grant_of(request.register, request.peer)
+    ) {
+      fails Refusal.no_field
     } else if (old state).registers.has_filters_off(request.register)
         and disclosed is :narrowed(_) | :filter(_) {
       fails Refusal.no_filters
@@ -50,21 +60,21 @@ pub fn Gate.record(self, disclosed: Disclosure, named: [JoinKey] = []) {
       }
     }
 
-    check_round(state.registers, request, uses_filter: disclosed is :narrowed(_) | :filter(_))
+    @check_round(state.registers, uses_filter)
     state.log.append(Entry { at: tx.now, request, disclosed })
   })
 }
 
 // Refuses a filter round before its work is done, since the time that takes depends on the
 // register's keys. A keeper may act during that work, so `record` checks again.
-pub fn Gate.admit_filter_round(self) {
-  check_round(database.state().registers, @request, uses_filter: true)
-}
+pub fn Gate.admit_filter_round(self) { @check_round(database.state().registers, uses_filter: true) }
 
 // This doesn't read the snapshot, so a keeper's change reaches a request that has begun.
-fn check_round(registers: Registers, request: Request, uses_filter: Bool) {
-  if not registers.is_shared_with(request.register, request.peer) { fail Refusal.no_register }
-  if uses_filter and registers.has_filters_off(request.register) { fail Refusal.no_filters }
+fn Gate.check_round(self, registers: Registers, uses_filter: Bool) {
+  Request { register, peer, .. } = @request
+  if not registers.is_shared_with(register, peer) { fail Refusal.no_register }
+  if not @selection.is_covered_by(registers.grant_of(register, peer)) { fail Refusal.no_field }
+  if uses_filter and registers.has_filters_off(register) { fail Refusal.no_filters }
 }
 
 // A refusal leaves no entry, so a charge that depended on which keys matched would give them away

@@ -48,6 +48,13 @@ fn answer_rounds(edit connection: Connection, peer: Caller, join: protocol.Join,
       and passed.request.version == snapshot.version
   }
 
+  // The snapshot is taken for what the join asked, and that's what each round's grant has to cover.
+  claim before Registers.snapshot_for(_, _, _, asked) { identical(asked.fields, join.fields) }
+  claim before Gate.record(passed, _) {
+    last Registers.snapshot_for returned snapshot
+      and identical(passed.selection, snapshot.selection)
+  }
+
   // An entry for a batch lists the keys that the peer just named and the register has, and no
   // others.
   claim before Gate.record(_, disclosed) {
@@ -100,7 +107,7 @@ fn answer_rounds(edit connection: Connection, peer: Caller, join: protocol.Join,
   }
 
   var rounds = Rounds {
-    gate: Gate(request, quota),
+    gate: Gate(request, snapshot.selection, quota),
     matching: Matching(snapshot, join.summary.rows),
   }
 

@@ -1,4 +1,5 @@
 // What only a keeper may do.
+import server/config
 import server/rules
 import server/saved_state
 import server/store
@@ -6,6 +7,7 @@ import ./lifetime
 import ./protocol { Reply }
 import ./refusal { Refusal }
 import ./registers { Registers }
+import ./selection { Fields }
 import ./state { database }
 import ./values { Caller }
 
@@ -35,6 +37,29 @@ pub fn Keeper.share(self, share: protocol.Share) -> Reply {
   })
 
   :shared
+}
+
+pub fn Keeper.grant(self, grant: protocol.Grant, tokens: config.Tokens) -> Reply {
+  claim if succeeds { saved_state.Database.change returned _ }
+
+  has_token = tokens.has(grant.partner)
+  database.change(rules.no_caller(), (state, _) => {
+    claim if succeeds {
+      has_token and match grant.fields {
+        :only(listed) =>
+          identical(state.registers.grant_of(grant.register, grant.partner), some(listed))
+        :unlimited(_) => state.registers.grant_of(grant.register, grant.partner) is none
+      }
+    }
+
+    fields: Fields? = if grant.fields is :only(listed) { listed } else { none }
+    state.registers.grant(grant.register, grant.partner, fields)
+
+    // An unknown register is reported first, and failing here undoes the change.
+    if not has_token { fail Refusal.no_caller }
+  })
+
+  :granted
 }
 
 pub fn Keeper.update(self, update: protocol.Update) -> Reply {

@@ -40,6 +40,7 @@ claim never uses Net.write except [
 
 // Only a keeper's messages change a register or read the log, and only the gate adds to it.
 claim never uses Registers.share except [Keeper.share]
+claim never uses Registers.grant except [Keeper.grant]
 claim never uses Registers.update except [Keeper.update]
 claim never uses DisclosureLog.excerpt except [Keeper.read_log]
 claim never uses DisclosureLog.append except [Gate.record]

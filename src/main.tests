@@ -628,6 +628,178 @@ test "pages are cut by the size of the records as they're sent" {
   })
 }
 
+// ## Grants
+
+const name_and_status = `["name","status"]`
+const granted = `{"type":"granted"}`
+
+fn grant_to(partner: Str, fields: Str) -> Text {
+  json.object()
+    .put("type", "grant")
+    .put("register", "monuments")
+    .put("partner", partner)
+    .raw("fields", fields)
+    .finish()
+}
+
+fn grant(partner: Str, fields: Str, connection: Str = "keeper") {
+  expect send(connection, grant_to(partner, fields)) == granted
+}
+
+// Returns the code of the error that "trade" gets for a join, on a new connection with this name.
+fn refusal_of_join(connection: Str, options: Str) -> Text {
+  sign_in(connection, "trade")
+  error_for(connection, join_with(options))
+}
+
+test "a join that asks for no fields gets those that its own partner is granted" {
+  with_listing(() => {
+    grant("trade", name_and_status)
+    expect fields_in(send("peer", join_with(""))) == name_and_status
+    expect send("peer", four_keys) == `{"type":"confirmed","keys":3,"records":5,"pairs":7}`
+    expect records_in(send("peer", fetch)) == [
+      `m1 {"name":"Elamu","status":"protected"}`,
+      `m2 {"status":"delisted","name":"Portaal"}`,
+      `m3 {"name":"Ait","status":"delisted"}`,
+      `m4 {"st\u0061tus":"p\u0065nding"}`,
+      `m5 {}`,
+    ]
+
+    expect records_for("other", "") == whole_listing
+    expect logged().map(entry => fields_in(entry) else "-")
+      == [name_and_status, "-", name_and_status, "-", "-", "-"]
+    expect records_for("peer", `"fields":[]`) == [`m1 {}`, `m2 {}`, `m3 {}`, `m4 {}`, `m5 {}`]
+
+    expect_shared(share.replace("monuments", "land"))
+    expect fields_in(send("peer", join.replace("monuments", "land"))) is none
+  })
+}
+
+test "a join that names an ungranted field is refused, and leaves no entry" {
+  with_listing(() => {
+    grant("trade", each(name_and_status, "[]"))
+    options = each(`"fields":["owner"]`, `"fields":["nosuch"]`, `"fields":["name","owner"]`)
+    expect error_for("peer", join_with(options)) == "no_field"
+    expect logged().is_empty()
+  })
+}
+
+test "a grant makes no partner and no version, and stays until it's lifted" {
+  owner = `"fields":["owner"]`
+  with_listing(() => {
+    grant("trade", name_and_status)
+    expect_shared(share.replace(`"trade"`, ""))
+    expect refusal_of_join("removed", owner) == "no_register"
+    grant("tax", name_and_status)
+    expect error_for("other", join_with("")) == "no_register"
+
+    expect_shared(share)
+    start([])
+    expect refusal_of_join("restored", owner) == "no_field"
+
+    sign_in("later keeper", "heritage")
+    grant("trade", `"all"`, "later keeper")
+    sign_in("later", "trade")
+    expect records_for("later", "") == whole_listing
+    expect json.parse(send("later", join_with(owner))).at("version").int() == 1
+  })
+}
+
+test "a grant needs a keeper, a register, a caller and its fields, and otherwise changes nothing" {
+  (connection, message, code) = each(
+    ("other", grant_to("trade", "[]"), "forbidden"),
+    ("keeper", grant_to("trdae", "[]"), "no_caller"),
+    ("keeper", grant_to("trdae", `"all"`), "no_caller"),
+    ("keeper", grant_to("trdae".repeat(10_000), "[]"), "no_caller"),
+    ("keeper", grant_to("trade", "[]").replace("monuments", "nosuch"), "no_register"),
+    ("keeper", grant_to("trdae", "[]").replace("monuments", "nosuch"), "no_register"),
+    ("keeper", `{"type":"grant","register":"monuments","partner":"trade"}`, "malformed"),
+    ("keeper", grant_to("trade", "null"), "malformed"),
+    ("keeper", grant_to("trade", `"name"`), "malformed"),
+    ("keeper", grant_to("trade", `["name","name"]`), "malformed"),
+    ("keeper", grant_to("trade", names(65, 2)), "malformed"),
+  )
+
+  with_listing(() => {
+    expect error_for(connection, message) == code
+    expect records_for("peer", "") == whole_listing
+    expect count_writes_containing("trdae") == 0
+  })
+}
+
+test "an open join is refused at its next round unless the grant covers it" {
+  round = each(
+    four_keys,
+    fetch,
+    ask_for_filter,
+    passes_everything,
+    `{"type":"rows","rows":[],"more":false}`,
+  )
+  with_listing(() => {
+    _ = send("peer", join_with(each("", `"fields":["name","nosuch"]`)))
+    grant("trade", `["name","status","owner","area"]`)
+    expect error_for("peer", round) == "no_field"
+    expect logged().size == 1
+  })
+}
+
+test "a wider grant leaves an open join unchanged" {
+  with_listing(() => {
+    grant("trade", `["name"]`)
+    _ = send("peer", join_with(""))
+    grant("trade", each(name_and_status, `"all"`))
+    _ = send("peer", four_keys)
+    expect records_in(send("peer", fetch)) == names_alone
+  })
+}
+
+test "no_register comes before no_field, and that before no_filters" {
+  (partners, code) = each((`"trade"`, "no_field"), ("", "no_register"))
+  with_listing(() => {
+    _ = send("peer", join_with(""))
+    grant("trade", name_and_status)
+    expect_shared(filters_off.replace(`"trade"`, partners))
+    expect error_for("peer", each(ask_for_filter, passes_everything)) == code
+  })
+}
+
+test "a fetch that begins while a narrower grant is being saved is refused" {
+  with_listing(() => {
+    _ = send("peer", join_with(""))
+    set_disk_fault(:slow(2s))
+    _ = write_bytes("keeper", "{grant_to("trade", name_and_status)}\n", 0s)
+    wait(1s)
+    expect error_for("peer", fetch) == "no_field"
+  })
+}
+
+test "if a fetch races with a narrower grant, the log has the page just if it was sent" {
+  with_listing(() => {
+    _ = send("peer", join_with(""))
+    _ = send("peer", four_keys)
+    (page, _) = simulate(only: [], () => {
+      tasks.all(() => send("peer", fetch), () => grant("trade", name_and_status))
+    })
+
+    if logged_pages().is_empty() {
+      expect json.parse(page).at("code").text() == "no_field"
+    } else {
+      expect records_in(page) == whole_listing and fields_in(logged()[2]) is none
+    }
+  })
+}
+
+test "whatever fails, a grant is kept once the keeper has been told that it is" {
+  with_listing(() => {
+    reply = simulate(() => send("keeper", grant_to("trade", name_and_status)))
+    power_loss()
+    start([])
+    if reply == granted {
+      expect refusal_of_join("later", `"fields":["owner"]`) == "no_field"
+    }
+  })
+}
+
 // ## Versions
 
 test "every round sees the version that the request began with" {
@@ -720,6 +892,14 @@ test "a partner that's removed between two pages doesn't get the second" {
   after_first_page(() => {
     _ = send("keeper", `{"type":"share","register":"monuments","partners":["tax"]}`)
     expect error_for("peer", fetch) == "no_register"
+    expect logged_pages() == [page_size]
+  })
+}
+
+test "a grant that's made between two pages stops the second" {
+  after_first_page(() => {
+    grant("trade", name_and_status)
+    expect error_for("peer", fetch) == "no_field"
     expect logged_pages() == [page_size]
   })
 }

@@ -11,6 +11,7 @@ import ./values { Caller, JoinKey, Name, Purpose, Record, Row, RowId, max_batch 
 pub type Message =
   | hello(Hello)
   | share(Share)
+  | grant(Grant)
   | update(Update)
   | log(ReadLog)
   | join(Join)
@@ -29,6 +30,13 @@ pub data Hello { token: Text }
 pub data Share { register: Name, partners: List<Caller>, filters: Bool? = none }
 
 pub Share is Json { null_is_none = false }
+
+pub data Grant { register: Name, partner: Caller, fields: GrantedFields }
+
+pub type GrantedFields = only(Fields) | unlimited(All)
+pub type All = all
+
+pub GrantedFields is Json { tag = :untagged }
 
 pub data Update { register: Name, remove: List<RowId> = [], put: List<Row> = [] }
   where remove.size + put.size <= max_batch, "may change at most 10,000 rows"
@@ -73,6 +81,7 @@ pub spec fn Message.rows_with(self, key: JoinKey) -> Int {
 pub type Reply =
   | welcome(Welcome)
   | shared
+  | granted
   | updated(Updated)
   | log(disclosures.Excerpt)
   | proposal(Proposal)
@@ -114,7 +123,7 @@ pub fn Reply.line(self) -> Text { json.encode(self) + "\n" }
 pub spec fn Reply.discloses(self) -> Bool {
   match self {
     :proposal(_) | :narrowed(_) | :filter(_) | :confirmed(_) | :matches(_) => true
-    :welcome(_) | :shared | :updated(_) | :log(_) | :canceled | :error(_) => false
+    :welcome(_) | :shared | :granted | :updated(_) | :log(_) | :canceled | :error(_) => false
   }
 }
 

@@ -1,10 +1,10 @@
-// The registers that this node holds, and who may join against each.
+// The registers that this node holds, who may join against each, and for which fields.
 part privacy
 
 import server/store
 import ./bloom
 import ./refusal { Refusal }
-import ./selection { Selection }
+import ./selection { Fields, Selection }
 import ./values { Caller, JoinKey, Name, Record, Row, RowId }
 
 data Header {
@@ -26,6 +26,7 @@ type RowTable = store.Table<(Name, RowId), StoredRow, store.InMemory, RowIndexes
 pub type Registers {
   headers: store.Table<Name, Header> = store.Table(),
   rows: RowTable = store.Table(),
+  grants: store.Table<(Name, Caller), Fields> = store.Table(),
 }
 
 pub Registers is store.Tables
@@ -38,6 +39,11 @@ pub fn Registers.is_shared_with(self, register: Name, peer: Caller) -> Bool {
 
 pub fn Registers.has_filters_off(self, register: Name) -> Bool {
   @headers.get(register) is some(header) and not header.allows_filters
+}
+
+// Returns none if every field is allowed.
+pub fn Registers.grant_of(self, register: Name, peer: Caller) -> Fields? {
+  @grants.get((register, peer))
 }
 
 // Whether every other register has the partners, the setting, the version and the rows that it had.
@@ -57,13 +63,28 @@ pub fn Registers.share(edit self, register: Name, partners: List<Caller>, filter
   claim @has_filters_off(register)
     == if filters is some(are_on) { not are_on } else { (old self).has_filters_off(register) }
   claim @keeps_others(register, old self)
-  claim identical(@rows, old @rows)
+  claim identical(@rows, old @rows) and identical(@grants, old @grants)
   claim @headers.row(register)?.version == ((old self).headers.row(register)?.version else 0)
 
   var header = @headers.get(register) else Header {}
   header.partners = partners
   if filters is some(are_on) { header.allows_filters = are_on }
   @headers.put(register, header)
+}
+
+// Replaces the fields that a caller may use whenever it's a partner. None lifts its grant.
+pub fn Registers.grant(edit self, register: Name, partner: Caller, fields: Fields?) {
+  claim succeeds == (old @headers.row(register) is not none)
+  claim if succeeds { identical(@grant_of(register, partner), fields) }
+  claim @grants.differs_only_at(old @grants, (register, partner))
+  claim identical(@headers, old @headers) and identical(@rows, old @rows)
+
+  if not @headers.has(register) { fail Refusal.no_register }
+  if fields is some(granted) {
+    @grants.put((register, partner), granted)
+  } else {
+    @grants.remove((register, partner))
+  }
 }
 
 // Removes some rows and then puts others, and returns the register's new version.
@@ -74,6 +95,7 @@ pub fn Registers.update(edit self, register: Name, remove: [RowId], put: [Row]) 
   }
 
   claim @has_filters_off(register) == (old self).has_filters_off(register)
+  claim identical(@grants, old @grants)
 
   // No two states of a register's rows have the same version.
   claim if succeeds {
@@ -148,7 +170,14 @@ pub fn Registers.snapshot_for(
   peer: Caller,
   asked: Selection = Selection {},
 ) -> Snapshot {
-  claim if @is_shared_with(register, peer) { succeeds } else { fails Refusal.no_register }
+  spec granted = @grant_of(register, peer)
+  claim if not @is_shared_with(register, peer) {
+    fails Refusal.no_register
+  } else if not asked.under(granted).is_covered_by(granted) {
+    fails Refusal.no_field
+  } else {
+    succeeds and identical(result.selection.fields, asked.fields else granted)
+  }
 
   // It has the register's version, count of keys, setting and rows as they are now.
   claim if succeeds {
@@ -161,12 +190,16 @@ pub fn Registers.snapshot_for(
 
   if not @is_shared_with(register, peer) { fail Refusal.no_register }
   header = @headers.get(register) else panic("a register that's shared has a header")
+  grant = @grant_of(register, peer)
+  selection = asked.under(grant)
+  if not selection.is_covered_by(grant) { fail Refusal.no_field }
+
   Snapshot {
     register,
     version: header.version,
     key_count: header.key_count,
     allows_filters: header.allows_filters,
-    selection: asked,
+    selection,
     rows: Frozen.of(copy @rows),
   }
 }

@@ -1,4 +1,5 @@
-// What a join asks for of each record. This is the only code that reads inside one.
+// What a join asks for of each record, and whether a grant allows it.
+// This is the only code that reads inside one.
 import json
 import ./values { Record }
 
@@ -9,6 +10,17 @@ pub type Fields = Set<FieldName> where it.size <= 64, "may have at most 64 names
 
 // Without `fields`, records are whole.
 pub data Selection { fields: Fields? = none }
+
+// A join that doesn't ask for fields gets those that are granted.
+pub fn Selection.under(self, grant: Fields?) -> Selection {
+  Selection { ..self, fields: @fields else grant }
+}
+
+// Without a grant, every field is allowed. No list covers whole records.
+pub fn Selection.is_covered_by(self, grant: Fields?) -> Bool {
+  granted = grant else return true
+  @fields is some(fields) and granted.has_all(fields)
+}
 
 // Returns what the peer is sent for a stored record.
 pub fn Selection.trim(self, stored: Str) -> Record {

@@ -79,6 +79,7 @@ fn answer_messages(edit connection: listener.Connection, caller: Caller, access:
   loop {
     reply = match wire.receive(edit connection) {
       :share(share) => keeper.authorize(caller, access.keepers).share(share)
+      :grant(grant) => keeper.authorize(caller, access.keepers).grant(grant, access.tokens)
       :update(update) => keeper.authorize(caller, access.keepers).update(update)
       :log(position) => keeper.authorize(caller, access.keepers).read_log(position.after)
       :join(join) => {
