@@ -55,11 +55,13 @@ Each record is sent once, and pairs with each of the `peer_rows` rows of yours t
 
 ## Asking for less
 
-A `join` may have `"fields":["name"]`. A field is a top-level member of a record. The join's fields are those that it asks for, or else those that you're granted when it begins. With neither, records are whole.
+A `join` may have `"fields":["name"]`, and `"where":{"status":["protected","pending"]}`. A field is a top-level member of a record. The join's fields are those that it asks for, or else those that you're granted when it begins. With neither, records are whole.
 
 Each match's record then has just those of the join's fields that it holds, in stored order, and written as they were stored. A record that isn't an object arrives as `{}`. The match's `key`, `id` and `peer_rows` are always sent. The proposal lists the join's `fields`, in the order given, unless records are whole.
 
-If a keeper has granted you a list of fields, a join that names any other gets `no_field`, whether or not a record has it. So does an open join, at its next round, if the grant then doesn't cover it. No list covers whole records, and a wider grant leaves an open join unchanged.
+A row matches if you named its key, and each field in `where` has one of the values listed. A missing field meets no condition. Values are strings, numbers, `true`, `false` or `null`. Names and strings are compared once their escapes are read, and the rest as written, so `1`, `1.0` and `"1"` differ. `confirmed` counts only matching rows and their keys. The proposal's numbers, the sample's hits and filter rounds ignore `where`.
+
+If a keeper has granted you a list of fields, a join that names any other, in either option, gets `no_field`, whether or not a record has it. So does an open join, at its next round, if the grant then doesn't cover it. No list covers whole records, and a wider grant leaves an open join unchanged.
 
 ## Filters
 
@@ -87,7 +89,7 @@ The log has an entry for each round. It has the time (`at`), the `request` (its 
 
 | `type` | Fields |
 |-|-|
-| `proposal` | The proposed `method`, the register's counts of `rows` and `keys`, and `sample_hits`, the sampled keys that it has. Also the join's `fields`, unless records are whole |
+| `proposal` | The proposed `method`, the register's counts of `rows` and `keys`, and `sample_hits`, the sampled keys that it has. Also the join's `fields`, unless records are whole, and any `where` |
 | `narrowed` | How many `candidates` were left |
 | `filter` | How many `candidates` the node's filter held, and its `hashes` and `bytes` |
 | `keys` | The `keys` that were confirmed |
@@ -119,6 +121,7 @@ An error is `{"type":"error","code":"…","message":"…"}`, and **closes the co
 | A key or a row's id | 1 to 256 bytes |
 | A record | Any JSON, up to 64 KiB and 10,000 levels deep, in which no object repeats a name. Whitespace between its values is dropped |
 | A list of fields | 0 to 64 distinct names, of 1 to 256 bytes |
+| A `where` | 0 to 16 fields, each with 1 to 100 values. A number, or a string once its escapes are read, has up to 256 bytes |
 | A purpose | Up to 512 bytes, and not blank |
 | A batch, a sample or an update | 10,000 keys or rows |
 | A peer's rows in one join | 1,000,000,000 |

@@ -2,7 +2,7 @@
 import json { Json }
 import server/store
 import ./planner { Method }
-import ./selection { Fields }
+import ./selection { Conditions, Fields }
 import ./values { Caller, JoinKey, Name, Purpose, RowId }
 
 // One join request, which all of its rounds' entries name.
@@ -23,7 +23,10 @@ pub data Proposed {
   keys: Int,
   sample_hits: List<JoinKey>,
   fields: Fields? = none,
+  conditions: Conditions? = none,
 }
+
+pub Proposed is Json { conditions as "where" }
 
 pub data Narrowed { candidates: Int }
 pub data SentFilter { candidates: Int, hashes: Int, bytes: Int }

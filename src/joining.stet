@@ -17,6 +17,7 @@ import ./planner
 import ./protocol { Reply }
 import ./refusal { Refusal }
 import ./registers { Registers }
+import ./selection { Selection }
 import ./state { database }
 import ./values { Caller, JoinKey, RowId, max_line_bytes }
 import ./wire
@@ -49,20 +50,23 @@ fn answer_rounds(edit connection: Connection, peer: Caller, join: protocol.Join,
   }
 
   // The snapshot is taken for what the join asked, and that's what each round's grant has to cover.
-  claim before Registers.snapshot_for(_, _, _, asked) { identical(asked.fields, join.fields) }
+  claim before Registers.snapshot_for(_, _, _, asked) {
+    identical(asked.fields, join.fields) and identical(asked.conditions, join.conditions)
+  }
+
   claim before Gate.record(passed, _) {
     last Registers.snapshot_for returned snapshot
       and identical(passed.selection, snapshot.selection)
   }
 
-  // An entry for a batch lists the keys that the peer just named and the register has, and no
-  // others.
+  // An entry for a batch lists the keys that the peer just named and that a row which meets the
+  // conditions has, and no others.
   claim before Gate.record(_, disclosed) {
     if disclosed is :keys(logged) {
       last Registers.snapshot_for returned snapshot
         and last wire.receive returned message
         and every key: JoinKey {
-          logged.keys.has(key) == (message.rows_with(key) > 0 and snapshot.rows_with(key) > 0)
+          logged.keys.has(key) == (message.rows_with(key) > 0 and snapshot.selected_with(key) > 0)
         }
     }
   }
@@ -152,7 +156,7 @@ spec fn has_confirmed_all_named(joined: Matching) -> Bool {
     if joined.peer_rows_with(key) is some(total) {
       total == rows_named(key) and total > 0
     } else {
-      rows_named(key) == 0 or joined.snapshot.rows_with(key) == 0
+      rows_named(key) == 0 or joined.snapshot.selected_with(key) == 0
     }
   }
 }

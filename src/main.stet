@@ -48,7 +48,8 @@ claim never uses DisclosureLog.append except [Gate.record]
 // Only a join reads a register's rows.
 claim never uses Registers.snapshot_for except [joining.answer_rounds]
 
-// Records are read only to make the pages of a join.
+// Records are read only to confirm a batch and to make the pages of a join.
+claim never uses Snapshot.count_selected except [Matching.confirm]
 claim never uses Snapshot.next_with except [Release.next_page]
 claim never uses Matching.finish except [joining.send_matches]
 

@@ -678,7 +678,13 @@ test "a join that asks for no fields gets those that its own partner is granted"
 test "a join that names an ungranted field is refused, and leaves no entry" {
   with_listing(() => {
     grant("trade", each(name_and_status, "[]"))
-    options = each(`"fields":["owner"]`, `"fields":["nosuch"]`, `"fields":["name","owner"]`)
+    options = each(
+      `"fields":["owner"]`,
+      `"fields":["nosuch"]`,
+      `"fields":["name","owner"]`,
+      `"where":{"owner":["48001010000"]}`,
+      `"fields":[],"where":{"nosuch":[1]}`,
+    )
     expect error_for("peer", join_with(options)) == "no_field"
     expect logged().is_empty()
   })
@@ -797,6 +803,132 @@ test "whatever fails, a grant is kept once the keeper has been told that it is" 
     if reply == granted {
       expect refusal_of_join("later", `"fields":["owner"]`) == "no_field"
     }
+  })
+}
+
+// ## Conditions
+
+const still_protected = `"fields":["name"],"where":{"status":["protected","pending"]}`
+
+test "conditions limit the matches by every method, and not the proposal or the filters" {
+  page =
+    `{"type":"matches","matches":[{"key":"101","peer_rows":2,"id":"m1","record":{"name":"Elamu"}},`
+      + `{"key":"103","peer_rows":1,"id":"m4","record":{}}],"more":false}`
+
+  with_listing(() => {
+    grant("trade", name_and_status)
+    plan = json.parse(send("other", join_with(""))).at("plan").json()
+    expect send("peer", join_with(still_protected))
+      .ends_with(`"version":1,"rows":5,"keys":3,"plan":` + plan + `,"fields":["name"]}`)
+    expect send("peer", `{"type":"narrow","seed":7,"hashes":1,"bits":"/w=="}`)
+      == `{"type":"narrowed","candidates":3}`
+    expect send("peer", four_keys) == `{"type":"confirmed","keys":2,"records":2,"pairs":3}`
+    expect send("peer", fetch) == page
+    expect logged()[1..] == [
+      `{"type":"proposal","method":"rows","rows":5,"keys":3,"sample_hits":["102"],`
+        + still_protected
+        + "}",
+      `{"type":"narrowed","candidates":3}`,
+      `{"type":"keys","keys":["101","103"]}`,
+      `{"type":"records","rows":[{"id":"m1","key":"101"},{"id":"m4","key":"103"}],"fields":["name"]}`,
+    ]
+
+    keys: List<JoinKey> = ["101", "101", "102", "103", "109"]
+    _ = send("peer", join_with(still_protected))
+    expect join_by_keys(keys, 5) == page
+    _ = send("peer", join_with(still_protected))
+    expect join_by_rows(keys, 5) == page
+  })
+}
+
+test "a row matches if each field in the conditions has one of its values" {
+  with_listing(() => {
+    expect records_for("other", `"where":{"area":[1.50]}`) == [whole_listing[0]]
+    expect records_for("other", `"where":{"area":[1.50]},"fields":["area"]`) == [`m1 {"area":1.50}`]
+    expect records_for("other", `"where":{"area":[1.50,1.5],"status":["delisted"]}`)
+      == [whole_listing[2]]
+    expect records_for("other", `"where":{}`) == whole_listing
+    for conditions in [`{"area":["1.50"]}`, `{"area":[null]}`, `{"name":["Mari"]}`] {
+      expect records_for("other", `"where":` + conditions).is_empty()
+    }
+  })
+}
+
+// Returns conditions on this many fields with the longest names, each with these values.
+fn conditions_on(count: Size, values: Str) -> Text {
+  "\{" + List.filled_by(count, i => "{json.quote(i.zero_pad(256))}:{values}").join(",") + "}"
+}
+
+test "conditions have up to 16 fields, each with 1 to 100 plain values of up to 256 bytes" {
+  conditions = each(
+    "null",
+    "[]",
+    `{"status":[]}`,
+    `{"status":null}`,
+    `{"status":"protected"}`,
+    `{"status":[["protected"]]}`,
+    `{"status":[{}]}`,
+    `{"status":["\ud800"]}`,
+    `{"":[1]}`,
+    `{"a":[1],"\u0061":[2]}`,
+    `{"` + "õ".repeat(129) + `":[1]}`,
+    conditions_on(17, "[1]"),
+    conditions_on(1, names(101, 3)),
+    conditions_on(1, names(1, 257)),
+    conditions_on(1, "[{"1".repeat(257)}]"),
+  )
+
+  with_listing(() => {
+    expect error_for("peer", join_with(`"where":` + conditions)) == "malformed"
+  })
+}
+
+test "the log has a join's conditions, even after a restart" {
+  conditions = each(
+    "\{}",
+    `{"b":[1.50,"1.50",null,true,"",1e400,1.50],"a":[false]}`,
+    conditions_on(16, names(100, 256)),
+    conditions_on(1, "[{"1".repeat(256)}]"),
+    conditions_on(1, "[{json.quote("\u{1}".repeat(256))}]"),
+  )
+
+  with_listing(() => {
+    expect type_of(send("peer", join_with(`"where":` + conditions))) == "proposal"
+    start([])
+    sign_in("auditor", "heritage")
+    expect json.parse(logged("auditor")[0]).at("where").json() == conditions
+  })
+}
+
+test "a new grant stops just the open joins whose fields or conditions it doesn't cover" {
+  joins = [("trade", `"fields":["name"]`), ("trade", still_protected), ("trade", ""), ("tax", "")]
+  with_listing(() => {
+    grant("trade", name_and_status)
+    for i, (partner, options) in joins {
+      sign_in("peer-{i}", partner)
+      _ = send("peer-{i}", join_with(options))
+      expect type_of(send("peer-{i}", four_keys)) == "confirmed"
+    }
+
+    for partner in ["trade", "tax"] { grant(partner, `["name","area"]`) }
+    expect records_in(send("peer-0", fetch)) == names_alone
+    for i in 1..4 { expect error_for("peer-{i}", fetch) == "no_field" }
+  })
+}
+
+test "a page that's refused for its conditions tells the peer nothing through its quota" {
+  key: JoinKey = "\u{1}".repeat(250)  // Each row takes 1.5 KB of a page's entry.
+  rows =
+    List.filled_by(each(0, 500, 700), i => samples.row_holding("m{i}", key, `{"status":"pending"}`))
+  with_small_quota(rows, () => {
+    _ = send("peer", join_with(still_protected))
+    _ = send("peer", batch_of([key]))
+    grant("trade", `["name"]`)
+    expect error_for("peer", fetch) == "no_field"
+
+    sign_in("later", "trade")
+    _ = send("later", join_of(long_summary))
+    expect type_of(send("later", batch_of(long_keys(4_000)))) == "confirmed"
   })
 }
 

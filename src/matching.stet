@@ -1,5 +1,6 @@
 // Confirms a peer's exact keys, and releases the records that have them. Every method of joining
-// ends here, and nothing here knows about filters.
+// ends here, and nothing here knows about filters. A row that doesn't meet the join's conditions is
+// treated as if the register didn't have it.
 import sorted { SortedMap }
 import ./refusal { Refusal }
 import ./registers { Snapshot, follows }
@@ -27,13 +28,13 @@ pub type Matching {
 
   // The tally is the size of the result, if the peer were to fetch it now.
   claim @tally.keys == @confirmed.size
-  claim @tally.records == @confirmed.entries().sum(entry => @snapshot.rows_with(entry.key))
+  claim @tally.records == @confirmed.entries().sum(entry => @snapshot.selected_with(entry.key))
   claim @tally.pairs
-    == @confirmed.entries().sum(entry => entry.value * @snapshot.rows_with(entry.key))
+    == @confirmed.entries().sum(entry => entry.value * @snapshot.selected_with(entry.key))
 
   // Each key that it counts has a record.
   claim every key: JoinKey {
-    if @confirmed.has(key) { @snapshot.rows_with(key) > 0 }
+    if @confirmed.has(key) { @snapshot.selected_with(key) > 0 }
   }
 
 pub fn Matching.new(take snapshot: Snapshot, peer_rows: Count) -> Matching {
@@ -45,7 +46,7 @@ pub fn Matching.new(take snapshot: Snapshot, peer_rows: Count) -> Matching {
 // Says that a key's count has gone up by `named` if the register has the key, and is otherwise as
 // it was.
 spec fn Matching.has_counted(self, key: JoinKey, named: Repeats?, before: Confirmed) -> Bool {
-  if named is some(repeats) and @snapshot.rows_with(key) != 0 {
+  if named is some(repeats) and @snapshot.selected_with(key) != 0 {
     @confirmed.get(key) is some(total) and total == (before.get(key) else 0) + repeats
   } else {
     @confirmed.get(key) == before.get(key)
@@ -55,7 +56,7 @@ spec fn Matching.has_counted(self, key: JoinKey, named: Repeats?, before: Confir
 // Whether `keys` has the keys of the batch that the register has, and no others.
 pub spec fn Matching.finds_in(self, batch: Batch, keys: [JoinKey]) -> Bool {
   every key: JoinKey {
-    keys.has(key) == (batch.has(key) and @snapshot.rows_with(key) != 0)
+    keys.has(key) == (batch.has(key) and @snapshot.selected_with(key) != 0)
   }
 }
 
@@ -63,6 +64,9 @@ pub spec fn Matching.finds_in(self, batch: Batch, keys: [JoinKey]) -> Bool {
 pub fn Matching.confirm(edit self, batch: Batch) -> List<JoinKey> {
   claim succeeds == (batch.values().sum() <= old @unnamed_rows)
   claim identical(@snapshot, old @snapshot)
+
+  // A record isn't tested unless the peer named its key.
+  claim before Snapshot.count_selected(_, key) { batch.has(key) }
 
   // A key is confirmed exactly when the peer names it and the register has it, with every repeat.
   claim if succeeds {
@@ -83,10 +87,10 @@ pub fn Matching.confirm(edit self, batch: Batch) -> List<JoinKey> {
 
     invariant every other: JoinKey {
       shared_keys.has(other)
-        == (batch.has(other) and not _rest.has(other) and @snapshot.rows_with(other) != 0)
+        == (batch.has(other) and not _rest.has(other) and @snapshot.selected_with(other) != 0)
     }
 
-    records = @snapshot.count_with(key)
+    records = @snapshot.count_selected(key)
     if records == 0 { continue }
 
     if not @confirmed.has(key) {
@@ -106,7 +110,7 @@ pub spec fn Matching.peer_rows_with(self, key: JoinKey) -> Int? { @confirmed.get
 
 // How many of the peer's rows pair with the row that has this id. It's none if that's no match.
 pub spec fn Matching.peer_rows_for(self, id: RowId) -> Int? {
-  @confirmed.get(try @snapshot.key_of(id))
+  @confirmed.get(try @snapshot.selected_key_of(id))
 }
 
 // ## Releasing records
@@ -120,7 +124,7 @@ pub type Release {
 
 // Whether the row with this id has a confirmed key, and no page has had it yet.
 pub spec fn Release.owes(self, id: RowId) -> Bool {
-  @snapshot.key_of(id) is some(key)
+  @snapshot.selected_key_of(id) is some(key)
     and @pending.has(key)
     and (follows(id, @after) or @pending.entries()[0].key < key)
 }
@@ -131,7 +135,7 @@ pub spec fn Match.precedes(self, key: JoinKey, id: RowId) -> Bool {
 
 spec fn Release.owes_only_after(self, matches: [Match]) -> Bool {
   every id: RowId {
-    if @owes(id) and @snapshot.key_of(id) is some(key) {
+    if @owes(id) and @snapshot.selected_key_of(id) is some(key) {
       every found in matches { found.precedes(key, id) }
     }
   }
@@ -172,7 +176,8 @@ pub fn Release.next_page(edit self, limits: PageLimits = PageLimits {}) -> Page 
   // A record is released only if its own key was confirmed, and carries the peer's count of that
   // key.
   claim every found in result.matches {
-    @snapshot.key_of(found.id) == found.key and (old @pending).get(found.key) == found.peer_rows
+    @snapshot.selected_key_of(found.id) == found.key
+      and (old @pending).get(found.key) == found.peer_rows
   }
 
   claim every key: JoinKey {

@@ -8,6 +8,7 @@ pub type Question =
   | sizes
   | allows_filters
   | count_with(JoinKey)
+  | count_selected(JoinKey)
   | next_with(JoinKey, RowId?)
   | has_fingerprint(bloom.Fingerprint)
 
@@ -15,27 +16,36 @@ type Answer =
   | sizes(version: Int, keys: Int, rows: Int)
   | allows_filters(Bool)
   | count_with(Int)
+  | count_selected(Int)
   | next_with(Row?)
   | has_fingerprint(Bool)
   | refused(Refusal)
 
-inline fn Registers.answer(self, peer: Caller, register: Name, question: Question) -> Answer {
-  snapshot = @snapshot_for(register, peer) catch refusal { return :refused(refusal) }
+inline fn Registers.answer(
+  self,
+  peer: Caller,
+  register: Name,
+  selection: Selection,
+  question: Question,
+) -> Answer {
+  snapshot = @snapshot_for(register, peer, selection) catch refusal { return :refused(refusal) }
   match question {
     :sizes => :sizes(snapshot.version, snapshot.key_count, snapshot.row_count())
     :allows_filters => :allows_filters(snapshot.allows_filters)
     :count_with(key) => :count_with(snapshot.count_with(key))
+    :count_selected(key) => :count_selected(snapshot.count_selected(key))
     :next_with(key, after) => :next_with(snapshot.next_with(key, after))
     :has_fingerprint(print) => :has_fingerprint(snapshot.fingerprints().has(print))
   }
 }
 
-// What a record holds shows only in `next_with` for its own key, which is only ever asked about
-// confirmed keys.
+// What a record holds shows only in `count_selected` and `next_with` for its own key, which are
+// only ever asked about keys that the peer named.
 pub fn unmatched_record_is_hidden(
   edit registers: Registers,
   peer: Caller,
   asked: Name,
+  selection: Selection,
   question: Question,
   register: Name,
   id: RowId,
@@ -44,13 +54,15 @@ pub fn unmatched_record_is_hidden(
   claim result
 
   key = registers.rows.get((register, id))?.key else return proof_only(true)
-  if register == asked and question is :next_with(confirmed, _) and confirmed == key {
+  if register == asked
+      and question is :count_selected(named) | :next_with(named, _)
+      and named == key {
     return proof_only(true)
   }
 
-  before = registers.answer(peer, asked, question)
+  before = registers.answer(peer, asked, selection, question)
   registers.rows.put((register, id), StoredRow { key, record: other_record })
-  after = registers.answer(peer, asked, question)
+  after = registers.answer(peer, asked, selection, question)
   proof_only(identical(before, after))
 }
 
@@ -59,6 +71,7 @@ pub fn unshared_row_is_hidden(
   edit registers: Registers,
   peer: Caller,
   asked: Name,
+  selection: Selection,
   question: Question,
   register: Name,
   id: RowId,
@@ -70,14 +83,14 @@ pub fn unshared_row_is_hidden(
     return proof_only(true)
   }
 
-  before = registers.answer(peer, asked, question)
+  before = registers.answer(peer, asked, selection, question)
   if row is some((key, record)) {
     registers.rows.put((register, id), StoredRow { key, record })
   } else {
     registers.rows.remove((register, id))
   }
 
-  after = registers.answer(peer, asked, question)
+  after = registers.answer(peer, asked, selection, question)
   proof_only(identical(before, after))
 }
 
@@ -87,6 +100,7 @@ pub fn unshared_register_is_hidden(
   edit registers: Registers,
   peer: Caller,
   asked: Name,
+  selection: Selection,
   question: Question,
   register: Name,
   partners: List<Caller>,
@@ -101,8 +115,8 @@ pub fn unshared_register_is_hidden(
     return proof_only(true)
   }
 
-  before = registers.answer(peer, asked, question)
+  before = registers.answer(peer, asked, selection, question)
   registers.headers.put(register, Header { partners, version, key_count, allows_filters })
-  after = registers.answer(peer, asked, question)
+  after = registers.answer(peer, asked, selection, question)
   proof_only(identical(before, after))
 }

@@ -5,7 +5,7 @@ import ./disclosures
 import ./matching
 import ./planner
 import ./refusal { Refusal }
-import ./selection { Fields, Selection }
+import ./selection { Conditions, Fields, Selection }
 import ./values { Caller, JoinKey, Name, Purpose, Record, Row, RowId, max_batch }
 
 pub type Message =
@@ -42,11 +42,21 @@ pub data Update { register: Name, remove: List<RowId> = [], put: List<Row> = [] 
   where remove.size + put.size <= max_batch, "may change at most 10,000 rows"
 
 pub data ReadLog { after: Size = 0 }
-pub data Join { register: Name, purpose: Purpose, summary: planner.Summary, fields: Fields? = none }
 
-pub Join is Json { null_is_none = false }
+pub data Join {
+  register: Name,
+  purpose: Purpose,
+  summary: planner.Summary,
+  fields: Fields? = none,
+  conditions: Conditions? = none,
+}
 
-pub fn Join.selection(self) -> Selection { Selection { fields: @fields } }
+pub Join is Json {
+  conditions as "where"
+  null_is_none = false
+}
+
+pub fn Join.selection(self) -> Selection { Selection { fields: @fields, conditions: @conditions } }
 
 pub data AskForFilter { hashes: bloom.Hashes }
 

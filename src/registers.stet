@@ -176,7 +176,9 @@ pub fn Registers.snapshot_for(
   } else if not asked.under(granted).is_covered_by(granted) {
     fails Refusal.no_field
   } else {
-    succeeds and identical(result.selection.fields, asked.fields else granted)
+    succeeds
+      and identical(result.selection.fields, asked.fields else granted)
+      and identical(result.selection.conditions, asked.conditions)
   }
 
   // It has the register's version, count of keys, setting and rows as they are now.
@@ -206,6 +208,12 @@ pub fn Registers.snapshot_for(
 
 // The key of the row that has this id, if there is one.
 pub spec fn Snapshot.key_of(self, id: RowId) -> JoinKey? { @rows.row((@register, id))?.key }
+
+// The same, if that row meets the join's conditions.
+pub spec fn Snapshot.selected_key_of(self, id: RowId) -> JoinKey? {
+  row = try @rows.row((@register, id))
+  if @selection.is_met_by(row.record) { row.key } else { none }
+}
 
 // Whether the register has a row with this id and this key, whose record is trimmed to this one.
 pub spec fn Snapshot.holds(self, id: RowId, key: JoinKey, record: Record) -> Bool {
@@ -240,18 +248,39 @@ pub fn Snapshot.count_with(self, key: JoinKey) -> Int {
   @rows.count_by(it => it.key, (@register, key))
 }
 
+// How many of the rows with this key meet the join's conditions.
+pub spec fn Snapshot.selected_with(self, key: JoinKey) -> Int {
+  min(@indexed_under(key).filter((_, row) => @selection.is_met_by(row.record)).size(), 1 << 50)
+}
+
+// With conditions, this reads each record that has the key.
+pub fn Snapshot.count_selected(self, key: JoinKey) -> Int {
+  claim result == @selected_with(key)
+  claim (result > 0) == any id: RowId { @selected_key_of(id) == key }
+
+  if not @selection.has_conditions() { return @count_with(key) }
+
+  var count = 0
+  for found in @rows.all_with_key(it => it.key, (@register, key)) {
+    if found.read(stored => @selection.is_met_by(stored.record)) { count += 1 }
+  }
+
+  count
+}
+
 pub spec fn follows(id: RowId, after: RowId?) -> Bool {
   if after is some(latest) { latest < id } else { true }
 }
 
-// Returns the next row that has this key, in the order of ids, with just the join's fields.
+// Returns the next row that has this key and meets the join's conditions, in the order of ids. Its
+// record has just the join's fields.
 pub fn Snapshot.next_with(self, key: JoinKey, after: RowId?) -> Row? {
-  claim if result is some(row) { row.key == key and @key_of(row.id) == key }
+  claim if result is some(row) { row.key == key and @selected_key_of(row.id) == key }
   claim if result is some(row) { follows(row.id, after) and @holds(row.id, key, row.record) }
 
   // It skips no row, and is none only if there are no more.
   claim every id: RowId {
-    if @key_of(id) == key and follows(id, after) { result is some(row) and row.id <= id }
+    if @selected_key_of(id) == key and follows(id, after) { result is some(row) and row.id <= id }
   }
 
   start: (Name, RowId)? = after.map(id => (@register, id))
@@ -267,6 +296,7 @@ pub fn Snapshot.next_with(self, key: JoinKey, after: RowId?) -> Row? {
 
   for found in walk {
     stored = found.value()
+    if not @selection.is_met_by(stored.record) { continue }
     return Row { id: found.key().1, key: stored.key, record: @selection.trim(stored.record) }
   }
 

@@ -27,6 +27,7 @@ fn Rounds.propose(self, summary: planner.Summary) -> Reply {
       and logged.rows == @matching.snapshot.row_count()
       and logged.keys == @matching.snapshot.key_count
       and identical(logged.fields, @matching.snapshot.selection.fields)
+      and identical(logged.conditions, @matching.snapshot.selection.conditions)
       and (every key: JoinKey {
         logged.sample_hits.has(key)
           == (summary.sample.has(key) and @matching.snapshot.rows_with(key) > 0)
@@ -45,8 +46,16 @@ fn Rounds.propose(self, summary: planner.Summary) -> Reply {
   sample_hits = summary.sample.keys().filter(key => snapshot.count_with(key) > 0)
   plan = planner.propose(summary, keys, sample_hits.size, snapshot.allows_filters)
 
-  fields = snapshot.selection.fields
-  proposed = disclosures.Proposed { method: plan.method, rows, keys, sample_hits, fields }
+  Selection { fields, conditions } = snapshot.selection
+  proposed = disclosures.Proposed {
+    method: plan.method,
+    rows,
+    keys,
+    sample_hits,
+    fields,
+    conditions,
+  }
+
   @gate.record(:proposal(proposed), named: summary.sample.keys())
   :proposal(protocol.Proposal {
     request: @gate.request.id,
