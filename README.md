@@ -28,6 +28,18 @@ Add `--method keys`, `bloom` or `rows` to the join, and it prints the same five 
 
 A large file is loaded as several updates, after the register has been shared, and each update is a version of its own. So a join can see part of a load, and a load that's cut off, as by a lost connection or a node that's out of room, stays part done. To keep partners from seeing that, load with an empty `--partners`, and share the register afterwards.
 
+## Releasing less
+
+A partner gets whole records until a keeper grants it a list of fields. A join can also ask for fewer fields, with `--fields NAME...`, and for only some rows:
+
+    TOKEN=the-token-of-heritage demo/peer.py grant monuments trade --fields name
+    TOKEN=the-token-of-trade demo/peer.py join monuments demo/licences.csv --key building --purpose "licence review" \
+        --fields name --where "name=Vana ait" --where name=Veetorn
+
+That prints one pair, `[{"business":"Pagar Jüri","building":"101000002"},{"name":"Vana ait"}]`. A join that names an ungranted field, in either option, gets `no_field`. A grant reaches open joins, and stays until it's replaced or `grant monuments trade --all` lifts it. The log lists the fields that each record was limited to.
+
+A row's key and id are sent whatever the grant. To limit a new partner from its first join, make the grant before you share the register with it.
+
 ## When to turn filters off
 
 Filters save bytes, but they give keys away without the log naming them. A partner can test guesses against the node's filter in private. If the keys can be guessed, as building codes and personal codes can, two filters are enough to list them all, even for a partner that says it has no rows. A `narrow` whose filter holds one key also tells it whether that key is there. The log has only those rounds' counts and sizes. No record is released that way.

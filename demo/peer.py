@@ -90,10 +90,10 @@ class Node:
         self.bytes_moved += len(message) + (0 if reply["type"] == "matches" else len(line))
         return reply
 
-    def propose(self, register, purpose, rows):
-        """Begins a join. Each row is {"key": ..., "record": ...}."""
+    def propose(self, register, purpose, rows, **selection):
+        """Begins a join, with any `fields=` and `where=`. A row is {"key": ..., "record": ...}."""
         keys = list(dict.fromkeys(row["key"] for row in rows))
-        return self.ask("join", register=register, purpose=purpose, summary={
+        return self.ask("join", register=register, purpose=purpose, **selection, summary={
             "rows": len(rows),
             "row_bytes": len(encode(rows)),
             "keys": len(keys),
@@ -188,6 +188,13 @@ def rows_to_load(path, id_column, key_column):
     return rows
 
 
+def condition(argument):
+    name, equals, text = argument.partition("=")
+    if not equals:
+        raise argparse.ArgumentTypeError(f"{argument!r} isn't NAME=TEXT")
+    return name, text
+
+
 def parse_arguments():
     parser = argparse.ArgumentParser(description=__doc__)
     parser.add_argument("--host", default="127.0.0.1")
@@ -196,6 +203,7 @@ def parse_arguments():
     commands = parser.add_subparsers(dest="command", required=True)
     load = commands.add_parser("load", help="put a CSV file's rows in a register")
     join = commands.add_parser("join", help="join a CSV file with a register")
+    grant = commands.add_parser("grant", help="choose the fields that a partner may use")
     commands.add_parser("log", help="print the disclosure log")
     for command in load, join:
         command.add_argument("register")
@@ -206,6 +214,16 @@ def parse_arguments():
     load.add_argument("--filters", choices=["on", "off"], help="by default, they stay as they are")
     join.add_argument("--purpose", required=True)
     join.add_argument("--method", choices=["keys", "bloom", "rows"], help="ignore the proposal")
+    join.add_argument("--fields", nargs="*", metavar="NAME", help="by default, all that are granted")
+    join.add_argument(
+        "--where", action="append", default=[], type=condition, metavar="NAME=TEXT",
+        help="match only rows whose field has this text; repeat a name to add a value",
+    )
+    grant.add_argument("register")
+    grant.add_argument("partner")
+    granted = grant.add_mutually_exclusive_group(required=True)
+    granted.add_argument("--fields", nargs="*", metavar="NAME", help="allow only these")
+    granted.add_argument("--all", action="store_true", help="lift the grant")
     return parser.parse_args()
 
 
@@ -214,6 +232,11 @@ def run(options):
     node = Node(options.host, options.port, os.environ["TOKEN"], options.ca)
     if options.command == "log":
         yield from node.log()
+        return
+
+    if options.command == "grant":
+        fields = "all" if options.all else options.fields
+        yield node.ask("grant", register=options.register, partner=options.partner, fields=fields)
         return
 
     if options.command == "load":
@@ -230,7 +253,10 @@ def run(options):
     ours = collections.defaultdict(list)
     for row in rows:
         ours[row["key"]].append(row["record"])
-    plan = node.propose(options.register, options.purpose, rows)["plan"]
+    selection = {} if options.fields is None else {"fields": options.fields}
+    for name, text in options.where:
+        selection.setdefault("where", {}).setdefault(name, []).append(text)
+    plan = node.propose(options.register, options.purpose, rows, **selection)["plan"]
     print(f"proposed {plan['method']}, from costs {plan['costs']}", file=sys.stderr)
     for match in node.matches(rows, options.method or plan["method"], plan["filters"]):
         for record in ours[match["key"]]:

@@ -62,5 +62,22 @@ expect_filters off
 expect_filters on --filters on
 expect_filters on
 
+join_with() { as trade join monuments "$demo/licences.csv" --key building --purpose test "$@"; }
+baker='{"business":"Pagar Jüri","building":"101000002"}'
+
+as heritage grant monuments trade --fields name
+for method in keys bloom rows; do
+  join_with --where "name=Vana ait" --where name=Veetorn --method $method |
+    diff <(echo "[$baker,{\"name\":\"Vana ait\"}]") -
+done
+
+code=0
+join_with --fields building 2> refusal || code=$?
+[ $code = 1 ] && grep -q no_field refusal || { echo "an ungranted field gave $code"; exit 1; }
+
+join_with --fields --where "name=Vana ait" | diff <(echo "[$baker,{}]") -
+as heritage grant monuments trade --all
+join_with | diff expected -
+
 kill "$pid"
 wait "$pid" || { echo "the node didn't exit cleanly on SIGTERM"; exit 1; }
