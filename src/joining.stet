@@ -3,6 +3,7 @@
 part rounds, pages
 
 import cores
+import serving
 import tasks
 import uuid
 import server/listener { Connection }

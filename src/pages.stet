@@ -60,7 +60,7 @@ fn send_matches(edit connection: Connection, gate: Gate, take matching: Matching
     }
 
     connection.reserve_memory(max_line_bytes)
-    page = release.next_page()
+    page = serving.yielding(() => release.next_page())  // It may skip any number of rows.
     rows = page.matches.map(found => ReleasedRow { id: found.id, key: found.key })
     gate.record(:records(disclosures.Records {
       rows,

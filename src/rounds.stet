@@ -149,7 +149,8 @@ fn Rounds.confirm(edit self, batch: Batch) -> Reply {
   claim if succeeds { result is :confirmed(tally) and tally == @matching.tally }
   claim before Gate.record(_, _, named) { named == batch.keys() }
 
-  shared = disclosures.SharedKeys { keys: @matching.confirm(batch) }
+  // With conditions, a batch may read the whole register, so other connections run meanwhile.
+  shared = disclosures.SharedKeys { keys: serving.yielding(() => @matching.confirm(batch)) }
   @gate.record(:keys(shared), named: batch.keys())
   :confirmed(@matching.tally)
 }

@@ -103,6 +103,35 @@ def check_largest_messages():
         expect_refusal(code, connect("heritage"), "update", register="wide", **change)
 
 
+def check_largest_selection():
+    """Every condition is met by its last value, in records with thousands of other members."""
+    fields = [f"{n:0256}" for n in range(64)]
+    values = [f"{n:\1>256}" for n in range(100)]
+    kept = dict.fromkeys(fields, 0) | dict.fromkeys(fields[-16:], values[-1])
+    record = dict.fromkeys(map(str, range(2_500)), 0) | kept
+    keeper = connect("heritage")
+    keeper.load("deeds", ["trade"], [
+        {"id": f"m{n:04}", "key": "1", "record": record | {fields[-1]: None} if n % 2 else record}
+        for n in range(3_000)
+    ])
+    keeper.ask("grant", register="deeds", partner="trade", fields=fields)
+
+    node = connect("trade")
+    node.propose("deeds", "test", [{"key": "1"}], where=dict.fromkeys(fields[-16:], values))
+    with concurrent.futures.ThreadPoolExecutor(1) as pool:
+        batch = pool.submit(node.ask, "keys", keys={"1": 1})
+        answered = [time.monotonic()]
+        while not batch.done():
+            keeper.ask("log", after=10**9)
+            answered.append(time.monotonic())
+
+    assert batch.result()["records"] == 1_500
+    longest = max(later - earlier for earlier, later in zip(answered, answered[1:]))
+    assert longest < 0.9 * (answered[-1] - answered[0]), "a batch held up another caller throughout"
+    found = [(match["id"], match["record"]) for match in node.matches([], "keys")]
+    assert found == [(f"m{n:04}", kept) for n in range(0, 3_000, 2)]
+
+
 def check_time_hides_record_sizes():
     """Each round's best time of many is compared, since a busy machine only adds to it."""
     sizes = {"small": 1, "large": 65_000}
@@ -137,7 +166,10 @@ def main():
     with subprocess.Popen(command, env=os.environ | settings, stdout=subprocess.PIPE) as server:
         try:
             assert b"listening" in server.stdout.readline()
-            for check in check_methods, check_largest_messages, check_time_hides_record_sizes:
+            for check in (
+                check_methods, check_largest_messages, check_largest_selection,
+                check_time_hides_record_sizes,
+            ):
                 started = time.monotonic()
                 check()
                 print(f"{check.__name__} took {time.monotonic() - started:.1f} s")
