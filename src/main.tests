@@ -900,6 +900,29 @@ test "the log has a join's conditions, even after a restart" {
   })
 }
 
+test "conditions are tested on the version that the join began with, on every page" {
+  (pending, delisted) = (`{"status":"pending"}`, `{"status":"delisted"}`)
+  count = page_size + each(0, 1)
+  with_listing(() => {
+    load(alternating(count, pending, delisted))
+    _ = send("peer", join_with(still_protected))
+    load(alternating(count, delisted, pending))
+    expect json.parse(send("peer", batch_of(["109"]))).at("records").int() == count
+
+    first = send("peer", fetch)
+    expect has_more(first) == (count > page_size)
+    rest = if has_more(first) { records_in(send("peer", fetch)) } else { [] }
+    expect records_in(first) + rest == List.filled_by(count, i => "p{(2 * i).zero_pad(4)} \{}")
+  })
+}
+
+fn alternating(pairs: Size, even: Str, odd: Str) -> List<Row> {
+  List.filled_by(
+    2 * pairs,
+    i => samples.row_holding("p{i.zero_pad(4)}", "109", if i % 2 == 0 { even } else { odd }),
+  )
+}
+
 test "a new grant stops just the open joins whose fields or conditions it doesn't cover" {
   joins = [("trade", `"fields":["name"]`), ("trade", still_protected), ("trade", ""), ("tax", "")]
   with_listing(() => {
@@ -1616,4 +1639,157 @@ test "no reply depends on an unmatched record, or on a register that isn't share
   theirs: Streets,
 ) {
   expect_hidden(secrets, ours, theirs)
+}
+
+// ## Any fields and conditions against a plain join
+
+type Column = name | status | owner
+
+// A cell's text in a record, and the same value as a condition lists it.
+table Cell | stored: Str | listed: Str {
+  one      | `1`         | `1`
+  decimal  | `1.0`       | `1.0`
+  quoted   | `"\u0031"`  | `"1"`
+  null     | `null`      | `null`
+}
+
+type Plot = u8 where it < 3
+type Cells = List<Cell> where 1 <= it.size <= 4
+type Deeds = List<Deed> where it.size <= 30
+type Plots = List<Plot> where it.size <= 5
+
+// Without `cells`, the record isn't an object.
+data Deed { plot: Plot, cells: Map<Column, Cell>? }
+data Query { grant: Set<Column>?, fields: Set<Column>?, conditions: Map<Column, Cells> }
+
+fn object_text(members: [(Column, Text)]) -> Text {
+  "\{" + members.map(((column, value)) => "{json.quote(column.name)}:{value}").join(",") + "}"
+}
+
+fn column_list(columns: Set<Column>) -> Text {
+  json.raw_list(columns.map(column => json.quote(column.name)))
+}
+
+fn Deed.text(self, fields: Set<Column>? = none) -> Text {
+  cells = @cells else return if fields is none { `["name",1]` } else { `{}` }
+  var members = List<(Column, Text)>()
+  for column, cell in cells {
+    if fields?.has(column) else true { members.push((column, cell.stored)) }
+  }
+
+  object_text(members)
+}
+
+fn Query.request(self) -> Text {
+  conditions = object_text(
+    @conditions.map((column, cells) => (column, json.raw_list(cells.map(cell => "{cell.listed}"))))
+  )
+  fields = if @fields is some(asked) { `,"fields":` + column_list(asked) } else { "" }
+  join_with(`"where":` + conditions + fields)
+}
+
+fn Query.allows(self, column: Column) -> Bool { @grant?.has(column) else true }
+
+// Returns every reply to this query, from a join by keys, by filters and by rows.
+fn replies_to(query: Query, deeds: [Deed], theirs: [Plot]) -> List<Text> {
+  rows = theirs.map(plot => protocol.PeerRow { key: "{plot}", record: json.encode_raw(0) })
+  all_rows = protocol.RowBatch { rows, more: false }
+  batch = json.encode(protocol.Message.keys(protocol.KeyBatch { keys: all_rows.count_keys() }))
+  methods: List<List<Text>> = [
+    [batch, fetch],
+    [passes_everything, ask_for_filter, batch, fetch],
+    [json.encode(protocol.Message.rows(all_rows))],
+  ]
+
+  var replies = List<Text>()
+  scenarios.run(main_without_chance, settings: node_settings, () => {
+    sign_in("keeper", "heritage")
+    expect_shared(share)
+    load(
+      List.filled_by(
+        deeds.size,
+        i => samples.row_holding(i.zero_pad(2), "{deeds[i].plot}", deeds[i].text()),
+      )
+    )
+    if query.grant is some(columns) { grant("trade", column_list(columns)) }
+
+    sign_in("peer", "trade")
+    for rounds in methods {
+      proposal = send("peer", query.request())
+      replies.push(proposal)
+      if type_of(proposal) == "error" { break }
+      for round in rounds { replies.push(send("peer", round)) }
+    }
+  })
+
+  replies
+}
+
+fn expect_plain_selection(query: Query, deeds: [Deed], theirs: [Plot]) {
+  replies = replies_to(query, deeds, theirs)
+  named = query.conditions.keys() + (query.fields?.keys() else [])
+  if not named.all(column => query.allows(column)) {
+    expect replies.map(reply => json.parse(reply).at("code").text()) == ["no_field"]
+    return
+  }
+
+  var records = List<Text>(), plots = Set<Plot>(), pairs = 0
+  for plot in Set.of(theirs).keys().sorted() {
+    for i, deed in deeds {
+      is_met = query.conditions.all(
+        (column, cells) => deed.cells?.get(column) is some(cell) and cells.has(cell)
+      )
+      if deed.plot != plot or not is_met { continue }
+      records.push("{i.zero_pad(2)} {deed.text(query.fields else query.grant)}")
+      plots.add(plot)
+      pairs += theirs.count(other => other == plot)
+    }
+  }
+
+  tally = matching.Tally { keys: plots.size, records: records.size, pairs }
+  expect replies.filter(reply => type_of(reply) == "confirmed")
+    == List.filled(2, json.encode(protocol.Reply.confirmed(tally)))
+  expect replies.filter(reply => type_of(reply) == "matches").map(page => records_in(page))
+    == List.filled(3, records)
+}
+
+// Compares the replies with those of a node that has none of what the peer may not see.
+fn expect_ungranted_hidden(query: Query, deeds: [Deed], theirs: [Plot]) {
+  var visible = copy deeds
+  for edit deed in visible {
+    if not theirs.has(deed.plot) { deed.cells = none }
+    if edit deed.cells is some(cells) { cells.retain((column, _) => query.allows(column)) }
+  }
+
+  expect replies_to(query, deeds, theirs) == replies_to(query, visible, theirs)
+}
+
+test "with any fields and conditions, every method agrees with a plain join" (
+  query: Query,
+  deeds: Deeds,
+  theirs: Plots,
+) {
+  expect_plain_selection(query, deeds, theirs)
+}
+
+test "no reply depends on an ungranted field, or on a record whose key wasn't named" (
+  query: Query,
+  deeds: Deeds,
+  theirs: Plots,
+) {
+  expect_ungranted_hidden(query, deeds, theirs)
+}
+
+// Most drawn queries are refused or match little, so this one is fixed.
+test "a granted condition agrees with a plain join on any rows, and shows nothing else" (
+  deeds: Deeds,
+) {
+  query = Query {
+    grant: Set.of([Column.status, :name]),
+    fields: none,
+    conditions: Map.of_pairs([(Column.status, [Cell.one, :quoted])]),
+  }
+
+  expect_plain_selection(query, deeds, [0, 1, 0])
+  expect_ungranted_hidden(query, deeds, [0, 1, 0])
 }
