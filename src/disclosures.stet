@@ -17,6 +17,8 @@ pub type Disclosure =
 
 pub Disclosure is Json { tag = :member("type") }
 
+pub fn Disclosure.uses_filter(self) -> Bool { self is :narrowed(_) | :filter(_) }
+
 pub data Proposed {
   method: Method,
   rows: Int,

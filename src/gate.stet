@@ -30,19 +30,17 @@ pub fn Gate.record(self, disclosed: Disclosure, named: [JoinKey] = []) {
   }
 
   // A page's charge may depend on a field that's no longer granted, so a refusal comes before it.
-  uses_filter = disclosed is :narrowed(_) | :filter(_)
-  @check_round(database.state().registers, uses_filter)
+  @check_round(database.state().registers, disclosed.uses_filter())
   @spend_quota(as_if_all_matched(disclosed, named))
 
-  request = @request
   database.change(rules.no_caller(), (state, tx) => {
-    claim if not (old state).registers.is_shared_with(request.register, request.peer) {
+    claim if not (old state).registers.is_shared_with(@request.register, @request.peer) {
       fails Refusal.no_register
     } else if not @selection.is_covered_by(
-      (old state).registers.grant_of(request.register, request.peer)
+      (old state).registers.grant_of(@request.register, @request.peer)
     ) {
       fails Refusal.no_field
-    } else if (old state).registers.has_filters_off(request.register)
+    } else if (old state).registers.has_filters_off(@request.register)
         and disclosed is :narrowed(_) | :filter(_) {
       fails Refusal.no_filters
     } else {
@@ -50,18 +48,18 @@ pub fn Gate.record(self, disclosed: Disclosure, named: [JoinKey] = []) {
     }
 
     // With filters off, a peer is told only what the log has the keys for.
-    claim if succeeds and state.registers.has_filters_off(request.register) {
+    claim if succeeds and state.registers.has_filters_off(@request.register) {
       disclosed is :proposal(_) | :keys(_) | :records(_)
     }
 
     claim if succeeds {
       any disclosures.DisclosureLog.append(_, entry) returned _ {
-        entry.request == request and entry.disclosed == disclosed
+        entry.request == @request and entry.disclosed == disclosed
       }
     }
 
-    @check_round(state.registers, uses_filter)
-    state.log.append(Entry { at: tx.now, request, disclosed })
+    @check_round(state.registers, disclosed.uses_filter())
+    state.log.append(Entry { at: tx.now, request: @request, disclosed })
   })
 }
 

@@ -39,6 +39,42 @@ inline fn Registers.answer(
   }
 }
 
+// The prover needs telling that the same matching rows make the same count.
+proof fn counts_follow_rows(
+  one: Registers,
+  other: Registers,
+  peer: Caller,
+  asked: Name,
+  selection: Selection,
+  question: Question,
+) {
+  claim if question is :count_selected(key)
+      and one.snapshot_for(asked, peer, selection) returns before
+      and other.snapshot_for(asked, peer, selection) returns after
+      and have_same_places(before.selected_under(key), after.selected_under(key)) {
+    before.selected_under(key).size() == after.selected_under(key).size()
+  }
+
+  if question is :count_selected(key)
+      and one.snapshot_for(asked, peer, selection) returns before
+      and other.snapshot_for(asked, peer, selection) returns after {
+    same_places_same_size(before.selected_under(key), after.selected_under(key))
+  }
+}
+
+spec fn have_same_places(one: RowMap, other: RowMap) -> Bool {
+  every place: (Name, RowId) { one.has(place) == other.has(place) }
+}
+
+proof fn same_places_same_size(one: RowMap, other: RowMap) {
+  decreases one.size()
+  claim if have_same_places(one, other) { one.size() == other.size() }
+
+  if one.keys().first() is some(place) {
+    same_places_same_size(one.without(place), other.without(place))
+  }
+}
+
 // What a record holds shows only in `count_selected` and `next_with` for its own key, which are
 // only ever asked about keys that the peer named.
 pub fn unmatched_record_is_hidden(
@@ -62,6 +98,31 @@ pub fn unmatched_record_is_hidden(
 
   before = registers.answer(peer, asked, selection, question)
   registers.rows.put((register, id), StoredRow { key, record: other_record })
+  proof counts_follow_rows(old registers, registers, peer, asked, selection, question)
+  after = registers.answer(peer, asked, selection, question)
+  proof_only(identical(before, after))
+}
+
+// Adding, changing or removing a record's members outside the peer's grant shows nowhere.
+pub fn ungranted_field_is_hidden(
+  edit registers: Registers,
+  peer: Caller,
+  asked: Name,
+  selection: Selection,
+  question: Question,
+  id: RowId,
+  other_record: Text,
+) -> ProofOnly<Bool> fails nothing {
+  claim result
+
+  granted = registers.grant_of(asked, peer) else return proof_only(true)
+  row = registers.rows.get((asked, id)) else return proof_only(true)
+  if not agree_on(granted, row.record, other_record) { return proof_only(true) }
+  proof other_fields_are_ignored(selection.under(granted), granted, row.record, other_record)
+
+  before = registers.answer(peer, asked, selection, question)
+  registers.rows.put((asked, id), StoredRow { key: row.key, record: other_record })
+  proof counts_follow_rows(old registers, registers, peer, asked, selection, question)
   after = registers.answer(peer, asked, selection, question)
   proof_only(identical(before, after))
 }
@@ -90,6 +151,7 @@ pub fn unshared_row_is_hidden(
     registers.rows.remove((register, id))
   }
 
+  proof counts_follow_rows(old registers, registers, peer, asked, selection, question)
   after = registers.answer(peer, asked, selection, question)
   proof_only(identical(before, after))
 }

@@ -4,7 +4,7 @@ part privacy
 import server/store
 import ./bloom
 import ./refusal { Refusal }
-import ./selection { Fields, Selection }
+import ./selection { Fields, Selection, agree_on, other_fields_are_ignored }
 import ./values { Caller, JoinKey, Name, Record, Row, RowId }
 
 data Header {
@@ -219,13 +219,16 @@ pub spec fn Snapshot.selected_key_of(self, id: RowId) -> JoinKey? {
 pub spec fn Snapshot.holds(self, id: RowId, key: JoinKey, record: Record) -> Bool {
   @rows.row((@register, id)) is some(row)
     and row.key == key
+    and @selection.trim(row.record) returns _
     and identical(@selection.trim(row.record), record)
 }
 
 pub fn Snapshot.row_count(self) -> Int { @rows.count_under(@register) }
 
+type RowMap = SpecMap<(Name, RowId), StoredRow>
+
 // The rows that the index has under this key.
-spec fn Snapshot.indexed_under(self, key: JoinKey) -> SpecMap<(Name, RowId), StoredRow> {
+spec fn Snapshot.indexed_under(self, key: JoinKey) -> RowMap {
   @rows.rows_with(it => it.key, (@register, key))
 }
 
@@ -248,9 +251,13 @@ pub fn Snapshot.count_with(self, key: JoinKey) -> Int {
   @rows.count_by(it => it.key, (@register, key))
 }
 
-// How many of the rows with this key meet the join's conditions.
+// The rows that have this key and meet the join's conditions.
+spec fn Snapshot.selected_under(self, key: JoinKey) -> RowMap {
+  @indexed_under(key).filter((_, row) => @selection.is_met_by(row.record))
+}
+
 pub spec fn Snapshot.selected_with(self, key: JoinKey) -> Int {
-  min(@indexed_under(key).filter((_, row) => @selection.is_met_by(row.record)).size(), 1 << 50)
+  if @selection.has_conditions() { @selected_under(key).size() } else { @rows_with(key) }
 }
 
 // With conditions, this reads each record that has the key.
@@ -258,11 +265,30 @@ pub fn Snapshot.count_selected(self, key: JoinKey) -> Int {
   claim result == @selected_with(key)
   claim (result > 0) == any id: RowId { @selected_key_of(id) == key }
 
+  // The rows that it counts are this register's matches for that key, and no others.
+  claim every place: (Name, RowId) {
+    @selected_under(key).has(place) == (place.0 == @register and @selected_key_of(place.1) == key)
+  }
+
   if not @selection.has_conditions() { return @count_with(key) }
 
   var count = 0
+  spec var uncounted = @selected_under(key)
   for found in @rows.all_with_key(it => it.key, (@register, key)) {
+    invariant count + uncounted.size() == @selected_under(key).size()
+    invariant every place: (Name, RowId) {
+      uncounted.has(place) == (@selected_under(key).has(place) and _rest.rows_left().has(place))
+    }
+
     if found.read(stored => @selection.is_met_by(stored.record)) { count += 1 }
+    spec uncounted = uncounted.without(found.key())
+  }
+
+  prove if uncounted.keys().first() is some(place) { uncounted.has(place) }
+  prove uncounted.size() == 0
+  prove if @selected_under(key).keys().first() is some(place) { @selected_key_of(place.1) == key }
+  prove every id: RowId {
+    @selected_under(key).has((@register, id)) == (@selected_key_of(id) == key)
   }
 
   count

@@ -26,8 +26,18 @@ pub fn Selection.under(self, grant: Fields?) -> Selection {
   Selection { ..self, fields: @fields else grant }
 }
 
+spec fn Selection.names(self, name: FieldName) -> Bool {
+  @fields?.has(name) == true or @conditions?.has(name) == true
+}
+
 // Without a grant, every field is allowed. No list covers whole records.
 pub fn Selection.is_covered_by(self, grant: Fields?) -> Bool {
+  claim result
+    == (grant is none
+      or (@fields is not none and every name: FieldName {
+        if @names(name) { grant?.has(name) == true }
+      }))
+
   granted = grant else return true
   @fields is some(fields)
     and granted.has_all(fields)
@@ -41,7 +51,11 @@ pub fn Selection.has_conditions(self) -> Bool {
 // Whether each field in the conditions has one of its values in a stored record.
 pub fn Selection.is_met_by(self, stored: Str) -> Bool {
   conditions = @conditions else return true
-  members = members_of(stored)
+  conditions.is_empty()
+    or meet(members_of(stored).filter(member => conditions.has(member.name)), conditions)
+}
+
+fn meet(members: [Member], conditions: Conditions) -> Bool {
   conditions.all((name, values) => {
     members.any(member => member.name == name and is_one_of(member.value, values))
   })
@@ -86,4 +100,50 @@ fn members_of(stored: Str) -> List<Member> {
   }
 
   members
+}
+
+// ## What a grant hides
+
+// Whether two stored records have the same granted members, in the same order.
+pub fn agree_on(granted: Fields, one: Str, other: Str) -> Bool {
+  members_of(one).filter(member => granted.has(member.name))
+    == members_of(other).filter(member => granted.has(member.name))
+}
+
+pub proof fn other_fields_are_ignored(selection: Selection, granted: Fields, one: Str, other: Str) {
+  require agree_on(granted, one, other)
+
+  spec is_covered = selection.is_covered_by(granted)
+  claim if is_covered { selection.is_met_by(one) == selection.is_met_by(other) }
+  claim if is_covered and selection.trim(one) returns sent {
+    identical(sent, selection.trim(other))
+  }
+
+  if is_covered and selection.fields is some(fields) {
+    fields_within(granted, fields, members_of(one))
+    fields_within(granted, fields, members_of(other))
+  }
+
+  if is_covered and selection.conditions is some(conditions) {
+    conditions_within(granted, conditions, members_of(one))
+    conditions_within(granted, conditions, members_of(other))
+  }
+}
+
+proof fn fields_within(granted: Fields, fields: Fields, members: [Member]) {
+  require every name: FieldName { granted.has(name) or not fields.has(name) }
+  claim identical(
+    members.filter(member => granted.has(member.name)).filter(member => fields.has(member.name)),
+    members.filter(member => fields.has(member.name)),
+  )
+}
+
+proof fn conditions_within(granted: Fields, conditions: Conditions, members: [Member]) {
+  require every name: FieldName { granted.has(name) or not conditions.has(name) }
+  claim identical(
+    members
+      .filter(member => granted.has(member.name))
+      .filter(member => conditions.has(member.name)),
+    members.filter(member => conditions.has(member.name)),
+  )
 }
