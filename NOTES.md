@@ -1,7 +1,7 @@
 # Notes
 
 ## Open questions
-None.
+- **Should the log name the keys that a condition ruled out?** A partner that knows a key is there, and isn't confirmed it under `where`, learns that the field has none of the listed values. The log has the condition but not that key, since a batch's entry is to name only matching keys. Only granted fields can be probed that way. Naming those keys too would make the entries larger, and would save keys that didn't match.
 
 ## Rules that must always hold
 1. With any fields and conditions, I get exactly the same matches whichever method I use, and a repeated key counts as often as it's repeated, on both sides.
@@ -15,7 +15,7 @@ None.
 9. A file that can't be loaded because of what it holds changes nothing on the node.
 10. From when I'm told that my register's filters are off until I turn them on, no new filter round on it is answered, so the log names each key that a partner is told is there.
 11. The log tells me which fields each released record was limited to.
-12. Whether my proposal or my batch gets `over_quota` never depends on which of its keys matched.
+12. Whether my proposal or my batch gets `over_quota` never depends on which of its keys matched. A page is charged for the rows that it releases, whose keys the log has by then. That includes the page that answers my last batch of rows.
 
 ## Other rules
 - The whole rows that are exchanged are the peer's. The node uses only each row's key.
@@ -23,6 +23,10 @@ None.
 - A record that repeats a name, such as `{"a":1,"a":2}`, is refused as malformed, in an update or among a peer's rows.
 - Turning filters on reaches open joins too, so one that was proposed no filters may then use them.
 - `"filters":null` in a `share` is malformed, and doesn't count as leaving the setting out.
+- A trimmed record's names keep their stored spelling, escapes included.
+- A `where` may list a value twice. Half a surrogate pair in a name or a value is `malformed`, and one in a record equals no name or value.
+- An open join's message that's `malformed`, `out_of_turn` or `too_many_rows` gets that error before `no_register` or `no_field`. Those two come before `over_quota`, and cost none of it unless they race with the keeper's change.
+- A grant belongs to a caller's name, and is kept if its token is taken away.
 - The log may say that a peer was told something that never arrived, since the entry is saved first.
 - A peer's keys that match nothing are never saved. A refused message leaves no entry.
 - The log is never trimmed, and a register can be emptied but not deleted.

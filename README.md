@@ -38,7 +38,9 @@ A partner gets whole records until a keeper grants it a list of fields. A join c
 
 That prints one pair, `[{"business":"Pagar Jüri","building":"101000002"},{"name":"Vana ait"}]`. A join that names an ungranted field, in either option, gets `no_field`. A grant reaches open joins, and stays until it's replaced or `grant monuments trade --all` lifts it. The log lists the fields that each record was limited to.
 
-A row's key and id are sent whatever the grant. To limit a new partner from its first join, make the grant before you share the register with it.
+A row's key and id are sent whatever the grant. To limit a new partner from its first join, make the grant before you add it to the register's partners.
+
+Conditions have no index, so each batch reads every record that has one of its keys. A million small records take about 0.4 s, during which other callers are still answered. If your rows repeat a key that many records have, join by keys, which names it once.
 
 ## When to turn filters off
 
@@ -73,7 +75,7 @@ A peer has no share of the node's memory or time. So one peer's open joins can c
 The proofs run from a message that has been parsed to a reply that's about to be written as JSON. They take the library's store and its check of tokens at their word. They don't promise an answer, since a round can be refused for a limit or a failed disk.
 
 **The matches**
-- The pages of a join hold exactly the snapshot's records whose keys the peer named, whether by keys or by whole rows, and whatever filters came between, with filters on or off. So passing a filter releases nothing. Each record comes once, in order, with the sum of the peer's counts for its key, and as read from its stored text.
+- The pages of a join hold exactly the snapshot's records whose keys the peer named and that meet its conditions, whether by keys or by whole rows, and whatever filters came between, with filters on or off. So passing a filter releases nothing. Each record comes once, in order, with the sum of the peer's counts for its key, and as its stored text is trimmed to the join's fields. Deciding whether one record meets the conditions, and trimming it, are only tested.
 - `more` is false exactly when no match is left, and every earlier page has at least one.
 - A `confirmed` reply counts the keys, records and pairs of the result so far.
 - Each of the node's filters passes every key of the register that all of the peer's filters have passed. A filter that passed everything would do that too, so that filters rule keys out is only tested.
@@ -86,20 +88,26 @@ The proofs run from a message that has been parsed to a reply that's about to be
 **The log**
 - Each reply that tells a peer about a register has an entry of its own, which is saved first. No entry is ever changed or removed.
 - The entry names the peer, its purpose, the register, and the snapshot's version, which is the one in the proposal.
-- It has the proposal's method and counts, and exactly the sampled keys that the register has; or the count that a `narrowed` reply gave; or a filter's hashes and size, and how many candidates it was made from; or exactly the batch's keys that the register has; or exactly the page's ids and keys.
+- It has the proposal's method and counts, the join's fields and conditions, and exactly the sampled keys that the register has; or the count that a `narrowed` reply gave; or a filter's hashes and size, and how many candidates it was made from; or exactly the batch's keys that a matching row has; or exactly the page's ids and keys, and the fields that its records were trimmed to.
 
 **Who may do what**
 - A snapshot is taken only for the caller whose token signed in, and only if it's a partner. A round's entry is saved only while it still is one.
-- Only a caller on the list of keepers can share or update a register, or read the log.
+- Only a caller on the list of keepers can share or update a register, make a grant, or read the log.
 - After a `share`, a register's partners are exactly those in the message.
+
+**Grants**
+- After a `grant`, that caller's grant on that register is as the message says. It changes no other grant, and no partner, row or version. No `share` or `update` changes a grant.
+- A join's fields are those that it asks for, or else those granted when its snapshot is taken.
+- A partner gets `no_field`, in place of a snapshot or of a round's entry being saved, exactly if it then has a grant, and the join is for whole records or has a field or a condition outside that grant. A round whose entry was saved before a new grant may still be answered.
 
 **Turning filters off**
 - After a `share`, the register's filters are as the message says, or as they were if it doesn't say, and on if the register is new. No update changes the setting, and nor does sharing another register.
 - While a register's filters are off, no `narrow` or `filter` round's entry is saved, and without its entry no round is answered. Only proposals, confirmed keys and pages get through, whose entries name their keys. A round whose entry was saved before the change may still be answered.
 
 **What a peer can't tell**
-- A record is looked up for a peer only if its key was confirmed. The scan for a join's first filter visits every row, for its key.
-- The contents of any other record, and everything about a register that isn't shared with the peer, make no difference to what's read for it: the version, the counts of rows and keys, whether filters are on, any key's count, a confirmed key's records, which keys start as candidates, or a refusal to join. That covers the reads that src/privacy.stet lists. It leaves out how many candidates there are, the replies that are built from those reads, and timing.
+- A record is tested against a peer's conditions only if the peer named its key, and read for a page only if that key was confirmed. The scan for a join's first filter visits every row, for its key.
+- The contents of a record whose key wasn't named, a record's members outside the grant that the join began with, and everything about a register that isn't shared with the peer, make no difference to what's read for it: the version, the counts of rows and keys, whether filters are on, any key's count, a named key's count of matches, a confirmed key's trimmed records, which keys start as candidates, or a refusal to join. That covers the reads that src/privacy.stet lists. It leaves out how many candidates there are, the replies that are built from those reads, timing and memory. Splitting a record into its members is only tested.
+- The entry by which a proposal or a batch is charged is the same whichever of its keys matched, and whichever method is proposed. Turning that into a charge is only tested.
 
 **The proposal**
 - No method that the register allows has a lower estimated cost than the one that's proposed, and `keys` wins a tie.
@@ -115,12 +123,14 @@ The proofs run from a message that has been parsed to a reply that's about to be
 ## What's only tested
 
 - That valid requests are answered, and that all three methods agree with a plain join over the wire, on one page or several. The peer's side of a filter round is only tested too.
+- That with fields and conditions too, all three methods agree with a plain join, and a peer gets the same bytes from two nodes that differ only in ungranted fields and in records whose keys it didn't name. Also how names and values are compared, and that pages are cut by their size as sent.
+- That a grant survives crashes and power cuts, which error a refused one gets, and that a page which a grant refuses isn't charged.
 - That a record's text arrives unchanged, apart from the whitespace between its values, that an `updated` reply has the new version, and that a register's counts of rows and keys are right.
 - That there's one candidate for each key, that each round drops the candidates that fail the peer's filter, and that a filter's bits are the ones that PROTOCOL.md describes.
 - What happens between two pages: an update, a removed partner, a cancel, a message out of turn, a failing disk or the end of the half hour.
 - That a snapshot stays the same while a keeper updates the register, that confirmed updates and log entries survive crashes and power cuts, and that a keeper can read the whole log back.
 - That the setting for filters survives crashes and power cuts, which error a refused filter round gets over the wire, and that an open join can still finish once filters are off.
-- That a peer gets the same bytes from two nodes that differ only in unmatched records and in a register that isn't shared with it. Of timing, it's only tested that the largest records don't make a round three times as slow.
+- That a peer gets the same bytes from two nodes that differ only in records whose keys it didn't name and in a register that isn't shared with it. Of timing, it's only tested that the largest records don't make a round three times as slow.
 - The exact `costs.rows` and `shared_keys`. It's proved only that the first covers the rows and one round trip, and that the second is between the sample's hits and either side's count of keys. Also that the estimates are close to the bytes that really move.
 - That no one caller can take every connection, and that updates get through when open joins hold old versions in a node with little memory.
 - That the demo loads a file only if the node accepts each of its rows, and otherwise changes nothing.
