@@ -1,7 +1,7 @@
 # Notes
 
 ## Open questions
-- **Should the log name the keys that a condition ruled out?** A partner that knows a key is there, and isn't confirmed it under `where`, learns that the field has none of the listed values. The log has the condition but not that key, since a batch's entry is to name only matching keys. Only granted fields can be probed that way. Naming those keys too would make the entries larger, and would save keys that didn't match.
+- **Does a key in the sample count as named, for rule 8?** It's taken to, as it is for the quota, since `match_bytes` has to come from some records and a proposal names no other keys. So a partner that samples one key can learn the size of its matches, and whether it has any under `where`, without a batch or a fetch. The proposal's entry has the key, the condition and the estimate. If only a batch should count, the estimate has to go.
 
 ## Rules that must always hold
 1. With any fields and conditions, I get exactly the same matches whichever method I use, and a repeated key counts as often as it's repeated, on both sides.
@@ -16,6 +16,8 @@
 10. From when I'm told that my register's filters are off until I turn them on, no new filter round on it is answered, so the log names each key that a partner is told is there.
 11. The log tells me which fields each released record was limited to.
 12. Whether my proposal or my batch gets `over_quota` never depends on which of its keys matched. A page is charged for the rows that it releases, whose keys the log has by then. That includes the page that answers my last batch of rows.
+13. The estimate of my matches' size changes neither the method that's proposed nor the matches that I get.
+14. The log has exactly the estimate that I was told.
 
 ## Other rules
 - The whole rows that are exchanged are the peer's. The node uses only each row's key.
@@ -28,6 +30,7 @@
 - An open join's message that's `malformed`, `out_of_turn` or `too_many_rows` gets that error before `no_register` or `no_field`. Those two come before `over_quota`, and cost none of it unless they race with the keeper's change.
 - A grant belongs to a caller's name, and is kept if its token is taken away.
 - The log may say that a peer was told something that never arrived, since the entry is saved first.
+- A proposal is charged as if it had the longest `match_bytes`, even if it has none.
 - A peer's keys that match nothing are never saved. A refused message leaves no entry.
 - The log is never trimmed, and a register can be emptied but not deleted.
 - Each update makes a new version, even if it changes nothing. Removing an id that isn't there is no error, and if an update puts one id twice, the later row wins.
