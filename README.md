@@ -40,6 +40,8 @@ That prints one pair, `[{"business":"Pagar Jüri","building":"101000002"},{"name
 
 A row's key and id are sent whatever the grant. To limit a new partner from its first join, make the grant before you add it to the register's partners.
 
+**A condition lets a partner learn that a granted field lacks a value, without the log naming the key.** If it knows that a key is there, and the key isn't confirmed under `where`, then none of that key's rows has the values listed. The log has the condition, but a batch's entry names only the keys that matched. So grant only fields that the partner may probe in this way. Without a grant, it can probe them all.
+
 Conditions have no index, so each batch reads every record that has one of its keys. A million small records take about 0.4 s, during which other callers are still answered. If your rows repeat a key that many records have, join by keys, which names it once.
 
 ## When to turn filters off
