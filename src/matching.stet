@@ -1,6 +1,7 @@
 // Confirms a peer's exact keys, and releases the records that have them. Every method of joining
 // ends here, and nothing here knows about filters. A row that doesn't meet the join's conditions is
 // treated as if the register didn't have it.
+import json { Json }
 import sorted { SortedMap }
 import ./refusal { Refusal }
 import ./registers { Snapshot, follows }
@@ -13,7 +14,7 @@ pub type Batch = Map<JoinKey, Repeats>
 pub data Tally { keys: Int = 0, records: Int = 0, pairs: Int = 0 }
 
 // A record of this node's, which pairs with each of the peer's rows that has its key.
-pub data Match { key: JoinKey, peer_rows: Int, id: RowId, record: Record }
+pub data Match is Json { key: JoinKey, peer_rows: Int, id: RowId, record: Record }
 
 // How many rows the peer has named for each key that the register has too.
 type Confirmed = SortedMap<JoinKey, Int>
