@@ -14,7 +14,7 @@ A connection carries one join at a time. It sees the register as it was at the `
 ### 1. The request and the proposal
 
     > {"type":"join","register":"monuments","purpose":"licence review","summary":{"rows":4,"row_bytes":320,"keys":3,"key_bytes":27,"sample":["101000002"]}}
-    < {"type":"proposal","request":"…","version":1,"rows":4,"keys":3,"plan":{"method":"rows","costs":{"keys":3042,"bloom":4532,"rows":1820},"shared_keys":2,"filters":[{"sender":"node","hashes":1}]}}
+    < {"type":"proposal","request":"…","version":1,"rows":4,"keys":3,"match_bytes":210,"plan":{"method":"rows","costs":{"keys":3042,"bloom":4532,"rows":1820},"shared_keys":2,"filters":[{"sender":"node","hashes":1}]}}
 
 | In the summary | Meaning |
 |-|-|
@@ -25,6 +25,19 @@ A connection carries one join at a time. It sees the register as it was at the `
 `rows` and `keys` in the reply are the register's. Each cost estimates the bytes that move before the matches do, plus 1,500 for each round trip. `filters` is the best plan that was found for `bloom`, and `costs.bloom` is left out if no filter would fit in a message. The proposal is advice: you may use another method, or mix them.
 
 If the register's keeper has turned filters off, `costs.bloom` is left out, `filters` is empty, and the cheaper of `keys` and `rows` is proposed. `keys` wins a tie.
+
+#### The size of the result
+
+`match_bytes` estimates the bytes of all of the join's matches together, so that you can cancel and ask for less before you send your keys. A match counts as it's sent, from its opening brace to its closing one. The estimate allows for the join's fields, its `where` and keys that have several rows. It has no effect on the plan.
+
+The node counts the matches of your sampled keys, measures up to a page of them, and scales that up to `shared_keys`. It takes each `peer_rows` to be your rows divided by your keys. A sampled key counts as one that you've named, and no other key's records are read.
+
+It's 0 when `shared_keys` is 0. Otherwise it's **left out** if the register has none of your sampled keys, as when you send no sample, or if it would be over 2⁶³ − 1.
+
+When the register's rows are alike and `shared_keys` is about right, it's within a tenth of the truth. It's **poor** when:
+- `shared_keys` is, because the sample isn't random or few of its keys are in the register.
+- Records differ widely in size, or keys in how many rows they have. The sample, or the page that's measured, may then miss the large ones or have too many of them.
+- Few of the sampled keys' rows meet the `where`. If none does, the estimate is 0, though other keys may still match.
 
 ### 2. The rounds
 
@@ -59,7 +72,7 @@ A `join` may have `"fields":["name"]`, and `"where":{"status":["protected","pend
 
 Each match's record then has just those of the join's fields that it holds, in stored order, and written as they were stored. A record that isn't an object arrives as `{}`. The match's `key`, `id` and `peer_rows` are always sent. The proposal lists the join's `fields`, in the order given, unless records are whole.
 
-A row matches if you named its key, and each field in `where` has one of the values listed. A missing field meets no condition. Values are strings, numbers, `true`, `false` or `null`. Names and strings are compared once their escapes are read, and the rest as written, so `1`, `1.0` and `"1"` differ. `confirmed` counts only matching rows and their keys. The proposal's numbers, the sample's hits and filter rounds ignore `where`.
+A row matches if you named its key, and each field in `where` has one of the values listed. A missing field meets no condition. Values are strings, numbers, `true`, `false` or `null`. Names and strings are compared once their escapes are read, and the rest as written, so `1`, `1.0` and `"1"` differ. `confirmed` counts only matching rows and their keys. The proposal's numbers other than `match_bytes`, the sample's hits and filter rounds ignore `where`.
 
 If a keeper has granted you a list of fields, a join that names any other, in either option, gets `no_field`, whether or not a record has it. So does an open join, at its next round, if the grant then doesn't cover it. No list covers whole records, and a wider grant leaves an open join unchanged.
 
@@ -89,7 +102,7 @@ The log has an entry for each round. It has the time (`at`), the `request` (its 
 
 | `type` | Fields |
 |-|-|
-| `proposal` | The proposed `method`, the register's counts of `rows` and `keys`, and `sample_hits`, the sampled keys that it has. Also the join's `fields`, unless records are whole, and any `where` |
+| `proposal` | The proposed `method`, the register's counts of `rows` and `keys`, and `sample_hits`, the sampled keys that it has. Also the proposal's `match_bytes` if it had one, the join's `fields`, unless records are whole, and any `where` |
 | `narrowed` | How many `candidates` were left |
 | `filter` | How many `candidates` the node's filter held, and its `hashes` and `bytes` |
 | `keys` | The `keys` that were confirmed |

@@ -23,6 +23,7 @@ pub data Proposed {
   method: Method,
   rows: Int,
   keys: Int,
+  match_bytes: Int? = none,
   sample_hits: List<JoinKey>,
   fields: Fields? = none,
   conditions: Conditions? = none,

@@ -35,6 +35,11 @@ test "an excerpt from past the end is empty, and keeps its position" {
   expect log_of([entry(1)]).excerpt(9) == Excerpt { entries: [], next: 9, more: false }
 }
 
+test "a proposal's entry from before there were estimates reads back unchanged" {
+  before = `{"type":"proposal","method":"keys","rows":4,"keys":3,"sample_hits":["pikk-1"]}`
+  expect json.encode(json.decode<Disclosure>(before)) == before
+}
+
 // No code tries to rewrite the log, so nothing else would notice if this rule were weakened.
 test "a log extends an earlier one only if no entry was changed or removed" {
   before = log_of([entry(1), entry(2)])

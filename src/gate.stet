@@ -76,10 +76,15 @@ fn Gate.check_round(self, registers: Registers, uses_filter: Bool) {
 }
 
 // A refusal leaves no entry, so a charge that depended on which keys matched would give them away
-// unlogged. The sample's hits also decide the method, so that counts as the longest.
+// unlogged. The hits also decide the method and the estimate, so each counts as its longest.
 fn as_if_all_matched(disclosed: Disclosure, named: [JoinKey]) -> Disclosure {
   match disclosed {
-    :proposal(proposed) => :proposal(Proposed { ..proposed, method: :bloom, sample_hits: named })
+    :proposal(proposed) => :proposal(Proposed {
+      ..proposed,
+      method: :bloom,
+      match_bytes: Int.max_value(),
+      sample_hits: named,
+    })
     :keys(_) => :keys(SharedKeys { keys: named })
     :narrowed(_) | :filter(_) | :records(_) => disclosed
   }
@@ -89,10 +94,14 @@ pub proof fn charge_hides_which_keys_matched(
   named: List<JoinKey>,
   proposed: Proposed,
   method: planner.Method,
+  match_bytes: Int?,
   hits: List<JoinKey>,
 ) {
   claim identical(
-    as_if_all_matched(:proposal(Proposed { ..proposed, method, sample_hits: hits }), named),
+    as_if_all_matched(
+      :proposal(Proposed { ..proposed, method, match_bytes, sample_hits: hits }),
+      named,
+    ),
     as_if_all_matched(:proposal(proposed), named),
   )
 

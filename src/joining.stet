@@ -19,6 +19,7 @@ import ./protocol { Reply }
 import ./refusal { Refusal }
 import ./registers { Registers }
 import ./selection { Selection }
+import ./sizing
 import ./state { database }
 import ./values { Caller, JoinKey, RowId, max_line_bytes }
 import ./wire
@@ -58,6 +59,13 @@ fn answer_rounds(edit connection: Connection, peer: Caller, join: protocol.Join,
   claim before Gate.record(passed, _) {
     last Registers.snapshot_for returned snapshot
       and identical(passed.selection, snapshot.selection)
+  }
+
+  // The estimate reads only the records of keys that the peer named in its sample.
+  claim before sizing.estimate_match_bytes(sized, _, hits, _, _) {
+    last Registers.snapshot_for returned snapshot
+      and identical(sized, snapshot)
+      and every key in hits { join.summary.sample.has(key) }
   }
 
   // An entry for a batch lists the keys that the peer just named and that a row which meets the

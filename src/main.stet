@@ -15,6 +15,7 @@ import ./joining
 import ./keeper { Keeper }
 import ./matching { Matching, Release }
 import ./registers { Registers, Snapshot }
+import ./sizing
 import ./state { database }
 import ./talk
 import ./wire
@@ -48,9 +49,10 @@ claim never uses DisclosureLog.append except [Gate.record]
 // Only a join reads a register's rows.
 claim never uses Registers.snapshot_for except [joining.answer_rounds]
 
-// Records are read only to confirm a batch and to make the pages of a join.
-claim never uses Snapshot.count_selected except [Matching.confirm]
-claim never uses Snapshot.next_with except [Release.next_page]
+// Records are read only to size a sample's matches, to confirm a batch and to make a join's pages.
+claim never uses Snapshot.count_selected except [Matching.confirm, sizing.estimate_match_bytes]
+claim never uses Snapshot.next_with except [Release.next_page, sizing.estimate_match_bytes]
+claim never uses sizing.estimate_match_bytes except [joining.answer_rounds]
 claim never uses Matching.finish except [joining.send_matches]
 
 data Options {

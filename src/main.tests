@@ -169,7 +169,7 @@ test "a join by exact keys returns each record with the peer's count of its key"
     expect send("peer", two_keys) == `{"type":"confirmed","keys":1,"records":2,"pairs":6}`
     expect matches_in(send("peer", fetch)) == ["pikk-1/m1 x 3", "pikk-1/m2 x 3"]
     expect logged() == [
-      `{"type":"proposal","method":"keys","rows":4,"keys":3,"sample_hits":["pikk-1"]}`,
+      `{"type":"proposal","method":"keys","rows":4,"keys":3,"match_bytes":128,"sample_hits":["pikk-1"]}`,
       `{"type":"keys","keys":["pikk-1"]}`,
       `{"type":"records","rows":[{"id":"m1","key":"pikk-1"},{"id":"m2","key":"pikk-1"}]}`,
     ]
@@ -818,14 +818,15 @@ test "conditions limit the matches by every method, and not the proposal or the 
   with_listing(() => {
     grant("trade", name_and_status)
     plan = json.parse(send("other", join_with(""))).at("plan").json()
-    expect send("peer", join_with(still_protected))
-      .ends_with(`"version":1,"rows":5,"keys":3,"plan":` + plan + `,"fields":["name"]}`)
+    expect send("peer", join_with(still_protected)).ends_with(
+      `"version":1,"rows":5,"keys":3,"match_bytes":0,"plan":` + plan + `,"fields":["name"]}`
+    )
     expect send("peer", `{"type":"narrow","seed":7,"hashes":1,"bits":"/w=="}`)
       == `{"type":"narrowed","candidates":3}`
     expect send("peer", four_keys) == `{"type":"confirmed","keys":2,"records":2,"pairs":3}`
     expect send("peer", fetch) == page
     expect logged()[1..] == [
-      `{"type":"proposal","method":"rows","rows":5,"keys":3,"sample_hits":["102"],`
+      `{"type":"proposal","method":"rows","rows":5,"keys":3,"match_bytes":0,"sample_hits":["102"],`
         + still_protected
         + "}",
       `{"type":"narrowed","candidates":3}`,
@@ -952,6 +953,136 @@ test "a page that's refused for its conditions tells the peer nothing through it
     sign_in("later", "trade")
     _ = send("later", join_of(long_summary))
     expect type_of(send("later", batch_of(long_keys(4_000)))) == "confirmed"
+  })
+}
+
+// ## The size of the result
+
+fn building_key(number: Int) -> JoinKey {
+  JoinKey.of("{100_000_000 + number}") else panic("it's short")
+}
+
+fn dwellings(id_prefix: Str) -> List<Row> {
+  List.filled_by(10_000, i => {
+    record = json.object()
+      .put("name", "Elamu {i.zero_pad(4)}")
+      .put("status", if i % 2 == 0 { "protected" } else { "cancelled" })
+      .put("owner", "48001010000")
+      .finish()
+    samples.row_holding("{id_prefix}{i.zero_pad(4)}", building_key(i), record)
+  })
+}
+
+// Like `with_monuments`, with these rows.
+fn with_rows(rows: List<Row>, scene: fn()) {
+  with_node(() => {
+    sign_in("keeper", "heritage")
+    expect_shared(share)
+    load(rows)
+    sign_in("peer", "trade")
+    scene()
+  })
+}
+
+const licensed: List<JoinKey> = List.filled_by(4_000, i => building_key(8_000 + i))
+
+// Returns a request to join `licensed`, with every fifth key sampled. Any `options` begin with a
+// comma.
+fn join_of_licensed(options: Str = "") -> Text {
+  `{"type":"join","register":"monuments","purpose":"licences","summary":`
+    + `{"rows":4000,"row_bytes":240000,"keys":4000,"key_bytes":36000,"sample":`
+    + json.encode(List.filled_by(800, i => licensed[5 * i]))
+    + "}{options}}"
+}
+
+const plan_for_licensed = `{"method":"bloom","costs":{"keys":59000,"bloom":41750,"rows":241500},`
+  + `"shared_keys":2000,"filters":[{"sender":"peer","hashes":2},{"sender":"node","hashes":4}]}`
+
+// Returns the `match_bytes` of a proposal or of its entry.
+fn estimate_in(text: Str) -> Int? { json.parse(text).root().get("match_bytes")?.int() }
+
+test "a proposal estimates the bytes of the matches that every method then gets" {
+  with_rows(dwellings("m"), () => {
+    for method in planner.Method.all {
+      expect send("peer", join_of_licensed()).ends_with(
+        `"rows":10000,"keys":10000,"match_bytes":240000,"plan":` + plan_for_licensed + "}"
+      )
+      first = match method {
+        :keys => join_by_keys(licensed, 30)
+        :bloom => join_by_filters(licensed, 30, 1)
+        :rows => join_by_rows(licensed, 30)
+      }
+
+      second = send("peer", fetch)
+      expect not has_more(second)
+      for page in [first, second] {
+        expect json.parse(page).at("matches").items().map(found => found.json().size)
+          == List.filled(page_size, 120)
+      }
+    }
+  })
+}
+
+test "the estimate allows for the join's fields and conditions, and the plan doesn't" {
+  with_rows(dwellings("m"), () => {
+    for (options, bytes) in [
+      (`,"fields":["name"]`, 154_000),
+      (`,"fields":[]`, 116_000),
+      (`,"where":{"status":["protected"]}`, 120_000),
+      (`,"where":{"status":["protected"]},"fields":["name"]`, 77_000),
+    ] {
+      proposal = send("peer", join_of_licensed(options))
+      expect estimate_in(proposal) == bytes
+      expect json.parse(proposal).at("plan").json() == plan_for_licensed
+      _ = ask(:cancel)
+    }
+
+    grant("trade", `["name"]`)
+    expect estimate_in(send("peer", join_of_licensed())) == 154_000
+  })
+}
+
+test "the estimate allows for keys that have several rows" {
+  with_rows(dwellings("m"), () => {
+    for id_prefix in ["n", "o"] { load(dwellings(id_prefix)) }
+    expect_shared(filters_off)
+    proposal = json.parse(send("peer", join_of_licensed()))
+    expect proposal.at("plan").at("method").text() == "keys"
+    expect proposal.at("plan").at("shared_keys").int() == 2_000
+    expect proposal.at("match_bytes").int() == 720_000
+  })
+}
+
+test "the estimate is 0 if either side has no rows" {
+  with_rows(dwellings("m"), () => {
+    nothing = planner.Summary { rows: 0, row_bytes: 0, keys: 0, key_bytes: 0 }
+    expect estimate_in(send("peer", join_of(nothing))) == 0
+    _ = ask(:cancel)
+
+    expect_shared(share.replace("monuments", "land"))
+    expect estimate_in(send("peer", join_of_licensed().replace("monuments", "land"))) == 0
+    expect logged().map(entry => estimate_in(entry)) == [0, 0]
+  })
+}
+
+test "if the sample has no hit, neither the proposal nor its entry has an estimate" {
+  with_monuments(() => {
+    proposal = send("peer", each(large_join, large_join.replace("}}", `,"sample":["uus-9"]}}`)))
+    expect json.parse(proposal).at("plan").at("shared_keys").int() == 3
+    expect not proposal.contains("match_bytes") and not logged()[0].contains("match_bytes")
+  })
+}
+
+test "the log has the estimate of a canceled join, even after a restart" {
+  with_rows(dwellings("m"), () => {
+    expect estimate_in(send("peer", join_of_licensed())) == 240_000
+    _ = ask(:cancel)
+    start([])
+
+    sign_in("auditor", "heritage")
+    entries = logged("auditor")
+    expect entries.map(entry => type_of(entry)) == ["proposal"]
+    expect estimate_in(entries[0]) == 240_000
   })
 }
 
@@ -1392,6 +1523,20 @@ test "a peer's quota runs out at the same batch whichever keys match, and only t
   })
 }
 
+test "a proposal's quota runs out at the same byte, whatever its estimate" {
+  keys = long_keys(4_924)
+  request = join_of(planner.Summary { ..long_summary, sample: Set.of(keys) })
+  hits = each(0, 1, 9)
+  rows =
+    List.filled_by(9, i => samples.row("m{i}", if i < hits { "{keys[i]}" } else { "pikk-{i}" }))
+  purpose = "p".repeat(216)  // This takes the charge to exactly the quota.
+  with_small_quota(rows, () => {
+    sign_in("over", "trade")
+    expect error_for("over", request.replace("licences", purpose + "p")) == "over_quota"
+    expect type_of(send("peer", request.replace("licences", purpose))) == "proposal"
+  })
+}
+
 // ## Every method against a plain join
 
 type Street = u8 where it < 12  // With so few keys, both sides often repeat one.
@@ -1562,6 +1707,11 @@ fn add_other_register(register: Name, streets: [Street]) {
   }
 }
 
+fn without_estimate(reply: Str) -> Text {
+  bytes = estimate_in(reply) else return reply
+  reply.replace(`"match_bytes":` + "{bytes}", `"match_bytes":null`)
+}
+
 // Returns every reply that "trade" gets, from a join by each method and from asking for the other
 // registers.
 fn replies_beside(secrets: Secrets, ours: [Street], theirs: [Street]) -> List<Text> {
@@ -1607,7 +1757,10 @@ fn replies_beside(secrets: Secrets, ours: [Street], theirs: [Street]) -> List<Te
     }
 
     sign_in("peer", "trade")
-    for message in messages { replies.push(ask(message)) }
+    for message in messages { replies.push(without_estimate(ask(message))) }
+
+    // That sample names the unmatched keys, so the estimate is compared for one that doesn't.
+    replies.push(send("peer", join_of(planner.Summary { ..summary, sample: Set.of(keys) })))
     expect replies.all(reply => type_of(reply) != "error")
     for other in OtherName.all {
       sign_in(other.name, "trade")
@@ -1680,12 +1833,12 @@ fn Deed.text(self, fields: Set<Column>? = none) -> Text {
   object_text(members)
 }
 
-fn Query.request(self) -> Text {
+fn Query.request(self, sample: [JoinKey]) -> Text {
   conditions = object_text(
     @conditions.map((column, cells) => (column, json.raw_list(cells.map(cell => "{cell.listed}"))))
   )
   fields = if @fields is some(asked) { `,"fields":` + column_list(asked) } else { "" }
-  join_with(`"where":` + conditions + fields)
+  join_with(`"where":` + conditions + fields).replace(`["102"]`, json.encode(sample))
 }
 
 fn Query.allows(self, column: Column) -> Bool { @grant?.has(column) else true }
@@ -1715,7 +1868,7 @@ fn replies_to(query: Query, deeds: [Deed], theirs: [Plot]) -> List<Text> {
 
     sign_in("peer", "trade")
     for rounds in methods {
-      proposal = send("peer", query.request())
+      proposal = send("peer", query.request(all_rows.count_keys().keys()))
       replies.push(proposal)
       if type_of(proposal) == "error" { break }
       for round in rounds { replies.push(send("peer", round)) }

@@ -112,6 +112,7 @@ pub data Proposal {
   version: Int,
   rows: Int,
   keys: Int,
+  match_bytes: Int?,
   plan: planner.Plan,
   fields: Fields?,
 }
@@ -146,6 +147,7 @@ pub spec fn Reply.is_described_by(
     :proposal(logged) => self is :proposal(sent)
       and (sent.request, sent.version) == (request.id, request.version)
       and (sent.plan.method, sent.rows, sent.keys) == (logged.method, logged.rows, logged.keys)
+      and sent.match_bytes == logged.match_bytes
       and identical(sent.fields, logged.fields)
     :narrowed(logged) => self is :narrowed(sent) and sent == logged
     :filter(logged) =>

@@ -46,11 +46,17 @@ fn Rounds.propose(self, summary: planner.Summary) -> Reply {
   sample_hits = summary.sample.keys().filter(key => snapshot.count_with(key) > 0)
   plan = planner.propose(summary, keys, sample_hits.size, snapshot.allows_filters)
 
+  // With conditions, this reads every record of the sampled keys, as a batch of them would.
+  match_bytes = serving.yielding(() => {
+    sizing.estimate_match_bytes(snapshot, summary, sample_hits, plan.shared_keys)
+  })
+
   Selection { fields, conditions } = snapshot.selection
   proposed = disclosures.Proposed {
     method: plan.method,
     rows,
     keys,
+    match_bytes,
     sample_hits,
     fields,
     conditions,
@@ -62,6 +68,7 @@ fn Rounds.propose(self, summary: planner.Summary) -> Reply {
     version: snapshot.version,
     rows,
     keys,
+    match_bytes,
     plan,
     fields,
   })

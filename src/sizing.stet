@@ -16,6 +16,9 @@ pub fn estimate_match_bytes(
   shared_keys: Int,
   limits: PageLimits = PageLimits {},
 ) -> Int? {
+  claim before Snapshot.count_selected(_, key) { hits.has(key) }
+  claim before Snapshot.next_with(_, key, _) { hits.has(key) }
+
   if shared_keys == 0 { return 0 }
   if hits.is_empty() { return none }
 

@@ -49,6 +49,17 @@ test "matches beyond a page's worth are counted, and not measured" {
     == 3 * `{"key":"pikk","peer_rows":1,"id":"m0","record":22}`.size
 }
 
+test "a field that the join doesn't use doesn't change which matches are measured" {
+  owner = "x".repeat(each(0, 60_000))
+  snapshot = protected_names([
+    row_holding("m1", "pikk", `{"name":1,"protected":true,"owner":"` + owner + `"}`),
+    row_holding("m2", "pikk", `{"name":333,"protected":true}`),
+  ])
+
+  expect estimate_match_bytes(snapshot, summary_of(1), ["pikk"], 1, PageLimits { bytes: 100 })
+    == 2 * `{"key":"pikk","peer_rows":1,"id":"m0","record":{"name":22}}`.size
+}
+
 test "a sorted sample isn't measured by its first keys alone" {
   rows = List.filled_by(900, i => row_holding(i.zero_pad(3), i.zero_pad(3), "1".repeat(1 + i / 9)))
   (snapshot, hits) = (snapshot_of(rows), rows.map(row => row.key))
