@@ -256,8 +256,11 @@ def run(options):
     selection = {} if options.fields is None else {"fields": options.fields}
     for name, text in options.where:
         selection.setdefault("where", {}).setdefault(name, []).append(text)
-    plan = node.propose(options.register, options.purpose, rows, **selection)["plan"]
+    proposal = node.propose(options.register, options.purpose, rows, **selection)
+    plan = proposal["plan"]
     print(f"proposed {plan['method']}, from costs {plan['costs']}", file=sys.stderr)
+    if "match_bytes" in proposal:
+        print(f"expect about {proposal['match_bytes']} bytes of matches", file=sys.stderr)
     for match in node.matches(rows, options.method or plan["method"], plan["filters"]):
         for record in ours[match["key"]]:
             yield [record, match["record"]]

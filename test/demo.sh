@@ -79,5 +79,30 @@ join_with --fields --where "name=Vana ait" | diff <(echo "[$baker,{}]") -
 as heritage grant monuments trade --all
 join_with | diff expected -
 
+# So few keys have no sample, and so no estimate.
+join_with 2> advice > /dev/null
+[ "$(wc -l < advice)" = 1 ] || { cat advice; exit 1; }
+
+echo building > none.csv
+as trade join monuments none.csv --key building --purpose test 2> advice | diff /dev/null -
+sed 1d advice | diff <(echo "expect about 0 bytes of matches") -
+
+# `load` would put each row's id and key in its record.
+PYTHONPATH="$demo" python3 -B - << 'END'
+import os, peer
+peer.Node("127.0.0.1", os.environ["PORT"], "the-token-of-heritage").load("buildings", ["trade"], [
+    {"id": f"m{n:04}", "key": f"10000{n:04}", "record": {
+        "name": f"Elamu {n:04}", "status": ["protected", "cancelled"][n % 2], "owner": "48001010000",
+    }} for n in range(10_000)
+])
+END
+
+seq 100008000 100009999 | cat none.csv - > many.csv
+pairs=$(as trade join buildings many.csv --key building --purpose test 2> advice | wc -l)
+[ "$pairs" = 2000 ] || { echo "the join printed $pairs pairs"; exit 1; }
+
+# Any 100 of these keys make `shared_keys` 1,981, and each match has 120 bytes.
+sed 1d advice | diff <(echo "expect about 237720 bytes of matches") -
+
 kill "$pid"
 wait "$pid" || { echo "the node didn't exit cleanly on SIGTERM"; exit 1; }
