@@ -103,6 +103,20 @@ def check_largest_messages():
         expect_refusal(code, connect("heritage"), "update", register="wide", **change)
 
 
+def ask_beside(keeper, node, kind, **fields):
+    """Sends a slow message, and checks that the keeper is answered meanwhile."""
+    with concurrent.futures.ThreadPoolExecutor(1) as pool:
+        reply = pool.submit(node.ask, kind, **fields)
+        answered = [time.monotonic()]
+        while not reply.done():
+            keeper.ask("log", after=10**9)
+            answered.append(time.monotonic())
+
+    longest = max(later - earlier for earlier, later in zip(answered, answered[1:]))
+    assert longest < 0.9 * (answered[-1] - answered[0]), f"{kind} held up another caller throughout"
+    return reply.result()
+
+
 def check_largest_selection():
     """Every condition is met by its last value, in records with thousands of other members."""
     fields = [f"{n:0256}" for n in range(64)]
@@ -117,18 +131,15 @@ def check_largest_selection():
     keeper.ask("grant", register="deeds", partner="trade", fields=fields)
 
     node = connect("trade")
-    node.propose("deeds", "test", [{"key": "1"}], where=dict.fromkeys(fields[-16:], values))
-    with concurrent.futures.ThreadPoolExecutor(1) as pool:
-        batch = pool.submit(node.ask, "keys", keys={"1": 1})
-        answered = [time.monotonic()]
-        while not batch.done():
-            keeper.ask("log", after=10**9)
-            answered.append(time.monotonic())
-
-    assert batch.result()["records"] == 1_500
-    longest = max(later - earlier for earlier, later in zip(answered, answered[1:]))
-    assert longest < 0.9 * (answered[-1] - answered[0]), "a batch held up another caller throughout"
-    found = [(match["id"], match["record"]) for match in node.matches([], "keys")]
+    summary = {"rows": 1, "row_bytes": 11, "keys": 1, "key_bytes": 1, "sample": ["1"]}
+    proposal = ask_beside(
+        keeper, node, "join", register="deeds", purpose="test", summary=summary,
+        where=dict.fromkeys(fields[-16:], values),
+    )
+    assert ask_beside(keeper, node, "keys", keys={"1": 1})["records"] == 1_500
+    matches = list(node.matches([], "keys"))
+    assert proposal["match_bytes"] == sum(len(peer.encode(match)) for match in matches)
+    found = [(match["id"], match["record"]) for match in matches]
     assert found == [(f"m{n:04}", kept) for n in range(0, 3_000, 2)]
 
 
@@ -156,7 +167,7 @@ def check_time_hides_record_sizes():
 
     for kind in rounds:
         ratio = min(times[kind, "large"]) / min(times[kind, "small"])
-        assert ratio < 3, f"large unmatched records make a {kind} {ratio:.1f} times as slow"
+        assert ratio < 3, f"large unfetched records make a {kind} {ratio:.1f} times as slow"
 
 
 def main():
