@@ -20,6 +20,10 @@ fn Rounds.propose(self, summary: planner.Summary) -> Reply {
   claim if succeeds { is_logged(result) }
   claim before Gate.record(_, _, named) { named == summary.sample.keys() }
 
+  claim if succeeds and result is :proposal(sent) and sent.plan.shared_keys == 0 {
+    sent.match_bytes == 0
+  }
+
   // The entry lists the sampled keys that the register has, and the plan is made from those.
   claim if succeeds {
     last Gate.record(_, disclosed) returned _

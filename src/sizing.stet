@@ -16,6 +16,7 @@ pub fn estimate_match_bytes(
   shared_keys: Int,
   limits: PageLimits = PageLimits {},
 ) -> Int? {
+  claim if shared_keys == 0 { result == 0 } else if hits.is_empty() { result is none }
   claim before Snapshot.count_selected(_, key) { hits.has(key) }
   claim before Snapshot.next_with(_, key, _) { hits.has(key) }
 
