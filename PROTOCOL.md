@@ -30,7 +30,7 @@ If the register's keeper has turned filters off, `costs.bloom` is left out, `fil
 
 `match_bytes` estimates the bytes of all of the join's matches together, so that you can cancel and ask for less before you send your keys. A match counts as it's sent, from its opening brace to its closing one. The estimate allows for the join's fields, its `where` and keys that have several rows. It has no effect on the plan.
 
-The node counts the matches of your sampled keys, measures up to a page of them, and scales that up to `shared_keys`. It takes each `peer_rows` to be your rows divided by your keys. A sampled key counts as one that you've named, and no other key's records are read.
+The node counts the matches of your sampled keys, measures up to a page of them, and scales that up to `shared_keys`. It takes each `peer_rows` to be your rows divided by your keys. No other key's records are read.
 
 It's 0 when `shared_keys` is 0. Otherwise it's **left out** if the register has none of your sampled keys, as when you send no sample, or if it would be over 2⁶³ − 1.
 
@@ -72,7 +72,7 @@ A `join` may have `"fields":["name"]`, and `"where":{"status":["protected","pend
 
 Each match's record then has just those of the join's fields that it holds, in stored order, and written as they were stored. A record that isn't an object arrives as `{}`. The match's `key`, `id` and `peer_rows` are always sent. The proposal lists the join's `fields`, in the order given, unless records are whole.
 
-A row matches if you named its key, and each field in `where` has one of the values listed. A missing field meets no condition. Values are strings, numbers, `true`, `false` or `null`. Names and strings are compared once their escapes are read, and the rest as written, so `1`, `1.0` and `"1"` differ. `confirmed` counts only matching rows and their keys. The proposal's numbers other than `match_bytes`, the sample's hits and filter rounds ignore `where`.
+A row matches if you named its key in a batch, and each field in `where` has one of the values listed. A missing field meets no condition. Values are strings, numbers, `true`, `false` or `null`. Names and strings are compared once their escapes are read, and the rest as written, so `1`, `1.0` and `"1"` differ. `confirmed` counts only matching rows and their keys. The proposal's numbers other than `match_bytes`, the sample's hits and filter rounds ignore `where`.
 
 If a keeper has granted you a list of fields, a join that names any other, in either option, gets `no_field`, whether or not a record has it. So does an open join, at its next round, if the grant then doesn't cover it. No list covers whole records, and a wider grant leaves an open join unchanged.
 

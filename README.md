@@ -2,7 +2,7 @@
 
 A registry node that helps its peers answer questions across separate registers, such as which licensed businesses occupy protected buildings, while moving little data.
 
-A peer sends its row counts and a summary of its keys. The node estimates the cost of exchanging exact keys, Bloom filters or whole rows, and proposes the cheapest. Over several rounds the two narrow the candidates and confirm the exact keys. The node then returns the matching records. It logs what each round disclosed.
+A peer sends its row counts and a summary of its keys. The node estimates the cost of exchanging exact keys, Bloom filters or whole rows, and proposes the cheapest. It also estimates how large the result will be. Over several rounds the two narrow the candidates and confirm the exact keys. The node then returns the matching records. It logs what each round disclosed.
 
 With a million rows on each side and 1% of them shared, four filters find the matching keys in 1 MB, where exact keys take 14 MB and whole rows 112 MB. The node holds that register, of 90-byte records, in about 170 MB of memory.
 
@@ -38,11 +38,13 @@ A partner gets whole records until a keeper grants it a list of fields. A join c
 
 That prints one pair, `[{"business":"Pagar Jüri","building":"101000002"},{"name":"Vana ait"}]`. A join that names an ungranted field, in either option, gets `no_field`. A grant reaches open joins, and stays until it's replaced or `grant monuments trade --all` lifts it. The log lists the fields that each record was limited to.
 
+To help a partner decide whether to ask for less, a proposal estimates the size of the matches from those of its sample. The demo prints that on standard error, as `expect about N bytes of matches`. It samples one key in 20, so the small files here get no estimate. A partner can thus learn the size of a sampled key's matches, and whether it has any under `where`, without fetching them. The log has the estimate, and each sampled key that the register has.
+
 A row's key and id are sent whatever the grant. To limit a new partner from its first join, make the grant before you add it to the register's partners.
 
 **A condition lets a partner learn that a granted field lacks a value, without the log naming the key.** If it knows that a key is there, and the key isn't confirmed under `where`, then none of that key's rows has the values listed. The log has the condition, but a batch's entry names only the keys that matched. So grant only fields that the partner may probe in this way. Without a grant, it can probe them all.
 
-Conditions have no index, so each batch reads every record that has one of its keys. A million small records take about 0.4 s, during which other callers are still answered. If your rows repeat a key that many records have, join by keys, which names it once.
+Conditions have no index, so each batch reads every record that has one of its keys, and a proposal does the same for its sample. A million small records take about 0.4 s for a batch and 0.6 s for a proposal, during which other callers are still answered. If your rows repeat a key that many records have, join by keys, which names it once.
 
 ## When to turn filters off
 
@@ -77,7 +79,7 @@ A peer has no share of the node's memory or time. So one peer's open joins can c
 The proofs run from a message that has been parsed to a reply that's about to be written as JSON. They take the library's store and its check of tokens at their word. They don't promise an answer, since a round can be refused for a limit or a failed disk.
 
 **The matches**
-- The pages of a join hold exactly the snapshot's records whose keys the peer named and that meet its conditions, whether by keys or by whole rows, and whatever filters came between, with filters on or off. So passing a filter releases nothing. Each record comes once, in order, with the sum of the peer's counts for its key, and as its stored text is trimmed to the join's fields. Deciding whether one record meets the conditions, and trimming it, are only tested.
+- The pages of a join hold exactly the snapshot's records whose keys the peer named in its batches and that meet its conditions, whether by keys or by whole rows, and whatever filters came between, with filters on or off. So passing a filter releases nothing. Each record comes once, in order, with the sum of the peer's counts for its key, and as its stored text is trimmed to the join's fields. Deciding whether one record meets the conditions, and trimming it, are only tested.
 - `more` is false exactly when no match is left, and every earlier page has at least one.
 - A `confirmed` reply counts the keys, records and pairs of the result so far.
 - Each of the node's filters passes every key of the register that all of the peer's filters have passed. A filter that passed everything would do that too, so that filters rule keys out is only tested.
@@ -90,7 +92,7 @@ The proofs run from a message that has been parsed to a reply that's about to be
 **The log**
 - Each reply that tells a peer about a register has an entry of its own, which is saved first. No entry is ever changed or removed.
 - The entry names the peer, its purpose, the register, and the snapshot's version, which is the one in the proposal.
-- It has the proposal's method and counts, the join's fields and conditions, and exactly the sampled keys that the register has; or the count that a `narrowed` reply gave; or a filter's hashes and size, and how many candidates it was made from; or exactly the batch's keys that a matching row has; or exactly the page's ids and keys, and the fields that its records were trimmed to.
+- It has the proposal's method and counts, its `match_bytes` or none if it had none, the join's fields and conditions, and exactly the sampled keys that the register has; or the count that a `narrowed` reply gave; or a filter's hashes and size, and how many candidates it was made from; or exactly the batch's keys that a matching row has; or exactly the page's ids and keys, and the fields that its records were trimmed to.
 
 **Who may do what**
 - A snapshot is taken only for the caller whose token signed in, and only if it's a partner. A round's entry is saved only while it still is one.
@@ -107,12 +109,14 @@ The proofs run from a message that has been parsed to a reply that's about to be
 - While a register's filters are off, no `narrow` or `filter` round's entry is saved, and without its entry no round is answered. Only proposals, confirmed keys and pages get through, whose entries name their keys. A round whose entry was saved before the change may still be answered.
 
 **What a peer can't tell**
-- A record is tested against a peer's conditions only if the peer named its key, and read for a page only if that key was confirmed. The scan for a join's first filter visits every row, for its key.
-- The contents of a record whose key wasn't named, a record's members outside the grant that the join began with, and everything about a register that isn't shared with the peer, make no difference to what's read for it: the version, the counts of rows and keys, whether filters are on, any key's count, a named key's count of matches, a confirmed key's trimmed records, which keys start as candidates, or a refusal to join. That covers the reads that src/privacy.stet lists. It leaves out how many candidates there are, the replies that are built from those reads, timing and memory. Splitting a record into its members is only tested.
-- The entry by which a proposal or a batch is charged is the same whichever of its keys matched, and whichever method is proposed. Turning that into a charge is only tested.
+- A record is tested against a peer's conditions only if the peer named its key, in its sample or in a batch. It's read for the estimate only if its key was sampled, and for a page only if that key was confirmed. The scan for a join's first filter visits every row, for its key.
+- The contents of a record whose key wasn't named, a record's members outside the grant that the join began with, and everything about a register that isn't shared with the peer, make no difference to what's read for it: the version, the counts of rows and keys, whether filters are on, any key's count, a named key's count of matches, a named key's trimmed records, which keys start as candidates, or a refusal to join. That covers the reads that src/privacy.stet lists. It leaves out how many candidates there are, the replies that are built from those reads, timing and memory. Splitting a record into its members is only tested.
+- The entry by which a proposal or a batch is charged is the same whichever of its keys matched, and whatever method and estimate are proposed. Turning that into a charge is only tested.
 
 **The proposal**
 - No method that the register allows has a lower estimated cost than the one that's proposed, and `keys` wins a tie.
+- The plan is made from the summary, the register's count of keys, the sample's hits and the setting for filters alone, so `match_bytes` doesn't change it.
+- `match_bytes` is 0 when `shared_keys` is 0. Its other values are only tested.
 - If filters were off when the snapshot was taken, the proposal has no `costs.bloom` and no `filters`, and its other costs and `shared_keys` are the same as with filters on.
 - `costs.bloom` is the cost of the listed `filters` and of the keys that are expected to pass them, and `costs.keys` is that cost with no filters.
 - With filters on, no plan costs less than `costs.bloom`, among those of up to four filters with 1, 2, 3, 4, 6, 8, 12 or 16 hashes, in which the sides take turns and the node goes last. It's left out only if none of those fits in messages.
@@ -132,8 +136,9 @@ The proofs run from a message that has been parsed to a reply that's about to be
 - What happens between two pages: an update, a removed partner, a cancel, a message out of turn, a failing disk or the end of the half hour.
 - That a snapshot stays the same while a keeper updates the register, that confirmed updates and log entries survive crashes and power cuts, and that a keeper can read the whole log back.
 - That the setting for filters survives crashes and power cuts, which error a refused filter round gets over the wire, and that an open join can still finish once filters are off.
-- That a peer gets the same bytes from two nodes that differ only in records whose keys it didn't name and in a register that isn't shared with it. Of timing, it's only tested that the largest records don't make a round three times as slow.
+- That a peer gets the same bytes from two nodes that differ only in records whose keys it didn't name and in a register that isn't shared with it. A record whose key was only sampled changes nothing but `match_bytes`. Of timing, it's only tested that the largest records don't make a round three times as slow, in a join that has no fields or conditions and fetches none of them.
 - The exact `costs.rows` and `shared_keys`. It's proved only that the first covers the rows and one round trip, and that the second is between the sample's hits and either side's count of keys. Also that the estimates are close to the bytes that really move.
+- That `match_bytes` allows for fields, conditions and repeated keys, is close when rows are alike, and is left out as PROTOCOL.md says.
 - That no one caller can take every connection, and that updates get through when open joins hold old versions in a node with little memory.
 - That the demo loads a file only if the node accepts each of its rows, and otherwise changes nothing.
 - Reading the tokens and the keepers from the settings, TLS, and the limits.
