@@ -76,13 +76,21 @@ A peer has no share of the node's memory or time. So one peer's open joins can c
 
 ## What's proved
 
-The proofs run from a message that has been parsed to a reply that's about to be written as JSON. They take the library's store and its check of tokens at their word. They don't promise an answer, since a round can be refused for a limit or a failed disk.
+A *snapshot* is the register as it was when a join began. A *batch* is a `keys` or `rows` message. The *candidates* are the register's keys that the peer's filters haven't ruled out.
+
+These limits apply to every rule below:
+- The proofs cover the node, from a message that has been parsed to a reply that's about to be written as JSON. They trust the library's store and its check of tokens.
+- Nothing in demo/peer.py is proved, including how it reads a CSV file. [REVIEWS.md](REVIEWS.md) lists the bugs found there.
+- Reading inside a record is only tested: splitting it into fields, deciding whether it meets a join's conditions, and trimming it to the join's fields.
+- No answer is promised, since a round can be refused for a limit or a failed disk.
+- Removing a partner, changing a grant or turning filters off doesn't stop a round whose log entry is already saved.
 
 **The matches**
-- The pages of a join hold exactly the snapshot's records whose keys the peer named in its batches and that meet its conditions, whether by keys or by whole rows, and whatever filters came between, with filters on or off. So passing a filter releases nothing. Each record comes once, in order, with the sum of the peer's counts for its key, and as its stored text is trimmed to the join's fields. Deciding whether one record meets the conditions, and trimming it, are only tested.
+- A join's pages hold exactly the snapshot's records that meet its conditions and whose keys the peer named in a batch. That holds by any method, and whatever filters came between, so passing a filter releases nothing.
+- Each record comes once, in order, with the sum of the peer's counts for its key. It's the stored record, trimmed to the join's fields.
 - `more` is false exactly when no match is left, and every earlier page has at least one.
 - A `confirmed` reply counts the keys, records and pairs of the result so far.
-- Each of the node's filters passes every key of the register that all of the peer's filters have passed. A filter that passed everything would do that too, so that filters rule keys out is only tested.
+- Each of the node's filters passes every key of the register that all of the peer's filters have passed. That filters rule any keys out is only tested.
 
 **Versions**
 - A request takes one snapshot at most, which has the register's rows, version and stored count of keys at that moment. Its matches, its counts and its filters come from that snapshot.
@@ -90,9 +98,13 @@ The proofs run from a message that has been parsed to a reply that's about to be
 - An update stores each row of the keeper's message, the later one winning if an id comes twice. It removes the other rows that it names, and leaves the rest as they were.
 
 **The log**
-- Each reply that tells a peer about a register has an entry of its own, which is saved first. No entry is ever changed or removed.
-- The entry names the peer, its purpose, the register, and the snapshot's version, which is the one in the proposal.
-- It has the proposal's method and counts, its `match_bytes` or none if it had none, the join's fields and conditions, and exactly the sampled keys that the register has; or the count that a `narrowed` reply gave; or a filter's hashes and size, and how many candidates it was made from; or exactly the batch's keys that a matching row has; or exactly the page's ids and keys, and the fields that its records were trimmed to.
+- Each reply in a join has an entry of its own, which is saved first. The exceptions are `canceled` and errors, so the log doesn't show what a peer tried and was refused.
+- No entry is ever changed or removed.
+- Each entry names the peer, its purpose, the register, and the snapshot's version, which is the one in the proposal.
+- A proposal's entry has its method, its counts of rows and keys, its `match_bytes` or none if it had none, the join's fields and conditions, and exactly the sampled keys that the register has.
+- A `narrow` round's entry has the count that the peer was told. A `filter` round's has the filter's hashes and size, and how many candidates it was made from.
+- A batch's entry has exactly those of its keys that a matching row has. It doesn't have the counts of records and pairs that the peer was told.
+- A page's entry has exactly its ids and keys, and the fields that its records were trimmed to.
 
 **Who may do what**
 - A snapshot is taken only for the caller whose token signed in, and only if it's a partner. A round's entry is saved only while it still is one.
@@ -102,21 +114,23 @@ The proofs run from a message that has been parsed to a reply that's about to be
 **Grants**
 - After a `grant`, that caller's grant on that register is as the message says. It changes no other grant, and no partner, row or version. No `share` or `update` changes a grant.
 - A join's fields are those that it asks for, or else those granted when its snapshot is taken.
-- A partner gets `no_field`, in place of a snapshot or of a round's entry being saved, exactly if it then has a grant, and the join is for whole records or has a field or a condition outside that grant. A round whose entry was saved before a new grant may still be answered.
+- If a partner has a grant, it can't begin or continue a join that's for whole records, or that has a field or a condition outside the grant.
 
 **Turning filters off**
 - After a `share`, the register's filters are as the message says, or as they were if it doesn't say, and on if the register is new. No update changes the setting, and nor does sharing another register.
-- While a register's filters are off, no `narrow` or `filter` round's entry is saved, and without its entry no round is answered. Only proposals, confirmed keys and pages get through, whose entries name their keys. A round whose entry was saved before the change may still be answered.
+- While a register's filters are off, no `narrow` or `filter` round's entry is saved, and without its entry no round is answered. Only proposals, confirmed keys and pages get through, whose entries name their keys.
 
-**What a peer can't tell**
+**What's read for a peer**
 - A record is tested against a peer's conditions only if the peer named its key, in its sample or in a batch. It's read for the estimate only if its key was sampled, and for a page only if that key was confirmed. The scan for a join's first filter visits every row, for its key.
-- The contents of a record whose key wasn't named, a record's members outside the grant that the join began with, and everything about a register that isn't shared with the peer, make no difference to what's read for it: the version, the counts of rows and keys, whether filters are on, any key's count, a named key's count of matches, a named key's trimmed records, which keys start as candidates, or a refusal to join. That covers the reads that src/privacy.stet lists. It leaves out how many candidates there are, the replies that are built from those reads, timing and memory. Splitting a record into its members is only tested.
-- The entry by which a proposal or a batch is charged is the same whichever of its keys matched, and whatever method and estimate are proposed. Turning that into a charge is only tested.
+- Three things make no difference to what's read for a peer: the contents of a record whose key it neither sampled nor sent in a batch, fields outside the grant that its join began with, and anything about a register that isn't shared with it.
+- Those reads are the version, the counts of rows and keys, whether filters are on, any key's count of rows, a named key's matches and their count, which keys start as candidates, and a refusal to join. That the replies built from them give no more away is only tested, as is the count of candidates.
+- Timing and memory aren't covered. For example, a round with conditions takes longer if a named key has many rows or large ungranted fields. A peer can time even a proposal or a batch that gets `over_quota`, which leaves no entry.
+- What a proposal or a batch is charged for doesn't depend on which of its keys matched, or on the method and estimate that are proposed. Counting that in kilobytes against the quota is only tested.
 
 **The proposal**
 - No method that the register allows has a lower estimated cost than the one that's proposed, and `keys` wins a tie.
 - The plan is made from the summary, the register's count of keys, the sample's hits and the setting for filters alone, so `match_bytes` doesn't change it.
-- `match_bytes` is 0 when `shared_keys` is 0. Its other values are only tested.
+- `match_bytes` is 0 when `shared_keys` is 0. Both are estimates, so 0 doesn't mean that nothing will match: a join of one key with no sample is always told 0. Other values of `match_bytes` are only tested.
 - If filters were off when the snapshot was taken, the proposal has no `costs.bloom` and no `filters`, and its other costs and `shared_keys` are the same as with filters on.
 - `costs.bloom` is the cost of the listed `filters` and of the keys that are expected to pass them, and `costs.keys` is that cost with no filters.
 - With filters on, no plan costs less than `costs.bloom`, among those of up to four filters with 1, 2, 3, 4, 6, 8, 12 or 16 hashes, in which the sides take turns and the node goes last. It's left out only if none of those fits in messages.
