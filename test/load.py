@@ -1,5 +1,5 @@
 #!/usr/bin/env python3
-"""Checks that the demo changes nothing on the built node when it can't load a file."""
+"""Checks that the demo changes nothing on the built node when it can't load or join a file."""
 import csv
 import io
 import json
@@ -16,19 +16,34 @@ import peer
 
 PORT = int(os.environ["PORT"])
 CALLERS = "heritage", "trade", "tax"
+MONUMENTS = (DEMO / "monuments.csv").read_bytes()
 
 
 def connect(name):
     return peer.Node("127.0.0.1", PORT, f"the-token-of-{name}")
 
 
-def load(register, contents, *flags):
+def run_demo(name, action, register, contents, *flags):
     pathlib.Path("rows.csv").write_bytes(contents)
-    command = [sys.executable, DEMO / "peer.py", "--port", str(PORT), "load", register, "rows.csv"]
-    settings = os.environ | {"TOKEN": "the-token-of-heritage"}
+    command = [sys.executable, DEMO / "peer.py", "--port", str(PORT), action, register, "rows.csv"]
+    settings = os.environ | {"TOKEN": f"the-token-of-{name}"}
     return subprocess.run(
         [*command, "--key", "building", *flags], env=settings, capture_output=True, text=True
     )
+
+
+def load(register, contents, *flags):
+    return run_demo("heritage", "load", register, contents, *flags)
+
+
+def join(register, contents):
+    return run_demo("trade", "join", register, contents, "--purpose", "test")
+
+
+def pairs(register, contents):
+    run = join(register, contents)
+    assert run.returncode == 0, run.stderr
+    return [json.loads(line) for line in run.stdout.splitlines()]
 
 
 def answer(name, kind, **fields):
@@ -44,6 +59,12 @@ def proposal(name, register):
     return answer(name, "join", register=register, purpose="test", summary=summary)
 
 
+def expect_fault(run, line, fault):
+    assert (run.returncode, run.stdout) == (1, ""), run
+    [message] = run.stderr.splitlines()
+    assert message.startswith(f"rows.csv, line {line}: {fault}"), (line, fault, message)
+
+
 def expect_refused(contents, line, fault):
     """Tries the file on a register that's shared with trade, and on one that doesn't exist."""
     before = proposal("trade", "monuments")
@@ -55,9 +76,46 @@ def expect_refused(contents, line, fault):
     assert proposal("tax", "monuments") == "no_register", "a refused load added a partner"
     assert answer("heritage", "update", register="new") == "no_register", "it made a register"
     for run in runs:
-        assert (run.returncode, run.stdout) == (1, ""), run
-        [message] = run.stderr.splitlines()
-        assert message.startswith(f"rows.csv, line {line}: {fault}"), (line, fault, message)
+        expect_fault(run, line, fault)
+
+
+def expect_refused_by_both(contents, line, fault):
+    expect_refused(contents, line, fault)
+    before = list(connect("heritage").log())
+    expect_fault(join("monuments", contents), line, fault)
+    assert list(connect("heritage").log()) == before, "a refused file began a join"
+
+
+def check_an_unclosed_quote():
+    contents = (
+        b"id,building,owner,name\n"
+        b'm1,101,48001010000,"Vana ait\n'
+        b"m2,102,37002020000,Veetorn\n"
+        b"m3,103,49003030000,Kirik\n"
+    )
+    expect_refused_by_both(contents, 2, "a quoted field")
+    expect_refused_by_both(contents.replace(b"Veetorn", b'"Veetorn"'), 2, "a quoted field")
+
+
+def check_a_wrong_count_of_fields():
+    stray_comma = b"id,building,owner,name\nm1,101,Maasikas,48001010000,Vana ait\n"
+    expect_refused_by_both(stray_comma, 2, "the row's count of fields is 5")
+    cut_short = MONUMENTS[:MONUMENTS.index(b"m3,10100")] + b"m3,10100"
+    expect_refused_by_both(cut_short, 4, "the row's count of fields is 2")
+
+
+def check_odd_files_that_are_good():
+    text = 'id,building,name\n\nm1,101,"Ait, ""vana""\nja uus"\nm2,102,Kohvik "Õun"'
+    for number, contents in enumerate([text, f"{text}\n", f"\ufeff{text}", f"\ufeff{text}\n"]):
+        load(f"odd-{number}", contents.encode(), "--partners", "trade").check_returncode()
+        names = [theirs["name"] for _, theirs in pairs(f"odd-{number}", b"building\n101\n102\n")]
+        assert names == ['Ait, "vana"\nja uus', 'Kohvik "Õun"']
+    expect_refused_by_both(f"{text}\nm3,103\n".encode(), 6, "the row's count of fields is 2")
+
+    assert pairs("monuments", b"building,business\n,Kohvik\n101000002,Pagar\n") == [[
+        {"building": "101000002", "business": "Pagar"},
+        {"id": "m3", "building": "101000002", "name": "Vana ait"},
+    ]]
 
 
 def check_a_bad_last_row():
@@ -163,8 +221,10 @@ def main():
     with subprocess.Popen(command, env=settings, stdout=subprocess.PIPE) as server:
         try:
             assert b"listening" in server.stdout.readline()
-            monuments = (DEMO / "monuments.csv").read_bytes()
-            load("monuments", monuments, "--partners", "trade").check_returncode()
+            load("monuments", MONUMENTS, "--partners", "trade").check_returncode()
+            check_an_unclosed_quote()
+            check_a_wrong_count_of_fields()
+            check_odd_files_that_are_good()
             check_a_bad_last_row()
             check_a_bad_header()
             for number in range(120):
