@@ -67,6 +67,11 @@ class Refused(Exception):
     pass
 
 
+class BadFile(Refused):
+    def __init__(self, path, line, fault):
+        super().__init__(f"{path}, line {line}: {fault}. Nothing was changed.")
+
+
 class Node:
     def __init__(self, host, port, token, ca_file=None):
         connection = socket.create_connection((host, port), timeout=120)
@@ -141,17 +146,32 @@ class Node:
             yield from excerpt["entries"]
 
 
-def numbered_records(lines):
-    """Yields each record of a CSV file, after the number of the line on which it begins."""
-    reader = csv.DictReader(lines)
-    if reader.fieldnames is None:
-        return
-    start = reader.line_num
-    for record in reader:
-        while not lines[start].strip("\r\n"):  # The reader skips empty lines.
-            start += 1
-        yield start + 1, record
-        start = reader.line_num
+def numbered_rows(path):
+    """Yields the fields of each row of a CSV file, after the number of the row's first line."""
+    # A field that's too long or isn't UTF-8 is let through here, to be reported with its line.
+    csv.field_size_limit(2**31 - 1)
+    with open(path, encoding="utf-8-sig", errors="surrogateescape", newline="") as file:
+        reader = csv.reader(file, strict=True)
+        line = 1
+        try:
+            for fields in reader:
+                if fields:  # An empty line has none.
+                    yield line, fields
+                line = reader.line_num + 1
+        except csv.Error:
+            fault = "a quoted field isn't closed, or has more after its closing quote"
+            raise BadFile(path, line, fault) from None
+
+
+def numbered_records(path):
+    """Yields each row under its header's names, after its line. Raises at the first damaged one."""
+    rows = numbered_rows(path)
+    _, header = next(rows, (1, []))
+    for line, fields in rows:
+        if len(fields) != len(header):
+            fault = f"the row's count of fields is {len(fields)}, and the header's is {len(header)}"
+            raise BadFile(path, line, fault)
+        yield line, dict(zip(header, fields))
 
 
 def fault_in(record, id_column, key_column):
@@ -169,21 +189,15 @@ def fault_in(record, id_column, key_column):
             return f"the {part} has {size} bytes, and the limit is {MAX_KEY_BYTES}"
     if record_size > MAX_RECORD_BYTES:
         return f"the record has {record_size} bytes as JSON, and the limit is {MAX_RECORD_BYTES}"
-    if None in record and "null" in record:
-        return "the record repeats the name 'null', which is given to fields beyond the header's"
     return None
 
 
 def rows_to_load(path, id_column, key_column):
     """Checks the whole file first, since a load is several messages and none can be taken back."""
-    # A field that's too long or isn't UTF-8 is let through here, to be reported with its line.
-    csv.field_size_limit(2**31 - 1)
-    with open(path, encoding="utf-8-sig", errors="surrogateescape", newline="") as file:
-        lines = file.readlines()
     rows = []
-    for line, record in numbered_records(lines):
+    for line, record in numbered_records(path):
         if fault := fault_in(record, id_column, key_column):
-            raise Refused(f"{path}, line {line}: {fault}. Nothing was changed.")
+            raise BadFile(path, line, fault)
         rows.append({"id": record[id_column], "key": record[key_column], "record": record})
     return rows
 
@@ -245,8 +259,8 @@ def run(options):
         yield node.load(options.register, options.partners, rows, **setting)
         return
 
-    with open(options.file, encoding="utf-8-sig", newline="") as file:
-        rows = [{"key": record[options.key], "record": record} for record in csv.DictReader(file)]
+    records = numbered_records(options.file)
+    rows = [{"key": record[options.key], "record": record} for _, record in records]
 
     # No register has a key that's empty or too long, and the node refuses a message with one.
     rows = [row for row in rows if row["key"] and len(row["key"].encode()) <= MAX_KEY_BYTES]

@@ -41,8 +41,8 @@ done
 releases=$(as heritage log | grep -c '"type":"records"')
 [ "$releases" = 3 ] || { echo "the log has $releases releases"; exit 1; }
 
-# No register has a key that's empty, missing or too long, so these rows add no pair.
-printf '%s\n' "Rändkaupmees," "Veebipood" "Pikk nimi,$(printf '%0257d' 0)" |
+# No register has a key that's empty or too long, so these rows add no pair.
+printf '%s\n' "Rändkaupmees," "Pikk nimi,$(printf '%0257d' 0)" |
   cat "$demo/licences.csv" - > odd.csv
 for method in keys bloom rows; do
   as trade join monuments odd.csv --key building --purpose test --method $method | diff expected -

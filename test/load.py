@@ -169,10 +169,10 @@ def draw_fields(header, number):
     return random.choice([
         ([odd, key, "ait"], "the id"),
         ([id, odd, "ait"], "the key"),
-        ([id, key][:random.choice([1, 2])], "the key"),
+        ([id, key][:random.choice([1, 2])], "the row's count of fields"),
         ([id, key, random.choice([odd, "a\n\nb", "\x7f\u2028\uffff", "\udcf5"])], "the record"),
         ([id, key, random.choice([text_of(size), "\1" * 99 + text_of(size - 594)])], "the record"),
-        ([id, key, "ait", "more fields", "than the header"], "the record"),
+        ([id, key, "ait", "more fields", "than the header"], "the row's count of fields"),
     ])
 
 
@@ -187,7 +187,7 @@ def node_accepts(row):
 
 
 def check_a_drawn_file(register):
-    """A file is loaded whole if the node accepts each of its rows, and otherwise not at all."""
+    """A file is loaded whole if each row fits the header and the node accepts it, or not at all."""
     header = ["id", "building", random.choice(["name", "null"])]
     ending = random.choice(["\n", "\r\n"])
     text = random.choice(["", "\ufeff"]) + csv_text(header, ending)
@@ -196,7 +196,7 @@ def check_a_drawn_file(register):
         text += ending * random.choice([0, 0, 2])
         fields, part = draw_fields(header, number)
         rows.append(row_of(header, fields))
-        if not node_accepts(rows[-1]):
+        if len(fields) != len(header) or not node_accepts(rows[-1]):
             faults.append((text.count("\n") + 1, part))
         text += csv_text(fields, ending)
 
