@@ -104,6 +104,14 @@ def check_a_wrong_count_of_fields():
     expect_refused_by_both(cut_short, 4, "the row's count of fields is 2")
 
 
+def check_a_repeated_name():
+    for contents, name in [
+        (b"id,building,name,status,name\nm1,101,Vana ait,protected,Mari Maasikas\n", "'name'"),
+        (b"id,building,name,,\nm1,101,Vana ait,,\n", "''"),
+    ]:
+        expect_refused_by_both(contents, 1, f"the header repeats the name {name}")
+
+
 def check_odd_files_that_are_good():
     text = 'id,building,name\n\nm1,101,"Ait, ""vana""\nja uus"\nm2,102,Kohvik "Õun"'
     for number, contents in enumerate([text, f"{text}\n", f"\ufeff{text}", f"\ufeff{text}\n"]):
@@ -224,6 +232,7 @@ def main():
             load("monuments", MONUMENTS, "--partners", "trade").check_returncode()
             check_an_unclosed_quote()
             check_a_wrong_count_of_fields()
+            check_a_repeated_name()
             check_odd_files_that_are_good()
             check_a_bad_last_row()
             check_a_bad_header()
