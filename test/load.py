@@ -140,9 +140,31 @@ def check_a_bad_last_row():
 
 
 def check_a_bad_header():
-    expect_refused(b"id,house\nm1,1\n", 2, "the key is missing")
-    expect_refused(b"code,building\nm1,1\n", 2, "the id is missing")
-    expect_refused(b"id,building,t\xe4nav\nm1,1,Pikk\n", 2, "the record isn't UTF-8")
+    for contents in [
+        b"<html>502 Bad Gateway</html>\n",
+        b"m9,101000009,Kirik\n",
+        b"id,house\nm1,1\n",
+    ]:
+        expect_refused_by_both(contents, 1, "the header has no column 'building'")
+    export = b'[{"id":"m9","building":"101000009","name":"Kirik"}]\n'
+    expect_refused_by_both(export, 1, "a quoted field")
+    for contents in b"", b"\n\r\n", "\ufeff".encode():
+        expect_refused_by_both(contents, 1, "there's no header")
+    expect_refused_by_both(b"\n\nid,house\n", 3, "the header has no column 'building'")
+    expect_refused(b"code,building\nm1,1\n", 1, "the header has no column 'id'")
+
+
+def check_a_header_alone():
+    load("kept", MONUMENTS, "--partners", "trade").check_returncode()
+    load("kept", b"id,building,name\n", "--partners", "trade").check_returncode()
+    after = proposal("trade", "kept")
+    assert (after["version"], after["rows"]) == (2, 4)
+    assert pairs("kept", b"id,building,name\n") == []
+
+
+def check_another_encoding():
+    expect_refused_by_both(b"id,building,name\nm1,101,Pagar J\xfcri\n", 2, "the text isn't UTF-8")
+    expect_refused_by_both(b"id,building,t\xe4nav\nm1,1,Pikk\n", 1, "the text isn't UTF-8")
 
 
 def text_of(size):
@@ -236,6 +258,8 @@ def main():
             check_odd_files_that_are_good()
             check_a_bad_last_row()
             check_a_bad_header()
+            check_a_header_alone()
+            check_another_encoding()
             for number in range(120):
                 check_a_drawn_file(f"drawn-{number}")
         finally:
