@@ -25,12 +25,12 @@ ROW = re.compile(rf"((?:{FIELD})(?:,(?:{FIELD}))*)(?:{LINE_BREAK}|\Z)")
 
 
 def plain_rows(text):
-    """Yields each row's line and fields. The fields are None if its quotes are wrong."""
+    """Yields each row's line and fields. The fields are None for bad quotes or bad UTF-8."""
     at = 0
     while at < len(text):
         line = 1 + len(re.findall(LINE_BREAK, text[:at]))
         row = ROW.match(text, at)
-        if not row:
+        if not row or "\N{REPLACEMENT CHARACTER}" in row[0]:
             yield line, None
             return
         if row[1]:
@@ -41,7 +41,12 @@ def plain_rows(text):
 
 def plain_reading(contents, command):
     """Returns the file's records, or else the line of its first fault."""
-    (_, header), *rows = plain_rows(contents.decode().removeprefix("\ufeff"))
+    rows = plain_rows(contents.decode(errors="replace").removeprefix("\ufeff"))
+    line, header = next(rows, (1, None))
+    needed = {"id", "building"} if command == "load" else {"building"}
+    if header is None or len(set(header)) < len(header) or not needed <= set(header):
+        return line
+
     records = []
     for line, fields in rows:
         if fields is None or len(fields) != len(header):
@@ -59,13 +64,15 @@ def written(value):
 
 
 def draw_file():
-    """Returns a good file with up to three pieces of damage."""
-    header = ["id", "building"] + random.sample(["name", "owner", ""], random.randint(0, 3))
+    """Returns a file with up to three pieces of damage, and perhaps a misnamed column."""
+    header = ["id", "building"] + random.sample(["name", "tänav", ""], random.randint(0, 3))
+    if random.random() < 0.2:
+        header[random.randrange(len(header))] = random.choice(header + ["house"])
     random.shuffle(header)
     ending = random.choice(["\n", "\r\n", "\r"])
-    text = random.choice(["", "\ufeff"]) + ",".join(map(written, header)) + ending
-    first_row = len(text.encode())
-    values = ["", " ", "Vana ait", "Ait, vana", 'Kohvik "Oun"', '"', "a\nb", "a\r\n\r\nb", "a\fb"]
+    text = random.choice(["", "\ufeff"]) + ending * random.choice([0, 0, 0, 2])
+    text += ",".join(map(written, header)) + ending
+    values = ["", " ", "Vana ait", "Ait, vana", 'Kohvik "Õun"', '"', "a\nb", "a\r\n\r\nb", "a\fb"]
     for number in range(random.randint(0, 4)):
         known = {"id": f"m{number}", "building": f"10{number}"}
         text += ",".join(written(known.get(name) or random.choice(values)) for name in header)
@@ -73,7 +80,7 @@ def draw_file():
 
     contents = text.encode()
     for _ in range(random.randint(0, 3)):
-        at = random.randint(first_row, len(contents))
+        at = random.randint(0, len(contents))
         stray = random.choice([b'"', b',"', b",", b"\n", b"\r", b" "])
         rest = random.choice([b"", contents[at + 1:], stray + contents[at:], stray + contents[at:]])
         contents = contents[:at] + rest
@@ -157,7 +164,7 @@ def main():
     with subprocess.Popen(command, env=settings, stdout=subprocess.PIPE) as server:
         try:
             assert b"listening" in server.stdout.readline()
-            check_drawn_files(1_000)
+            check_drawn_files(5_000)
         finally:
             server.terminate()
 
