@@ -2,6 +2,7 @@
 
 ## Open questions
 - **Does a key in the sample count as named, for rule 8?** It's taken to, as it is for the quota, since `match_bytes` has to come from some records and a proposal names no other keys. So a partner that samples one key can learn the size of its matches, and whether it has any under `where`, without a batch or a fetch. The proposal's entry has the key, the condition and the estimate. If only a batch should count, the estimate has to go.
+- **May empty lines come before a file's header?** They're taken to be skipped, like any other empty line, so the header is the first line that isn't empty. If it has to be line 1, such a file should be refused for having none.
 
 ## Rules that must always hold
 1. With any fields and conditions, I get exactly the same matches whichever method I use, and a repeated key counts as often as it's repeated, on both sides.
@@ -18,6 +19,7 @@
 12. Whether my proposal or my batch gets `over_quota` never depends on which of its keys matched. A page is charged for the rows that it releases, whose keys the log has by then. That includes the page that answers my last batch of rows.
 13. The estimate of my matches' size changes neither the method that's proposed nor the matches that I get.
 14. The log has exactly the estimate that I was told.
+15. Either each value in my file is read under its own column and in its own row, or the file is refused and nothing on the node changes.
 
 ## Other rules
 - The whole rows that are exchanged are the peer's. The node uses only each row's key.

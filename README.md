@@ -24,7 +24,16 @@ In another terminal, load a register, join against it, and read the log:
 
 Add `--method keys`, `bloom` or `rows` to the join, and it prints the same five pairs.
 
-`load` checks the whole file first. If the node would refuse any row, it changes nothing, says on which line the first such row begins and what's wrong with it, and exits with 1.
+`load` and `join` check the whole file first, and refuse it if:
+- a field that begins with a quote is never closed, or has more after its closing quote;
+- a row has more or fewer fields than the header;
+- the header repeats a name, even an empty one;
+- there's no header, or it lacks the key's column, or for `load` the id's;
+- it isn't UTF-8.
+
+`load` also refuses it if the node would refuse any row, while `join` skips rows whose key is blank or too long. For a refused file, they print `FILE, line N: ` and what's wrong, and exit with 1. N is where the first faulty row or header begins. Nothing changes on the node, and no join begins.
+
+**Some damage can't be told from a good file, and is read as it stands.** Two stray quotes that pair up can make one field of all that's between them, other rows included, and a partner that's granted that field gets all of it. A file that's cut between rows, or within a row's last field, can look whole too.
 
 A large file is loaded as several updates, after the register has been shared, and each update is a version of its own. So a join can see part of a load, and a load that's cut off, as by a lost connection or a node that's out of room, stays part done. To keep partners from seeing that, load with an empty `--partners`, and share the register afterwards.
 
@@ -154,5 +163,5 @@ These limits apply to every rule below:
 - The exact `costs.rows` and `shared_keys`. It's proved only that the first covers the rows and one round trip, and that the second is between the sample's hits and either side's count of keys. Also that the estimates are close to the bytes that really move.
 - That `match_bytes` allows for fields, conditions and repeated keys, is close when rows are alike, and is left out as PROTOCOL.md says.
 - That no one caller can take every connection, and that updates get through when open joins hold old versions in a node with little memory.
-- That the demo loads a file only if the node accepts each of its rows, and otherwise changes nothing.
+- That the demo loads a file only if the node accepts each of its rows, and otherwise changes nothing. Also that `load` and `join` read each value in its own row and column, or refuse the file at its first fault.
 - Reading the tokens and the keepers from the settings, TLS, and the limits.

@@ -148,25 +148,37 @@ class Node:
 
 def numbered_rows(path):
     """Yields the fields of each row of a CSV file, after the number of the row's first line."""
-    # A field that's too long or isn't UTF-8 is let through here, to be reported with its line.
+    # A field that's too long or isn't UTF-8 gets past the reader, to be judged with its row.
     csv.field_size_limit(2**31 - 1)
     with open(path, encoding="utf-8-sig", errors="surrogateescape", newline="") as file:
         reader = csv.reader(file, strict=True)
         line = 1
         try:
             for fields in reader:
+                "".join(fields).encode()  # This raises for a byte that wasn't UTF-8.
                 if fields:  # An empty line has none.
                     yield line, fields
                 line = reader.line_num + 1
+        except UnicodeEncodeError:
+            raise BadFile(path, line, "the text isn't UTF-8") from None
         except csv.Error:
             fault = "a quoted field isn't closed, or has more after its closing quote"
             raise BadFile(path, line, fault) from None
 
 
-def numbered_records(path):
-    """Yields each row under its header's names, after its line. Raises at the first damaged one."""
+def numbered_records(path, *needed_columns):
+    """Yields each row under its header's names, after its line. Raises at the first damage."""
     rows = numbered_rows(path)
-    _, header = next(rows, (1, []))
+    line, header = next(rows, (1, None))
+    if header is None:
+        raise BadFile(path, line, "there's no header")
+    for name, count in collections.Counter(header).items():
+        if count > 1:
+            raise BadFile(path, line, f"the header repeats the name {name!r}")
+    for column in needed_columns:
+        if column not in header:
+            raise BadFile(path, line, f"the header has no column {column!r}")
+
     for line, fields in rows:
         if len(fields) != len(header):
             fault = f"the row's count of fields is {len(fields)}, and the header's is {len(header)}"
@@ -176,18 +188,12 @@ def numbered_records(path):
 
 def fault_in(record, id_column, key_column):
     """Says why the node would refuse this row, or returns None if it wouldn't."""
-    try:
-        record_size = len(encode(record))
-    except UnicodeEncodeError:
-        return "the record isn't UTF-8, in this row or in the header"
     for part, column in ("id", id_column), ("key", key_column):
-        if column not in record:
-            return f"the {part} is missing, since the header has no column {column!r}"
         if not record[column]:
             return f"the {part} is blank"
         if (size := len(record[column].encode())) > MAX_KEY_BYTES:
             return f"the {part} has {size} bytes, and the limit is {MAX_KEY_BYTES}"
-    if record_size > MAX_RECORD_BYTES:
+    if (record_size := len(encode(record))) > MAX_RECORD_BYTES:
         return f"the record has {record_size} bytes as JSON, and the limit is {MAX_RECORD_BYTES}"
     return None
 
@@ -195,7 +201,7 @@ def fault_in(record, id_column, key_column):
 def rows_to_load(path, id_column, key_column):
     """Checks the whole file first, since a load is several messages and none can be taken back."""
     rows = []
-    for line, record in numbered_records(path):
+    for line, record in numbered_records(path, key_column, id_column):
         if fault := fault_in(record, id_column, key_column):
             raise BadFile(path, line, fault)
         rows.append({"id": record[id_column], "key": record[key_column], "record": record})
@@ -259,7 +265,7 @@ def run(options):
         yield node.load(options.register, options.partners, rows, **setting)
         return
 
-    records = numbered_records(options.file)
+    records = numbered_records(options.file, options.key)
     rows = [{"key": record[options.key], "record": record} for _, record in records]
 
     # No register has a key that's empty or too long, and the node refuses a message with one.

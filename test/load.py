@@ -200,7 +200,8 @@ def draw_fields(header, number):
         ([odd, key, "ait"], "the id"),
         ([id, odd, "ait"], "the key"),
         ([id, key][:random.choice([1, 2])], "the row's count of fields"),
-        ([id, key, random.choice([odd, "a\n\nb", "\x7f\u2028\uffff", "\udcf5"])], "the record"),
+        ([id, key, random.choice([odd, "a\n\nb", "\x7f\u2028\uffff"])], "the record"),
+        ([id, key, random.choice(["õ", "\udcf5"])], "the text isn't UTF-8"),
         ([id, key, random.choice([text_of(size), "\1" * 99 + text_of(size - 594)])], "the record"),
         ([id, key, "ait", "more fields", "than the header"], "the row's count of fields"),
     ])
