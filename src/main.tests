@@ -1537,6 +1537,23 @@ test "a proposal's quota runs out at the same byte, whatever its estimate" {
   })
 }
 
+test "a batch's other errors come in order before over_quota, and cost nothing" {
+  (rows, partners, code) =
+    each((999, "", "too_many_rows"), (10_000, "", "no_register"), (10_000, `"trade"`, "no_field"))
+  with_small_quota([], () => {
+    _ = send("peer", join.replace(`"rows":9`, `"rows":` + "{rows}"))
+    grant("trade", `["name"]`)
+    expect_shared(share.replace(`"trade"`, partners))
+    expect error_for("peer", batch_of(long_keys(each(1_000, 5_000)))) == code
+
+    expect_shared(share)
+    sign_in("later", "trade")
+    _ = send("later", join_of(long_summary))
+    expect type_of(send("later", batch_of(long_keys(4_000)))) == "confirmed"
+    expect error_for("later", batch_of(long_keys(1_000))) == "over_quota"
+  })
+}
+
 // ## Every method against a plain join
 
 type Street = u8 where it < 12  // With so few keys, both sides often repeat one.
