@@ -17,7 +17,7 @@ import ./matching { Batch, Matching, is_in_order, lists }
 import ./planner
 import ./protocol { Reply }
 import ./refusal { Refusal }
-import ./registers { Registers }
+import ./registers { Registers, Snapshot }
 import ./selection { Selection }
 import ./sizing
 import ./state { database }
@@ -59,6 +59,18 @@ fn answer_rounds(edit connection: Connection, peer: Caller, join: protocol.Join,
   claim before Gate.record(passed, _) {
     last Registers.snapshot_for returned snapshot
       and identical(passed.selection, snapshot.selection)
+  }
+
+  // A proposal or a batch meets the quota before any key is looked up for it. So the work that
+  // leads to its `over_quota` is the same whether or not the register has its keys.
+  claim before Gate.spend_quota(_, charged) {
+    if charged is :proposal(_) { not has_looked_up_a_key() }
+  }
+
+  claim before Gate.spend_quota(_, charged) {
+    if charged is :keys(_) {
+      not after wire.receive returned _ { has_looked_up_a_key() }
+    }
   }
 
   // The estimate reads only the records of keys that the peer named in its sample.
@@ -153,6 +165,13 @@ fn answer_rounds(edit connection: Connection, peer: Caller, join: protocol.Join,
   }
 
   send_matches(edit connection, rounds.gate, take rounds.matching)
+}
+
+spec fn has_looked_up_a_key() -> Bool {
+  Snapshot.count_with called
+    or Snapshot.count_selected called
+    or Snapshot.next_with called
+    or Snapshot.fingerprints called
 }
 
 // How many of its rows the peer has named with this key, in all of its messages so far.
