@@ -20,6 +20,7 @@
 13. The estimate of my matches' size changes neither the method that's proposed nor the matches that I get.
 14. The log has exactly the estimate that I was told.
 15. Either each value in my file is read under its own column and in its own row, or the file is refused and nothing on the node changes.
+16. A proposal or a batch that gets `over_quota` tells the partner nothing about the keys that it named, even by its timing. As in rule 12, that leaves out the page that answers a last batch of rows.
 
 ## Other rules
 - The whole rows that are exchanged are the peer's. The node uses only each row's key.

@@ -124,7 +124,7 @@ An error is `{"type":"error","code":"…","message":"…"}`, and **closes the co
 | `out_of_turn` | That message can't be sent at this point |
 | `too_many_rows` | Your batches name more rows than your summary did |
 | `expired` | The join has been open for 30 minutes. This is sent at once, even between messages, and a reply that's under way is cut off instead |
-| `over_quota` | You've used up your share of the log for the last 24 hours. A proposal or a batch is charged as if every key that it names had matched |
+| `over_quota` | You've used up your share of the log for the last 24 hours. A proposal or a batch is charged as if every key that it names had matched, and before any of them is looked up |
 | `busy` | You already have 8 joins open or your share of the connections, or the node is short of room. If an update leaves it short, every open join is ended in the same way as for `expired` |
 | `unavailable` | The node couldn't use its storage. A keeper's change may or may not have been saved |
 

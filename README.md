@@ -133,8 +133,9 @@ These limits apply to every rule below:
 - A record is tested against a peer's conditions only if the peer named its key, in its sample or in a batch. It's read for the estimate only if its key was sampled, and for a page only if that key was confirmed. The scan for a join's first filter visits every row, for its key.
 - Three things make no difference to what's read for a peer: the contents of a record whose key it neither sampled nor sent in a batch, fields outside the grant that its join began with, and anything about a register that isn't shared with it.
 - Those reads are the version, the counts of rows and keys, whether filters are on, any key's count of rows, a named key's matches and their count, which keys start as candidates, and a refusal to join. That the replies built from them give no more away is only tested, as is the count of candidates.
-- Timing and memory aren't covered. For example, a round with conditions takes longer if a named key has many rows or large ungranted fields. A peer can time even a proposal or a batch that gets `over_quota`, which leaves no entry.
 - What a proposal or a batch is charged for doesn't depend on which of its keys matched, or on the method and estimate that are proposed. Counting that in kilobytes against the quota is only tested.
+- Each entry is charged for once, before it's saved. A proposal or a batch is charged before any key is looked up or any record is read for it, so one that gets `over_quota` has done neither. The time that this refusal really takes is only tested.
+- Other timing isn't covered, and nor is memory. For example, a round with conditions takes longer if a named key has many rows or large ungranted fields. A filter round or a page is charged after its work, so a peer can time one that gets `over_quota`, which leaves no entry. That includes the page that answers a last batch of rows, whose keys the log has by then.
 
 **The proposal**
 - No method that the register allows has a lower estimated cost than the one that's proposed, and `keys` wins a tie.
@@ -159,7 +160,7 @@ These limits apply to every rule below:
 - What happens between two pages: an update, a removed partner, a cancel, a message out of turn, a failing disk or the end of the half hour.
 - That a snapshot stays the same while a keeper updates the register, that confirmed updates and log entries survive crashes and power cuts, and that a keeper can read the whole log back.
 - That the setting for filters survives crashes and power cuts, which error a refused filter round gets over the wire, and that an open join can still finish once filters are off.
-- That a peer gets the same bytes from two nodes that differ only in records whose keys it didn't name and in a register that isn't shared with it. A record whose key was only sampled changes nothing but `match_bytes`. Of timing, it's only tested that the largest records don't make a round three times as slow, in a join that has no fields or conditions and fetches none of them.
+- That a peer gets the same bytes from two nodes that differ only in records whose keys it didn't name and in a register that isn't shared with it. A record whose key was only sampled changes nothing but `match_bytes`. Of timing, it's only tested that a proposal or a batch gets `over_quota` about as quickly for a key with 50,000 rows as for an absent one, and that the largest records don't make a round three times as slow, in a join that has no fields or conditions and fetches none of them.
 - The exact `costs.rows` and `shared_keys`. It's proved only that the first covers the rows and one round trip, and that the second is between the sample's hits and either side's count of keys. Also that the estimates are close to the bytes that really move.
 - That `match_bytes` allows for fields, conditions and repeated keys, is close when rows are alike, and is left out as PROTOCOL.md says.
 - That no one caller can take every connection, and that updates get through when open joins hold old versions in a node with little memory.

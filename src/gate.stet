@@ -1,5 +1,5 @@
-// The one step that every round of a request passes before its reply is sent. It checks that the
-// peer may still be told, and saves what it's being told in the disclosure log.
+// What every round of a request passes before its reply is sent. The gate checks that the peer may
+// still be told, charges its quota, and saves what it's being told in the disclosure log.
 import json
 import server/rate
 import server/rules
@@ -21,17 +21,16 @@ pub fn Gate.new(take request: Request, take selection: Selection, quota: LogQuot
   Gate { request, selection, quota }
 }
 
-// Returns once the entry is on disk. `named` is every key of the round's sample or batch, which the
-// peer is charged for.
-pub fn Gate.record(self, disclosed: Disclosure, named: [JoinKey] = []) {
-  claim if succeeds { saved_state.Database.change returned _ }
-  claim before Gate.spend_quota(_, charged) {
-    identical(charged, as_if_all_matched(disclosed, named))
-  }
-
+// Refuses the round, or takes the size of this entry from the peer's quota.
+pub fn Gate.charge(self, charged: Disclosure) {
   // A page's charge may depend on a field that's no longer granted, so a refusal comes before it.
-  @check_round(database.state().registers, disclosed.uses_filter())
-  @spend_quota(as_if_all_matched(disclosed, named))
+  @check_round(database.state().registers, charged.uses_filter())
+  @spend_quota(charged)
+}
+
+// Saves the entry of a round that has been charged, and returns once it's on disk.
+pub fn Gate.record(self, disclosed: Disclosure) {
+  claim if succeeds { saved_state.Database.change returned _ }
 
   database.change(rules.no_caller(), (state, tx) => {
     claim if not (old state).registers.is_shared_with(@request.register, @request.peer) {
@@ -77,7 +76,7 @@ fn Gate.check_round(self, registers: Registers, uses_filter: Bool) {
 
 // A refusal leaves no entry, so a charge that depended on which keys matched would give them away
 // unlogged. The hits also decide the method and the estimate, so each counts as its longest.
-fn as_if_all_matched(disclosed: Disclosure, named: [JoinKey]) -> Disclosure {
+pub spec fn as_if_all_matched(disclosed: Disclosure, named: [JoinKey]) -> Disclosure {
   match disclosed {
     :proposal(proposed) => :proposal(Proposed {
       ..proposed,

@@ -11,7 +11,7 @@ import server/slots
 import ./bloom
 import ./candidates { Candidates }
 import ./disclosures { ReleasedRow, Request }
-import ./gate { Gate, LogQuota }
+import ./gate { Gate, LogQuota, as_if_all_matched }
 import ./lifetime
 import ./matching { Batch, Matching, is_in_order, lists }
 import ./planner
@@ -59,6 +59,12 @@ fn answer_rounds(edit connection: Connection, peer: Caller, join: protocol.Join,
   claim before Gate.record(passed, _) {
     last Registers.snapshot_for returned snapshot
       and identical(passed.selection, snapshot.selection)
+  }
+
+  // Each entry is charged once. A proposal and a batch have their own claims about the amount.
+  claim before Gate.record(_, disclosed) {
+    Gate.spend_quota.calls.size == Gate.record.calls.size + 1
+      and (disclosed is :proposal(_) | :keys(_) or is_charged(disclosed, []))
   }
 
   // A proposal or a batch meets the quota before any key is looked up for it. So the work that
@@ -139,7 +145,7 @@ fn answer_rounds(edit connection: Connection, peer: Caller, join: protocol.Join,
   wire.send(edit connection, rounds.propose(join.summary))
 
   loop {
-    invariant wire.send.calls.size == Gate.record.calls.size
+    invariant wire.send.calls.size == Gate.record.calls.size == Gate.spend_quota.calls.size
     invariant has_confirmed_all_named(rounds.matching)
     invariant every id: RowId {
       if rounds.matching.snapshot.key_of(id) is some(key) and has_passed_every_filter(key) {

@@ -61,6 +61,11 @@ pub spec fn Matching.finds_in(self, batch: Batch, keys: [JoinKey]) -> Bool {
   }
 }
 
+// Refuses a batch that names more rows than the peer has left. It doesn't read the register.
+pub fn Matching.check_row_count(self, batch: Batch) {
+  if batch.values().sum() > @unnamed_rows { fail Refusal.too_many_rows }
+}
+
 // Returns the keys of the batch that the register has. A key's repeats add up across batches.
 pub fn Matching.confirm(edit self, batch: Batch) -> List<JoinKey> {
   claim succeeds == (batch.values().sum() <= old @unnamed_rows)
@@ -76,9 +81,8 @@ pub fn Matching.confirm(edit self, batch: Batch) -> List<JoinKey> {
 
   claim if succeeds { @finds_in(batch, result) }
 
-  named_rows: Int = batch.values().sum()
-  if named_rows > @unnamed_rows { fail Refusal.too_many_rows }
-  @unnamed_rows -= named_rows
+  @check_row_count(batch)
+  @unnamed_rows -= batch.values().sum()
 
   var shared_keys = List<JoinKey>()
   for key, repeats in batch {
@@ -122,6 +126,8 @@ pub type Release {
   after: RowId? = none,  // the latest record to be released for the first of those
 }
   claim @pending.is_valid()
+
+pub spec fn Release.peer_rows_with(self, key: JoinKey) -> Int? { @pending.get(key) }
 
 // Whether the row with this id has a confirmed key, and no page has had it yet.
 pub spec fn Release.owes(self, id: RowId) -> Bool {

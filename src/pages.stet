@@ -40,6 +40,9 @@ fn send_matches(edit connection: Connection, gate: Gate, take matching: Matching
     reply is :canceled or (reply is :matches(_) and wire.send.calls.size < Gate.record.calls.size)
   }
 
+  // Nothing is sent while keys can still be confirmed.
+  claim before wire.send(_, _) { Matching.finish called }
+
   // Each entry lists the fields that its page's records were trimmed to.
   claim before Gate.record(_, disclosed) {
     disclosed is :records(logged)
@@ -54,18 +57,25 @@ fn send_matches(edit connection: Connection, gate: Gate, take matching: Matching
 
   var release = matching.finish()
   loop {
-    invariant wire.send.calls.size == Gate.record.calls.size
+    invariant wire.send.calls.size == Gate.record.calls.size == Gate.spend_quota.calls.size
     invariant every id: RowId {
       release.owes(id) == ((old matching).peer_rows_for(id) is not none and not was_sent(id))
+    }
+
+    invariant every key: JoinKey {
+      if release.peer_rows_with(key) is some(count) { (old matching).peer_rows_with(key) == count }
     }
 
     connection.reserve_memory(max_line_bytes)
     page = serving.yielding(() => release.next_page())  // It may skip any number of rows.
     rows = page.matches.map(found => ReleasedRow { id: found.id, key: found.key })
-    gate.record(:records(disclosures.Records {
+    released = disclosures.Disclosure.records(disclosures.Records {
       rows,
       fields: copy release.snapshot.selection.fields,
-    }))
+    })
+
+    gate.charge(released)
+    gate.record(released)
 
     wire.send(edit connection, :matches(page))
     if not page.more { return }

@@ -16,9 +16,15 @@ spec fn is_logged(reply: Reply) -> Bool {
     and reply.is_described_by(passed.request, disclosed)
 }
 
+// Whether the latest charge was for this entry, as it would be if every named key had matched.
+spec fn is_charged(disclosed: disclosures.Disclosure, named: [JoinKey]) -> Bool {
+  last Gate.spend_quota(_, charged) returned _
+    and identical(charged, as_if_all_matched(disclosed, named))
+}
+
 fn Rounds.propose(self, summary: planner.Summary) -> Reply {
   claim if succeeds { is_logged(result) }
-  claim before Gate.record(_, _, named) { named == summary.sample.keys() }
+  claim before Gate.record(_, disclosed) { is_charged(disclosed, summary.sample.keys()) }
 
   claim if succeeds and result is :proposal(sent) and sent.plan.shared_keys == 0 {
     sent.match_bytes == 0
@@ -47,6 +53,21 @@ fn Rounds.propose(self, summary: planner.Summary) -> Reply {
 
   snapshot = @matching.snapshot
   (rows, keys) = (snapshot.row_count(), snapshot.key_count)
+  Selection { fields, conditions } = snapshot.selection
+
+  // The charge comes before any key is looked up, or a refusal's time would tell which are there.
+  longest = disclosures.Proposed {
+    method: :bloom,
+    rows,
+    keys,
+    match_bytes: Int.max_value(),
+    sample_hits: summary.sample.keys(),
+    fields,
+    conditions,
+  }
+
+  @gate.charge(:proposal(longest))
+
   sample_hits = summary.sample.keys().filter(key => snapshot.count_with(key) > 0)
   plan = planner.propose(summary, keys, sample_hits.size, snapshot.allows_filters)
 
@@ -55,18 +76,8 @@ fn Rounds.propose(self, summary: planner.Summary) -> Reply {
     sizing.estimate_match_bytes(snapshot, summary, sample_hits, plan.shared_keys)
   })
 
-  Selection { fields, conditions } = snapshot.selection
-  proposed = disclosures.Proposed {
-    method: plan.method,
-    rows,
-    keys,
-    match_bytes,
-    sample_hits,
-    fields,
-    conditions,
-  }
-
-  @gate.record(:proposal(proposed), named: summary.sample.keys())
+  proposed = disclosures.Proposed { ..longest, method: plan.method, match_bytes, sample_hits }
+  @gate.record(:proposal(proposed))
   :proposal(protocol.Proposal {
     request: @gate.request.id,
     version: snapshot.version,
@@ -115,6 +126,7 @@ fn Rounds.narrow(edit self, filter: bloom.Filter) -> Reply {
   left = compute(() => before.narrowed(filter))
   narrowed = disclosures.Narrowed { candidates: left.count() }
   @candidates = left
+  @gate.charge(:narrowed(narrowed))
   @gate.record(:narrowed(narrowed))
   :narrowed(narrowed)
 }
@@ -152,17 +164,22 @@ fn Rounds.make_filter(edit self, hashes: bloom.Hashes) -> Reply {
   }
 
   @candidates = left
+  @gate.charge(:filter(sent))
   @gate.record(:filter(sent))
   :filter(filter)
 }
 
 fn Rounds.confirm(edit self, batch: Batch) -> Reply {
   claim if succeeds { result is :confirmed(tally) and tally == @matching.tally }
-  claim before Gate.record(_, _, named) { named == batch.keys() }
+  claim before Gate.record(_, disclosed) { is_charged(disclosed, batch.keys()) }
+
+  // As in a proposal, the refusals come before any key is looked up.
+  @matching.check_row_count(batch)
+  @gate.charge(:keys(disclosures.SharedKeys { keys: batch.keys() }))
 
   // With conditions, a batch may read the whole register, so other connections run meanwhile.
   shared = disclosures.SharedKeys { keys: serving.yielding(() => @matching.confirm(batch)) }
-  @gate.record(:keys(shared), named: batch.keys())
+  @gate.record(:keys(shared))
   :confirmed(@matching.tally)
 }
 
