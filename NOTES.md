@@ -1,18 +1,17 @@
 # Notes
 
 ## Open questions
-- **Does a key in the sample count as named, for rule 8?** It's taken to, as it is for the quota, since `match_bytes` has to come from some records and a proposal names no other keys. So a partner that samples one key can learn the size of its matches, and whether it has any under `where`, without a batch or a fetch. The proposal's entry has the key, the condition and the estimate. If only a batch should count, the estimate has to go.
 - **May empty lines come before a file's header?** They're taken to be skipped, like any other empty line, so the header is the first line that isn't empty. If it has to be line 1, such a file should be refused for having none.
 
 ## Rules that must always hold
 1. With any fields and conditions, I get exactly the same matches whichever method I use, and a repeated key counts as often as it's repeated, on both sides.
 2. A filter never loses a key that both sides hold.
-3. A record is released only after I've named its exact key. Passing a filter is never enough.
+3. A record is released only after I've named its exact key in a batch. Passing a filter is never enough.
 4. All rounds of my request see the same version of the register.
 5. Nothing about a register's rows reaches a peer before it's in the disclosure log on disk, and the log is never rewritten.
 6. Only a register's partners can join against it, and only a keeper can change it or read the log.
 7. The method that's proposed has the lowest estimated cost of those that the register allows, and the matches are the same with filters on or off.
-8. Timing and memory aside, nothing that I'm told depends on a field outside my grant, on the contents of a record whose key I didn't name, or on a register that isn't shared with me.
+8. Timing and memory aside, nothing that I'm told depends on a field outside my grant, on the contents of a record whose key I didn't name in my sample or in a batch, or on a register that isn't shared with me.
 9. A file that can't be loaded because of what it holds changes nothing on the node.
 10. From when I'm told that my register's filters are off until I turn them on, no new filter round on it is answered, so the log names each key that a partner is told is there.
 11. The log tells me which fields each released record was limited to.
