@@ -47,7 +47,7 @@ A partner gets whole records until a keeper grants it a list of fields. A join c
 
 That prints one pair, `[{"business":"Pagar Jüri","building":"101000002"},{"name":"Vana ait"}]`. A join that names an ungranted field, in either option, gets `no_field`. A grant reaches open joins, and stays until it's replaced or `grant monuments trade --all` lifts it. The log lists the fields that each record was limited to.
 
-To help a partner decide whether to ask for less, a proposal estimates the size of the matches from those of its sample. The demo prints that on standard error, as `expect about N bytes of matches`. It samples one key in 20, so the small files here get no estimate. A partner can thus learn the size of a sampled key's matches, and whether it has any under `where`, without fetching them. The log has the estimate, and each sampled key that the register has.
+To help a partner decide whether to ask for less, a proposal estimates the size of the matches from those of its sample. The demo prints that on standard error, as `expect about N bytes of matches`. It samples one key in 20, up to 1,000, so the small files here get no estimate. A partner can thus learn the size of a sampled key's matches, and whether it has any under `where`, without fetching them. The log has the estimate, and each sampled key that the register has.
 
 A row's key and id are sent whatever the grant. To limit a new partner from its first join, make the grant before you add it to the register's partners.
 

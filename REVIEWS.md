@@ -1,5 +1,7 @@
 # Reviews
 
+Of the bugs below, 3, 6 and the second half of 4 are still open. The others are fixed, as are the gaps about timing a refused proposal and about rows with too many or too few fields.
+
 ## 2027-01-08, at cf70d3f
 
 Four bugs, all seen through demo/peer.py. None was found in the node.
