@@ -6,7 +6,7 @@ A peer sends its row counts and a summary of its keys. The node estimates the co
 
 With a million rows on each side and 1% of them shared, four filters find the matching keys in 1 MB, where exact keys take 14 MB and whole rows 112 MB. The node holds that register, of 90-byte records, in about 170 MB of memory.
 
-[PROTOCOL.md](PROTOCOL.md) describes the messages, which are lines of JSON over TCP. [NOTES.md](NOTES.md) has the open questions.
+[PROTOCOL.md](PROTOCOL.md) describes the messages, which are lines of JSON over TCP. [NOTES.md](NOTES.md) has the rules that must always hold.
 
 ## Try it
 
@@ -31,7 +31,7 @@ Add `--method keys`, `bloom` or `rows` to the join, and it prints the same five 
 - there's no header, or it lacks the key's column, or for `load` the id's;
 - it isn't UTF-8.
 
-`load` also refuses it if the node would refuse any row, while `join` skips rows whose key is blank or too long. For a refused file, they print `FILE, line N: ` and what's wrong, and exit with 1. N is where the first faulty row or header begins. Nothing changes on the node, and no join begins.
+Empty lines are skipped, even before the header. `load` also refuses a file if the node would refuse any row, while `join` skips rows whose key is blank or too long. For a refused file, they print `FILE, line N: ` and what's wrong, and exit with 1. N is where the first faulty row or header begins. Nothing changes on the node, and no join begins.
 
 **Some damage can't be told from a good file, and is read as it stands.** Two stray quotes that pair up can make one field of all that's between them, other rows included, and a partner that's granted that field gets all of it. A file that's cut between rows, or within a row's last field, can look whole too.
 
