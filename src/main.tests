@@ -19,7 +19,12 @@ const node_settings: List<Str> = [
   "TOKENS=heritage:the-token-of-heritage,trade:the-token-of-trade,tax:the-token-of-tax",
 ]
 
-fn with_node(scene: fn()) { scenarios.run(main, settings: node_settings, scene) }
+const small_quota: List<Str> = ["--log-quota", "1"]  // This is 1,000 kilobytes.
+
+// Starts a node with no registers, and with these settings as well as the usual ones.
+fn with_node(settings: [Str] = [], scene: fn()) {
+  scenarios.run(main, settings: node_settings + settings, scene)
+}
 
 // Sends a line on the named connection, which stays open. Returns the reply, which is empty if
 // there wasn't one.
@@ -39,7 +44,13 @@ fn error_for(connection: Str, lines: Str) -> Text {
   json.parse(reply.bytes()).at("code").text()
 }
 
-const share = `{"type":"share","register":"monuments","partners":["trade"]}`
+// `filters` is JSON, so that it can be malformed.
+fn share(partners: [Text] = ["trade"], register: Str = "monuments", filters: Str? = none) -> Text {
+  var message =
+    json.object().put("type", "share").put("register", register).put("partners", copy partners)
+  if filters is some(setting) { message = message.raw("filters", setting) }
+  message.finish()
+}
 
 // Returns an update of "monuments". Each row is an id and a key, and its record names its id.
 fn update(put: [(Str, Str)], remove: [Text] = []) -> Text {
@@ -52,19 +63,40 @@ fn update(put: [(Str, Str)], remove: [Text] = []) -> Text {
     .finish()
 }
 
-fn load(put: List<Row>) {
-  message = protocol.Message.update(protocol.Update { register: "monuments", put })
-  expect type_of(send("keeper", json.encode(message))) == "updated"
+fn expect_shared(message: Str, connection: Str = "keeper") {
+  expect send(connection, message) == `{"type":"shared"}`
 }
 
-// Fills "monuments", and signs in its keeper on "keeper" and its partner on "peer".
-fn with_monuments(scene: fn()) {
-  with_node(() => {
-    sign_in("keeper", "heritage")
-    expect send("keeper", share) == `{"type":"shared"}`
-    rows = update([("m1", "pikk-1"), ("m2", "pikk-1"), ("m3", "lai-2"), ("m4", "vene-3")])
-    expect send("keeper", rows) == `{"type":"updated","version":1}`
-    sign_in("peer", "trade")
+fn update_of(put: [Row]) -> Text {
+  json.encode(protocol.Message.update(protocol.Update { register: "monuments", put }))
+}
+
+fn load(rows: [Row]) { expect type_of(send("keeper", update_of(rows))) == "updated" }
+
+// Makes these rows version 1 of "monuments", and signs in its keeper on "keeper" and "trade" on
+// "peer".
+fn set_up_monuments(rows: [Row], partners: [Text] = ["trade"]) {
+  sign_in("keeper", "heritage")
+  expect_shared(share(partners))
+  expect send("keeper", update_of(rows)) == `{"type":"updated","version":1}`
+  sign_in("peer", "trade")
+}
+
+const usual_rows: List<Row> = [
+  samples.row("m1", "pikk-1"),
+  samples.row("m2", "pikk-1"),
+  samples.row("m3", "lai-2"),
+  samples.row("m4", "vene-3"),
+]
+
+fn with_monuments(
+  rows: [Row] = usual_rows,
+  partners: [Text] = ["trade"],
+  settings: [Str] = [],
+  scene: fn(),
+) {
+  with_node(settings, () => {
+    set_up_monuments(rows, partners)
     scene()
   })
 }
@@ -100,8 +132,8 @@ fn logged(connection: Str = "keeper") -> List<Text> {
 
 test "nothing is answered without a valid token" {
   with_node(() => {
-    expect error_for("a", share) == "bad_token"
-    expect error_for("b", `{"type":"hello","token":"guess"}` + "\n" + share) == "bad_token"
+    expect error_for("a", share()) == "bad_token"
+    expect error_for("b", `{"type":"hello","token":"guess"}` + "\n" + share()) == "bad_token"
     expect error_for("c", `{"type":"hello","token":""}`) == "bad_token"
     expect error_for("d", "tere") == "malformed"
     expect error_for("e", "x".repeat(2_000)) == "too_long"
@@ -111,9 +143,9 @@ test "nothing is answered without a valid token" {
 test "only a keeper can share a register" {
   with_node(() => {
     sign_in("peer", "trade")
-    expect error_for("peer", share) == "forbidden"
+    expect error_for("peer", share()) == "forbidden"
     sign_in("keeper", "heritage")
-    expect send("keeper", share) == `{"type":"shared"}`
+    expect send("keeper", share()) == `{"type":"shared"}`
   })
 }
 
@@ -264,7 +296,7 @@ test "a peer that stops being a partner gets nothing more from a join that it be
   with_monuments(() => {
     begin_join()
     _ = send("peer", two_keys)
-    _ = send("keeper", `{"type":"share","register":"monuments","partners":[]}`)
+    _ = send("keeper", share([]))
     expect error_for("peer", each(fetch, two_keys)) == "no_register"
   })
 }
@@ -337,31 +369,22 @@ test "a filter with no bits, or with a count of hashes that's out of range, is r
 
 // ## Turning filters off
 
-const filters_off = `{"type":"share","register":"monuments","partners":["trade"],"filters":false}`
-const filters_on = `{"type":"share","register":"monuments","partners":["trade"],"filters":true}`
+const filters_off: Text = share(filters: "false")
+const filters_on: Text = share(filters: "true")
 
 const large_join = `{"type":"join","register":"monuments","purpose":"licences","summary":`
   + `{"rows":100000,"row_bytes":8000000,"keys":100000,"key_bytes":900000}}`
 
-fn expect_shared(message: Str, connection: Str = "keeper") {
-  expect send(connection, message) == `{"type":"shared"}`
-}
-
-// Like `with_monuments`, with the keys of demo/monuments.csv.
-fn with_buildings(scene: fn()) {
-  with_node(() => {
-    sign_in("keeper", "heritage")
-    expect_shared(share)
-    rows =
-      update([("m1", "101000001"), ("m2", "101000001"), ("m3", "101000002"), ("m4", "101000003")])
-    expect send("keeper", rows) == `{"type":"updated","version":1}`
-    sign_in("peer", "trade")
-    scene()
-  })
-}
+// These have the keys of demo/monuments.csv.
+const buildings: List<Row> = [
+  samples.row("m1", "101000001"),
+  samples.row("m2", "101000001"),
+  samples.row("m3", "101000002"),
+  samples.row("m4", "101000003"),
+]
 
 test "with filters off, a proposal leaves them out and keeps its other numbers" {
-  with_buildings(() => {
+  with_monuments(buildings, () => {
     before = json.parse(send("peer", large_join))
     expect before.at("plan").at("method").text() == "bloom"
     expect before.at("plan").at("costs").json() == `{"keys":1416500,"bloom":4568,"rows":8015000}`
@@ -383,7 +406,7 @@ test "with filters off, a proposal leaves them out and keeps its other numbers" 
 }
 
 test "with filters off, a filter round is refused and leaves no entry" {
-  with_buildings(() => {
+  with_monuments(buildings, () => {
     expect_shared(filters_off)
     for i, message in [ask_for_filter, passes_everything] {
       sign_in("peer-{i}", "trade")
@@ -396,7 +419,7 @@ test "with filters off, a filter round is refused and leaves no entry" {
 }
 
 test "turning filters off reaches open joins, which can still finish by keys or rows" {
-  with_buildings(() => {
+  with_monuments(buildings, () => {
     for i in 0..3 {
       sign_in("peer-{i}", "trade")
       _ = send("peer-{i}", large_join)
@@ -416,10 +439,10 @@ test "turning filters off reaches open joins, which can still finish by keys or 
 }
 
 test "filters stay off through a share, an update and a power cut, in that register alone" {
-  with_buildings(() => {
-    expect_shared(share.replace("monuments", "land"))
+  with_monuments(buildings, () => {
+    expect_shared(share(register: "land"))
     expect_shared(filters_off)
-    expect_shared(share.replace(`"trade"`, `"trade","tax"`))
+    expect_shared(share(["trade", "tax"]))
     load([samples.row("m5", "101000004")])
     expect_filters_from("land", "before")
 
@@ -443,7 +466,7 @@ fn expect_filters_from(register: Str, connection: Str) {
 }
 
 test "a join that began with filters off can use them once they're on" {
-  with_buildings(() => {
+  with_monuments(buildings, () => {
     expect_shared(filters_off)
     begin_join()
     expect_shared(filters_on)
@@ -452,7 +475,7 @@ test "a join that began with filters off can use them once they're on" {
 }
 
 test "a filter round that begins while the setting is being saved is refused" {
-  with_buildings(() => {
+  with_monuments(buildings, () => {
     begin_join()
     set_disk_fault(:slow(2s))
     _ = write_bytes("keeper", "{filters_off}\n", 0s)
@@ -462,7 +485,7 @@ test "a filter round that begins while the setting is being saved is refused" {
 }
 
 test "if filter rounds race with turning filters off, the log has just those that were answered" {
-  with_buildings(() => {
+  with_monuments(buildings, () => {
     sign_in("other", "trade")
     for connection in ["peer", "other"] { begin_join(connection) }
     (filter, narrowed, _) = simulate(only: [], () => {
@@ -485,7 +508,7 @@ test "if filter rounds race with turning filters off, the log has just those tha
 }
 
 test "whatever fails, filters stay off once the keeper has been told that they are" {
-  with_buildings(() => {
+  with_monuments(buildings, () => {
     reply = simulate(() => send("keeper", filters_off))
     power_loss()
     start([])
@@ -497,16 +520,16 @@ test "whatever fails, filters stay off once the keeper has been told that they a
 }
 
 test "a removed partner isn't told that filters are off" {
-  with_buildings(() => {
+  with_monuments(buildings, () => {
     begin_join()
-    expect_shared(filters_off.replace(`"trade"`, ""))
+    expect_shared(share([], filters: "false"))
     expect error_for("peer", each(ask_for_filter, passes_everything)) == "no_register"
   })
 }
 
 test "a share whose setting isn't true or false changes nothing" {
-  with_buildings(() => {
-    message = filters_off.replace(`"trade"`, "").replace("false", each(`"off"`, "0", "null"))
+  with_monuments(buildings, () => {
+    message = share([], filters: each(`"off"`, "0", "null"))
     expect error_for("keeper", message) == "malformed"
     expect_filters_from("monuments", "later")
   })
@@ -532,16 +555,12 @@ const names_alone: List<Text> = [
   `m5 {}`,
 ]
 
-const share_with_both = `{"type":"share","register":"monuments","partners":["trade","tax"]}`
 const four_keys = `{"type":"keys","keys":{"101":2,"102":1,"103":1,"109":1}}`
 
 // Like `with_monuments`, with `listed_rows`, and with "tax" as a second partner on "other".
 fn with_listing(scene: fn()) {
-  with_node(() => {
-    sign_in("keeper", "heritage")
-    expect_shared(share_with_both)
-    load(listed_rows.map(((id, key, record)) => samples.row_holding(id, key, record)))
-    sign_in("peer", "trade")
+  rows = listed_rows.map(((id, key, record)) => samples.row_holding(id, key, record))
+  with_monuments(rows, partners: ["trade", "tax"], () => {
     sign_in("other", "tax")
     scene()
   })
@@ -670,7 +689,7 @@ test "a join that asks for no fields gets those that its own partner is granted"
       == [name_and_status, "-", name_and_status, "-", "-", "-"]
     expect records_for("peer", `"fields":[]`) == [`m1 {}`, `m2 {}`, `m3 {}`, `m4 {}`, `m5 {}`]
 
-    expect_shared(share.replace("monuments", "land"))
+    expect_shared(share(register: "land"))
     expect fields_in(send("peer", join.replace("monuments", "land"))) is none
   })
 }
@@ -694,12 +713,12 @@ test "a grant makes no partner and no version, and stays until it's lifted" {
   owner = `"fields":["owner"]`
   with_listing(() => {
     grant("trade", name_and_status)
-    expect_shared(share.replace(`"trade"`, ""))
+    expect_shared(share([]))
     expect refusal_of_join("removed", owner) == "no_register"
     grant("tax", name_and_status)
     expect error_for("other", join_with("")) == "no_register"
 
-    expect_shared(share)
+    expect_shared(share())
     start([])
     expect refusal_of_join("restored", owner) == "no_field"
 
@@ -760,11 +779,11 @@ test "a wider grant leaves an open join unchanged" {
 }
 
 test "no_register comes before no_field, and that before no_filters" {
-  (partners, code) = each((`"trade"`, "no_field"), ("", "no_register"))
+  (partners, code): (List<Text>, Str) = each((["trade"], "no_field"), ([], "no_register"))
   with_listing(() => {
     _ = send("peer", join_with(""))
     grant("trade", name_and_status)
-    expect_shared(filters_off.replace(`"trade"`, partners))
+    expect_shared(share(partners, filters: "false"))
     expect error_for("peer", each(ask_for_filter, passes_everything)) == code
   })
 }
@@ -944,7 +963,7 @@ test "a page that's refused for its conditions tells the peer nothing through it
   key: JoinKey = "\u{1}".repeat(250)  // Each row takes 1.5 KB of a page's entry.
   rows =
     List.filled_by(each(0, 500, 700), i => samples.row_holding("m{i}", key, `{"status":"pending"}`))
-  with_small_quota(rows, () => {
+  with_monuments(rows, settings: small_quota, () => {
     _ = send("peer", join_with(still_protected))
     _ = send("peer", batch_of([key]))
     grant("trade", `["name"]`)
@@ -973,17 +992,6 @@ fn dwellings(id_prefix: Str) -> List<Row> {
   })
 }
 
-// Like `with_monuments`, with these rows.
-fn with_rows(rows: List<Row>, scene: fn()) {
-  with_node(() => {
-    sign_in("keeper", "heritage")
-    expect_shared(share)
-    load(rows)
-    sign_in("peer", "trade")
-    scene()
-  })
-}
-
 const licensed: List<JoinKey> = List.filled_by(4_000, i => building_key(8_000 + i))
 
 // Returns a request to join `licensed`, with every fifth key sampled. Any `options` begin with a
@@ -1002,7 +1010,7 @@ const plan_for_licensed = `{"method":"bloom","costs":{"keys":59000,"bloom":41750
 fn estimate_in(text: Str) -> Int? { json.parse(text).root().get("match_bytes")?.int() }
 
 test "a proposal estimates the bytes of the matches that every method then gets" {
-  with_rows(dwellings("m"), () => {
+  with_monuments(dwellings("m"), () => {
     for method in planner.Method.all {
       expect send("peer", join_of_licensed()).ends_with(
         `"rows":10000,"keys":10000,"match_bytes":240000,"plan":` + plan_for_licensed + "}"
@@ -1024,7 +1032,7 @@ test "a proposal estimates the bytes of the matches that every method then gets"
 }
 
 test "the estimate allows for the join's fields and conditions, and the plan doesn't" {
-  with_rows(dwellings("m"), () => {
+  with_monuments(dwellings("m"), () => {
     for (options, bytes) in [
       (`,"fields":["name"]`, 154_000),
       (`,"fields":[]`, 116_000),
@@ -1043,7 +1051,7 @@ test "the estimate allows for the join's fields and conditions, and the plan doe
 }
 
 test "the estimate allows for keys that have several rows" {
-  with_rows(dwellings("m"), () => {
+  with_monuments(dwellings("m"), () => {
     for id_prefix in ["n", "o"] { load(dwellings(id_prefix)) }
     expect_shared(filters_off)
     proposal = json.parse(send("peer", join_of_licensed()))
@@ -1054,12 +1062,12 @@ test "the estimate allows for keys that have several rows" {
 }
 
 test "the estimate is 0 if either side has no rows" {
-  with_rows(dwellings("m"), () => {
+  with_monuments(dwellings("m"), () => {
     nothing = planner.Summary { rows: 0, row_bytes: 0, keys: 0, key_bytes: 0 }
     expect estimate_in(send("peer", join_of(nothing))) == 0
     _ = ask(:cancel)
 
-    expect_shared(share.replace("monuments", "land"))
+    expect_shared(share(register: "land"))
     expect estimate_in(send("peer", join_of_licensed().replace("monuments", "land"))) == 0
     expect logged().map(entry => estimate_in(entry)) == [0, 0]
   })
@@ -1074,7 +1082,7 @@ test "if the sample has no hit, neither the proposal nor its entry has an estima
 }
 
 test "the log has the estimate of a canceled join, even after a restart" {
-  with_rows(dwellings("m"), () => {
+  with_monuments(dwellings("m"), () => {
     expect estimate_in(send("peer", join_of_licensed())) == 240_000
     _ = ask(:cancel)
     start([])
@@ -1176,7 +1184,7 @@ test "an update between two pages changes neither of them" {
 
 test "a partner that's removed between two pages doesn't get the second" {
   after_first_page(() => {
-    _ = send("keeper", `{"type":"share","register":"monuments","partners":["tax"]}`)
+    _ = send("keeper", share(["tax"]))
     expect error_for("peer", fetch) == "no_register"
     expect logged_pages() == [page_size]
   })
@@ -1248,10 +1256,7 @@ test "a join can't be kept past half an hour by holding back a fetch" {
 test "if a fetch races with the partner's removal, the log has the page just if it was sent" {
   after_first_page(() => {
     (page, _) = simulate(only: [], () => {
-      tasks.all(
-        () => send("peer", fetch),
-        () => send("keeper", `{"type":"share","register":"monuments","partners":[]}`),
-      )
+      tasks.all(() => send("peer", fetch), () => send("keeper", share([])))
     })
 
     if type_of(page) == "matches" {
@@ -1435,38 +1440,16 @@ test "a caller can have sixteen connections, and closing one makes room for anot
 }
 
 test "a peer that uses up its share of the log doesn't stop the others" {
-  scenarios.run(main, settings: node_settings + ["--log-quota", "1"], () => {
-    sign_in("keeper", "heritage")
-    _ = send("keeper", share.replace(`"trade"`, `"trade","tax"`))
-
-    // Control characters take six bytes each in JSON, so these keys make an entry of 600 KB.
-    var put = List<Row>(), keys = matching.Batch()
-    for i in 0..400 {
-      row = samples.row("m{i}", "{i}" + "\u{1}".repeat(250))
-      keys[row.key] = 1
-      put.push(row)
-    }
-
-    load(put)
-    sign_in("peer", "trade")
+  // Control characters take six bytes each in JSON, so these keys make an entry of 600 KB.
+  rows = List.filled_by(400, i => samples.row("m{i}", "{i}" + "\u{1}".repeat(250)))
+  batch = batch_of(rows.map(row => row.key))
+  with_monuments(rows, partners: ["trade", "tax"], settings: small_quota, () => {
     _ = send("peer", join.replace(`"rows":9`, `"rows":900`))
-    batch = json.encode(protocol.Message.keys(protocol.KeyBatch { keys }))
     expect type_of(send("peer", batch)) == "confirmed"
     expect error_for("peer", batch) == "over_quota"
 
     sign_in("other", "tax")
     begin_join("other")
-  })
-}
-
-// Like `with_monuments`, with these rows and a quota of 1,000 kilobytes.
-fn with_small_quota(rows: List<Row>, scene: fn()) {
-  scenarios.run(main, settings: node_settings + ["--log-quota", "1"], () => {
-    sign_in("keeper", "heritage")
-    expect_shared(share)
-    load(rows)
-    sign_in("peer", "trade")
-    scene()
   })
 }
 
@@ -1496,7 +1479,7 @@ const long_summary: planner.Summary = planner.Summary {
 test "a sample or a batch is charged for its keys, even if none of them matches" {
   keys = long_keys(10_000)
   rows = keys.map(key => protocol.PeerRow { key, record: json.encode_raw(0) })
-  with_small_quota([], () => {
+  with_monuments([], settings: small_quota, () => {
     for i, batch in [
       batch_of(keys),
       json.encode(protocol.Message.rows(protocol.RowBatch { rows, more: true })),
@@ -1515,7 +1498,8 @@ test "a sample or a batch is charged for its keys, even if none of them matches"
 test "a peer's quota runs out at the same batch whichever keys match, and only those are saved" {
   keys = long_keys(1_000)
   held = each(0, 1, 1_000)
-  with_small_quota(keys.first_items(held).map(key => samples.row(key, key)), () => {
+  rows = keys.first_items(held).map(key => samples.row(key, key))
+  with_monuments(rows, settings: small_quota, () => {
     _ = send("peer", join_of(planner.Summary { ..long_summary, sample: Set.of(keys) }))
     for _ in 0..3 { expect type_of(send("peer", batch_of(keys))) == "confirmed" }
     expect error_for("peer", batch_of(keys)) == "over_quota"
@@ -1530,7 +1514,7 @@ test "a proposal's quota runs out at the same byte, whatever its estimate" {
   rows =
     List.filled_by(9, i => samples.row("m{i}", if i < hits { "{keys[i]}" } else { "pikk-{i}" }))
   purpose = "p".repeat(216)  // This takes the charge to exactly the quota.
-  with_small_quota(rows, () => {
+  with_monuments(rows, settings: small_quota, () => {
     sign_in("over", "trade")
     expect error_for("over", request.replace("licences", purpose + "p")) == "over_quota"
     expect type_of(send("peer", request.replace("licences", purpose))) == "proposal"
@@ -1538,15 +1522,15 @@ test "a proposal's quota runs out at the same byte, whatever its estimate" {
 }
 
 test "a batch's other errors come in order before over_quota, and cost nothing" {
-  (rows, partners, code) =
-    each((999, "", "too_many_rows"), (10_000, "", "no_register"), (10_000, `"trade"`, "no_field"))
-  with_small_quota([], () => {
+  (rows, partners, code): (Int, List<Text>, Str) =
+    each((999, [], "too_many_rows"), (10_000, [], "no_register"), (10_000, ["trade"], "no_field"))
+  with_monuments([], settings: small_quota, () => {
     _ = send("peer", join.replace(`"rows":9`, `"rows":` + "{rows}"))
     grant("trade", `["name"]`)
-    expect_shared(share.replace(`"trade"`, partners))
+    expect_shared(share(partners))
     expect error_for("peer", batch_of(long_keys(each(1_000, 5_000)))) == code
 
-    expect_shared(share)
+    expect_shared(share())
     sign_in("later", "trade")
     _ = send("later", join_of(long_summary))
     expect type_of(send("later", batch_of(long_keys(4_000)))) == "confirmed"
@@ -1634,11 +1618,7 @@ fn expect_plain_join(
     key_bytes: 8 * distinct,
   }
 
-  with_node(() => {
-    sign_in("keeper", "heritage")
-    _ = send("keeper", share)
-    load(put)
-    sign_in("peer", "trade")
+  with_monuments(put, () => {
     joins: List<(Str, planner.Method)> = [
       (filters_on, :keys),
       (filters_on, :bloom),
@@ -1766,14 +1746,11 @@ fn replies_beside(secrets: Secrets, ours: [Street], theirs: [Street]) -> List<Te
 
   var replies = List<Text>()
   scenarios.run(main_without_chance, settings: node_settings, () => {
-    sign_in("keeper", "heritage")
-    _ = send("keeper", share)
-    load(put)
+    set_up_monuments(put)
     if secrets.other_register is some(other) {
       add_other_register(Name(other.name), secrets.other_rows)
     }
 
-    sign_in("peer", "trade")
     for message in messages { replies.push(without_estimate(ask(message))) }
 
     // That sample names the unmatched keys, so the estimate is compared for one that doesn't.
@@ -1862,6 +1839,10 @@ fn Query.allows(self, column: Column) -> Bool { @grant?.has(column) else true }
 
 // Returns every reply to this query, from a join by keys, by filters and by rows.
 fn replies_to(query: Query, deeds: [Deed], theirs: [Plot]) -> List<Text> {
+  put = List.filled_by(deeds.size, i => {
+    samples.row_holding(i.zero_pad(2), "{deeds[i].plot}", deeds[i].text())
+  })
+
   rows = theirs.map(plot => protocol.PeerRow { key: "{plot}", record: json.encode_raw(0) })
   all_rows = protocol.RowBatch { rows, more: false }
   batch = json.encode(protocol.Message.keys(protocol.KeyBatch { keys: all_rows.count_keys() }))
@@ -1873,17 +1854,9 @@ fn replies_to(query: Query, deeds: [Deed], theirs: [Plot]) -> List<Text> {
 
   var replies = List<Text>()
   scenarios.run(main_without_chance, settings: node_settings, () => {
-    sign_in("keeper", "heritage")
-    expect_shared(share)
-    load(
-      List.filled_by(
-        deeds.size,
-        i => samples.row_holding(i.zero_pad(2), "{deeds[i].plot}", deeds[i].text()),
-      )
-    )
+    set_up_monuments(put)
     if query.grant is some(columns) { grant("trade", column_list(columns)) }
 
-    sign_in("peer", "trade")
     for rounds in methods {
       proposal = send("peer", query.request(all_rows.count_keys().keys()))
       replies.push(proposal)
