@@ -68,7 +68,7 @@ fn expect_shared(message: Str, connection: Str = "keeper") {
 }
 
 fn update_of(put: [Row]) -> Text {
-  json.encode(protocol.Message.update(protocol.Update { register: "monuments", put }))
+  line_of(:update(protocol.Update { register: "monuments", put }))
 }
 
 fn load(rows: [Row]) { expect type_of(send("keeper", update_of(rows))) == "updated" }
@@ -101,15 +101,49 @@ fn with_monuments(
   })
 }
 
-const join = `{"type":"join","register":"monuments","purpose":"licences","summary":`
-  + `{"rows":9,"row_bytes":4000,"keys":3,"key_bytes":16,"sample":["pikk-1","uus-9"]}}`
+fn line_of(message: protocol.Message) -> Text { json.encode(message) }
+
+// Unlike the planner's summary, this can have counts that contradict each other, or no sample.
+data Summary is json.Json {
+  rows: Int,
+  row_bytes: Int,
+  keys: Int,
+  key_bytes: Int,
+  sample: List<JoinKey>? = none,
+}
+
+const usual_summary: Summary = Summary {
+  rows: 9,
+  row_bytes: 4_000,
+  keys: 3,
+  key_bytes: 16,
+  sample: ["pikk-1", "uus-9"],
+}
+
+// `fields` and `conditions` are JSON, so that they can be malformed.
+fn join(
+  summary: Summary = usual_summary,
+  fields: Str? = none,
+  conditions: Str? = none,
+  register: Str = "monuments",
+  purpose: Str = "licences",
+) -> Text {
+  var message = json.object()
+    .put("type", "join")
+    .put("register", register)
+    .put("purpose", purpose)
+    .put("summary", summary)
+  if fields is some(asked) { message = message.raw("fields", asked) }
+  if conditions is some(asked) { message = message.raw("where", asked) }
+  message.finish()
+}
 
 const two_keys = `{"type":"keys","keys":{"pikk-1":3,"uus-9":1}}`
 const fetch = `{"type":"fetch"}`
 
 fn type_of(reply: Str) -> Text { json.parse(reply).at("type").text() }
 
-fn begin_join(connection: Str = "peer") { expect type_of(send(connection, join)) == "proposal" }
+fn begin_join(connection: Str = "peer") { expect type_of(send(connection, join())) == "proposal" }
 
 // Returns a page of matches as "key/id x repeats".
 fn matches_in(reply: Str) -> List<Text> {
@@ -183,7 +217,7 @@ test "updates that arrive at once each make a version of their own" {
 
 test "a join request gets each method's cost, and the cheapest is proposed" {
   with_monuments(() => {
-    expect json.parse(send("peer", join)).at("plan").json()
+    expect json.parse(send("peer", join())).at("plan").json()
       == `{"method":"keys","costs":{"keys":3033,"bloom":4515,"rows":5500},`
         + `"shared_keys":1,"filters":[{"sender":"node","hashes":2}]}`
   })
@@ -191,7 +225,7 @@ test "a join request gets each method's cost, and the cheapest is proposed" {
 
 test "a summary with more keys than rows is refused" {
   with_monuments(() => {
-    expect error_for("peer", join.replace(`"rows":9`, `"rows":2`)) == "malformed"
+    expect error_for("peer", join(Summary { ..usual_summary, rows: 2 })) == "malformed"
   })
 }
 
@@ -225,16 +259,16 @@ test "a join by whole rows gives the same matches, and the peer's rows aren't ke
 
 fn nested(depth: Size) -> Text { "[".repeat(depth) + "]".repeat(depth) }
 
-fn put_record(record: Str) -> Text {
-  `{"type":"update","register":"monuments","put":[{"id":"m9","key":"uus-9","record":`
-    + record
-    + "}]}"
+// Returns an update whose record is written just like this, even if that's malformed.
+fn put_record(record: Str, id: Str = "m9") -> Text {
+  row = `{"id":` + json.quote(id) + `,"key":"uus-9","record":` + record + "}"
+  `{"type":"update","register":"monuments","put":[` + row + "]}"
 }
 
 test "a record that repeats a name, or is nested too deeply, is refused and changes nothing" {
   with_monuments(() => {
     expect error_for("keeper", put_record(each(`{"b":1,"b":2}`, nested(10_001)))) == "malformed"
-    expect json.parse(send("peer", join)).at("version").int() == 1
+    expect json.parse(send("peer", join())).at("version").int() == 1
   })
 }
 
@@ -285,10 +319,10 @@ test "a canceled join releases nothing, and the next one starts afresh" {
 test "only a partner can join, and only a keeper can read the log" {
   with_monuments(() => {
     sign_in("stranger", "tax")
-    expect error_for("stranger", join) == "no_register"
+    expect error_for("stranger", join()) == "no_register"
     expect error_for("peer", `{"type":"log"}`) == "forbidden"
     expect logged().is_empty()
-    expect error_for("keeper", join) == "no_register"
+    expect error_for("keeper", join()) == "no_register"
   })
 }
 
@@ -343,7 +377,7 @@ test "each round narrows what the earlier ones left, and is logged" {
     begin_join()
     _ = send("keeper", update([], remove: ["m3"]))  // The first scan comes after this.
     mine = bloom.Filter.holding([bloom.fingerprint("lai-2"), bloom.fingerprint("uus-9")], 16, 5)
-    for message in [json.encode(protocol.Message.narrow(mine)), passes_everything] {
+    for message in [line_of(:narrow(mine)), passes_everything] {
       expect send("peer", message) == `{"type":"narrowed","candidates":1}`
     }
 
@@ -372,8 +406,12 @@ test "a filter with no bits, or with a count of hashes that's out of range, is r
 const filters_off: Text = share(filters: "false")
 const filters_on: Text = share(filters: "true")
 
-const large_join = `{"type":"join","register":"monuments","purpose":"licences","summary":`
-  + `{"rows":100000,"row_bytes":8000000,"keys":100000,"key_bytes":900000}}`
+const large_summary: Summary = Summary {
+  rows: 100_000,
+  row_bytes: 8_000_000,
+  keys: 100_000,
+  key_bytes: 900_000,
+}
 
 // These have the keys of demo/monuments.csv.
 const buildings: List<Row> = [
@@ -385,22 +423,21 @@ const buildings: List<Row> = [
 
 test "with filters off, a proposal leaves them out and keeps its other numbers" {
   with_monuments(buildings, () => {
-    before = json.parse(send("peer", large_join))
+    before = json.parse(send("peer", join(large_summary)))
     expect before.at("plan").at("method").text() == "bloom"
     expect before.at("plan").at("costs").json() == `{"keys":1416500,"bloom":4568,"rows":8015000}`
 
     expect_shared(filters_off)
     sign_in("large", "trade")
-    expect send("large", large_join).ends_with(
+    expect send("large", join(large_summary)).ends_with(
       `"version":1,"rows":4,"keys":3,"plan":{"method":"keys",`
         + `"costs":{"keys":1416500,"rows":8015000},"shared_keys":3,"filters":[]}}`
     )
     expect logged()[1] == `{"type":"proposal","method":"keys","rows":4,"keys":3,"sample_hits":[]}`
 
     sign_in("small", "trade")
-    small_join = `{"type":"join","register":"monuments","purpose":"licence review","summary":`
-      + `{"rows":4,"row_bytes":320,"keys":3,"key_bytes":27,"sample":["101000002"]}}`
-    expect json.parse(send("small", small_join)).at("plan").json()
+    summary = Summary { rows: 4, row_bytes: 320, keys: 3, key_bytes: 27, sample: ["101000002"] }
+    expect json.parse(send("small", join(summary))).at("plan").json()
       == `{"method":"rows","costs":{"keys":3042,"rows":1820},"shared_keys":2,"filters":[]}`
   })
 }
@@ -422,7 +459,7 @@ test "turning filters off reaches open joins, which can still finish by keys or 
   with_monuments(buildings, () => {
     for i in 0..3 {
       sign_in("peer-{i}", "trade")
-      _ = send("peer-{i}", large_join)
+      _ = send("peer-{i}", join(large_summary))
       expect send("peer-{i}", passes_everything) == `{"type":"narrowed","candidates":3}`
     }
 
@@ -461,7 +498,7 @@ test "filters stay off through a share, an update and a power cut, in that regis
 
 fn expect_filters_from(register: Str, connection: Str) {
   sign_in(connection, "trade")
-  _ = send(connection, join.replace("monuments", register))
+  _ = send(connection, join(register: register))
   expect type_of(send(connection, ask_for_filter)) == "filter"
 }
 
@@ -566,11 +603,13 @@ fn with_listing(scene: fn()) {
   })
 }
 
-// Returns a join request that also has these members.
-fn join_with(options: Str) -> Text {
-  `{"type":"join","register":"monuments","purpose":"licences","summary":`
-    + `{"rows":5,"row_bytes":400,"keys":4,"key_bytes":12,"sample":["102"]}`
-    + if options.is_empty() { "}" } else { ",{options}}" }
+// This describes `four_keys`.
+const listing_summary: Summary = Summary {
+  rows: 5,
+  row_bytes: 400,
+  keys: 4,
+  key_bytes: 12,
+  sample: ["102"],
 }
 
 // Returns a page of matches as "id record", with each record's text as it was sent.
@@ -580,8 +619,8 @@ fn records_in(reply: Str) -> List<Text> {
 }
 
 // Runs a whole join for `four_keys`.
-fn records_for(connection: Str, options: Str) -> List<Text> {
-  expect type_of(send(connection, join_with(options))) == "proposal"
+fn records_for(connection: Str, fields: Str? = none, conditions: Str? = none) -> List<Text> {
+  expect type_of(send(connection, join(listing_summary, fields, conditions))) == "proposal"
   expect type_of(send(connection, four_keys)) == "confirmed"
   records_in(send(connection, fetch))
 }
@@ -591,9 +630,9 @@ fn fields_in(text: Str) -> Text? { json.parse(text).root().get("fields")?.json()
 
 test "a join gets just the fields that it asks for, or whole records if it doesn't ask" {
   with_listing(() => {
-    expect records_for("peer", `"fields":["name"]`) == names_alone
-    expect records_for("peer", `"fields":[]`) == [`m1 {}`, `m2 {}`, `m3 {}`, `m4 {}`, `m5 {}`]
-    expect records_for("peer", "") == whole_listing
+    expect records_for("peer", fields: `["name"]`) == names_alone
+    expect records_for("peer", fields: `[]`) == [`m1 {}`, `m2 {}`, `m3 {}`, `m4 {}`, `m5 {}`]
+    expect records_for("peer") == whole_listing
     expect logged().map(entry => fields_in(entry) else "-")
       == [`["name"]`, "-", `["name"]`, "[]", "-", "[]", "-", "-", "-"]
   })
@@ -601,9 +640,9 @@ test "a join gets just the fields that it asks for, or whole records if it doesn
 
 test "a proposal lists the fields in the order given, unless records are whole" {
   with_listing(() => {
-    expect fields_in(send("peer", join_with(`"fields":["status","area","name"]`)))
+    expect fields_in(send("peer", join(listing_summary, fields: `["status","area","name"]`)))
       == `["status","area","name"]`
-    expect fields_in(send("other", join_with(""))) is none
+    expect fields_in(send("other", join(listing_summary))) is none
   })
 }
 
@@ -625,23 +664,25 @@ test "a list of fields has up to 64 distinct names, of 1 to 256 bytes" {
   )
 
   with_listing(() => {
-    expect error_for("peer", join_with(`"fields":` + fields)) == "malformed"
-    expect fields_in(send("other", join_with(`"fields":` + names(64, 256)))) == names(64, 256)
+    expect error_for("peer", join(listing_summary, fields: fields)) == "malformed"
+    expect fields_in(send("other", join(listing_summary, fields: names(64, 256)))) == names(64, 256)
   })
 }
 
 test "pages are cut by the size of the records as they're sent" {
-  (options, record, count) = each(
-    ("", `{"name":"Ait","owner":"` + "x".repeat(65_000) + `"}`, 17),
-    (`"fields":["owner"]`, `{"name":"Ait","owner":"` + "x".repeat(65_000) + `"}`, 17),
-    (`"fields":["name"]`, `{"name":"Ait","owner":"` + "x".repeat(65_000) + `"}`, 20),
-    (`"fields":["name"]`, `{"name":[` + " ".repeat(65_000) + "]}", 20),
-    ("", `{"name":[` + " ".repeat(65_000) + "]}", 20),
+  long_owner = `{"name":"Ait","owner":"` + "x".repeat(65_000) + `"}`
+  spaced_name = `{"name":[` + " ".repeat(65_000) + "]}"
+  (fields, record, count): (Str?, Text, Int) = each(
+    (none, long_owner, 17),
+    (`["owner"]`, long_owner, 17),
+    (`["name"]`, long_owner, 20),
+    (`["name"]`, spaced_name, 20),
+    (none, spaced_name, 20),
   )
 
   with_listing(() => {
-    for i in 0..20 { _ = send("keeper", put_record(record).replace("m9", "p{i}")) }
-    _ = send("peer", join_with(options))
+    for i in 0..20 { _ = send("keeper", put_record(record, id: "p{i}")) }
+    _ = send("peer", join(listing_summary, fields))
     _ = send("peer", `{"type":"keys","keys":{"uus-9":1}}`)
     expect records_in(send("peer", fetch)).size == count
   })
@@ -652,10 +693,10 @@ test "pages are cut by the size of the records as they're sent" {
 const name_and_status = `["name","status"]`
 const granted = `{"type":"granted"}`
 
-fn grant_to(partner: Str, fields: Str) -> Text {
+fn grant_to(partner: Str, fields: Str, register: Str = "monuments") -> Text {
   json.object()
     .put("type", "grant")
-    .put("register", "monuments")
+    .put("register", register)
     .put("partner", partner)
     .raw("fields", fields)
     .finish()
@@ -666,15 +707,15 @@ fn grant(partner: Str, fields: Str, connection: Str = "keeper") {
 }
 
 // Returns the code of the error that "trade" gets for a join, on a new connection with this name.
-fn refusal_of_join(connection: Str, options: Str) -> Text {
+fn refusal_of_join(connection: Str, fields: Str) -> Text {
   sign_in(connection, "trade")
-  error_for(connection, join_with(options))
+  error_for(connection, join(listing_summary, fields))
 }
 
 test "a join that asks for no fields gets those that its own partner is granted" {
   with_listing(() => {
     grant("trade", name_and_status)
-    expect fields_in(send("peer", join_with(""))) == name_and_status
+    expect fields_in(send("peer", join(listing_summary))) == name_and_status
     expect send("peer", four_keys) == `{"type":"confirmed","keys":3,"records":5,"pairs":7}`
     expect records_in(send("peer", fetch)) == [
       `m1 {"name":"Elamu","status":"protected"}`,
@@ -684,49 +725,49 @@ test "a join that asks for no fields gets those that its own partner is granted"
       `m5 {}`,
     ]
 
-    expect records_for("other", "") == whole_listing
+    expect records_for("other") == whole_listing
     expect logged().map(entry => fields_in(entry) else "-")
       == [name_and_status, "-", name_and_status, "-", "-", "-"]
-    expect records_for("peer", `"fields":[]`) == [`m1 {}`, `m2 {}`, `m3 {}`, `m4 {}`, `m5 {}`]
+    expect records_for("peer", fields: `[]`) == [`m1 {}`, `m2 {}`, `m3 {}`, `m4 {}`, `m5 {}`]
 
     expect_shared(share(register: "land"))
-    expect fields_in(send("peer", join.replace("monuments", "land"))) is none
+    expect fields_in(send("peer", join(register: "land"))) is none
   })
 }
 
 test "a join that names an ungranted field is refused, and leaves no entry" {
   with_listing(() => {
     grant("trade", each(name_and_status, "[]"))
-    options = each(
-      `"fields":["owner"]`,
-      `"fields":["nosuch"]`,
-      `"fields":["name","owner"]`,
-      `"where":{"owner":["48001010000"]}`,
-      `"fields":[],"where":{"nosuch":[1]}`,
+    request = each(
+      join(listing_summary, fields: `["owner"]`),
+      join(listing_summary, fields: `["nosuch"]`),
+      join(listing_summary, fields: `["name","owner"]`),
+      join(listing_summary, conditions: `{"owner":["48001010000"]}`),
+      join(listing_summary, fields: "[]", conditions: `{"nosuch":[1]}`),
     )
-    expect error_for("peer", join_with(options)) == "no_field"
+    expect error_for("peer", request) == "no_field"
     expect logged().is_empty()
   })
 }
 
 test "a grant makes no partner and no version, and stays until it's lifted" {
-  owner = `"fields":["owner"]`
+  owner = `["owner"]`
   with_listing(() => {
     grant("trade", name_and_status)
     expect_shared(share([]))
-    expect refusal_of_join("removed", owner) == "no_register"
+    expect refusal_of_join("removed", fields: owner) == "no_register"
     grant("tax", name_and_status)
-    expect error_for("other", join_with("")) == "no_register"
+    expect error_for("other", join(listing_summary)) == "no_register"
 
     expect_shared(share())
     start([])
-    expect refusal_of_join("restored", owner) == "no_field"
+    expect refusal_of_join("restored", fields: owner) == "no_field"
 
     sign_in("later keeper", "heritage")
     grant("trade", `"all"`, "later keeper")
     sign_in("later", "trade")
-    expect records_for("later", "") == whole_listing
-    expect json.parse(send("later", join_with(owner))).at("version").int() == 1
+    expect records_for("later") == whole_listing
+    expect json.parse(send("later", join(listing_summary, fields: owner))).at("version").int() == 1
   })
 }
 
@@ -736,8 +777,8 @@ test "a grant needs a keeper, a register, a caller and its fields, and otherwise
     ("keeper", grant_to("trdae", "[]"), "no_caller"),
     ("keeper", grant_to("trdae", `"all"`), "no_caller"),
     ("keeper", grant_to("trdae".repeat(10_000), "[]"), "no_caller"),
-    ("keeper", grant_to("trade", "[]").replace("monuments", "nosuch"), "no_register"),
-    ("keeper", grant_to("trdae", "[]").replace("monuments", "nosuch"), "no_register"),
+    ("keeper", grant_to("trade", "[]", register: "nosuch"), "no_register"),
+    ("keeper", grant_to("trdae", "[]", register: "nosuch"), "no_register"),
     ("keeper", `{"type":"grant","register":"monuments","partner":"trade"}`, "malformed"),
     ("keeper", grant_to("trade", "null"), "malformed"),
     ("keeper", grant_to("trade", `"name"`), "malformed"),
@@ -747,7 +788,7 @@ test "a grant needs a keeper, a register, a caller and its fields, and otherwise
 
   with_listing(() => {
     expect error_for(connection, message) == code
-    expect records_for("peer", "") == whole_listing
+    expect records_for("peer") == whole_listing
     expect count_writes_containing("trdae") == 0
   })
 }
@@ -761,7 +802,7 @@ test "an open join is refused at its next round unless the grant covers it" {
     `{"type":"rows","rows":[],"more":false}`,
   )
   with_listing(() => {
-    _ = send("peer", join_with(each("", `"fields":["name","nosuch"]`)))
+    _ = send("peer", join(listing_summary, fields: each(none, some(`["name","nosuch"]`))))
     grant("trade", `["name","status","owner","area"]`)
     expect error_for("peer", round) == "no_field"
     expect logged().size == 1
@@ -771,7 +812,7 @@ test "an open join is refused at its next round unless the grant covers it" {
 test "a wider grant leaves an open join unchanged" {
   with_listing(() => {
     grant("trade", `["name"]`)
-    _ = send("peer", join_with(""))
+    _ = send("peer", join(listing_summary))
     grant("trade", each(name_and_status, `"all"`))
     _ = send("peer", four_keys)
     expect records_in(send("peer", fetch)) == names_alone
@@ -781,7 +822,7 @@ test "a wider grant leaves an open join unchanged" {
 test "no_register comes before no_field, and that before no_filters" {
   (partners, code): (List<Text>, Str) = each((["trade"], "no_field"), ([], "no_register"))
   with_listing(() => {
-    _ = send("peer", join_with(""))
+    _ = send("peer", join(listing_summary))
     grant("trade", name_and_status)
     expect_shared(share(partners, filters: "false"))
     expect error_for("peer", each(ask_for_filter, passes_everything)) == code
@@ -790,7 +831,7 @@ test "no_register comes before no_field, and that before no_filters" {
 
 test "a fetch that begins while a narrower grant is being saved is refused" {
   with_listing(() => {
-    _ = send("peer", join_with(""))
+    _ = send("peer", join(listing_summary))
     set_disk_fault(:slow(2s))
     _ = write_bytes("keeper", "{grant_to("trade", name_and_status)}\n", 0s)
     wait(1s)
@@ -800,7 +841,7 @@ test "a fetch that begins while a narrower grant is being saved is refused" {
 
 test "if a fetch races with a narrower grant, the log has the page just if it was sent" {
   with_listing(() => {
-    _ = send("peer", join_with(""))
+    _ = send("peer", join(listing_summary))
     _ = send("peer", four_keys)
     (page, _) = simulate(only: [], () => {
       tasks.all(() => send("peer", fetch), () => grant("trade", name_and_status))
@@ -820,14 +861,16 @@ test "whatever fails, a grant is kept once the keeper has been told that it is" 
     power_loss()
     start([])
     if reply == granted {
-      expect refusal_of_join("later", `"fields":["owner"]`) == "no_field"
+      expect refusal_of_join("later", fields: `["owner"]`) == "no_field"
     }
   })
 }
 
 // ## Conditions
 
-const still_protected = `"fields":["name"],"where":{"status":["protected","pending"]}`
+const still_protected = `{"status":["protected","pending"]}`
+
+const protected_names: Text = join(listing_summary, fields: `["name"]`, conditions: still_protected)
 
 test "conditions limit the matches by every method, and not the proposal or the filters" {
   page =
@@ -836,8 +879,8 @@ test "conditions limit the matches by every method, and not the proposal or the 
 
   with_listing(() => {
     grant("trade", name_and_status)
-    plan = json.parse(send("other", join_with(""))).at("plan").json()
-    expect send("peer", join_with(still_protected)).ends_with(
+    plan = json.parse(send("other", join(listing_summary))).at("plan").json()
+    expect send("peer", protected_names).ends_with(
       `"version":1,"rows":5,"keys":3,"match_bytes":0,"plan":` + plan + `,"fields":["name"]}`
     )
     expect send("peer", `{"type":"narrow","seed":7,"hashes":1,"bits":"/w=="}`)
@@ -846,6 +889,7 @@ test "conditions limit the matches by every method, and not the proposal or the 
     expect send("peer", fetch) == page
     expect logged()[1..] == [
       `{"type":"proposal","method":"rows","rows":5,"keys":3,"match_bytes":0,"sample_hits":["102"],`
+        + `"fields":["name"],"where":`
         + still_protected
         + "}",
       `{"type":"narrowed","candidates":3}`,
@@ -854,22 +898,23 @@ test "conditions limit the matches by every method, and not the proposal or the 
     ]
 
     keys: List<JoinKey> = ["101", "101", "102", "103", "109"]
-    _ = send("peer", join_with(still_protected))
+    _ = send("peer", protected_names)
     expect join_by_keys(keys, 5) == page
-    _ = send("peer", join_with(still_protected))
+    _ = send("peer", protected_names)
     expect join_by_rows(keys, 5) == page
   })
 }
 
 test "a row matches if each field in the conditions has one of its values" {
   with_listing(() => {
-    expect records_for("other", `"where":{"area":[1.50]}`) == [whole_listing[0]]
-    expect records_for("other", `"where":{"area":[1.50]},"fields":["area"]`) == [`m1 {"area":1.50}`]
-    expect records_for("other", `"where":{"area":[1.50,1.5],"status":["delisted"]}`)
+    expect records_for("other", conditions: `{"area":[1.50]}`) == [whole_listing[0]]
+    expect records_for("other", fields: `["area"]`, conditions: `{"area":[1.50]}`)
+      == [`m1 {"area":1.50}`]
+    expect records_for("other", conditions: `{"area":[1.50,1.5],"status":["delisted"]}`)
       == [whole_listing[2]]
-    expect records_for("other", `"where":{}`) == whole_listing
+    expect records_for("other", conditions: `{}`) == whole_listing
     for conditions in [`{"area":["1.50"]}`, `{"area":[null]}`, `{"name":["Mari"]}`] {
-      expect records_for("other", `"where":` + conditions).is_empty()
+      expect records_for("other", conditions: conditions).is_empty()
     }
   })
 }
@@ -899,7 +944,7 @@ test "conditions have up to 16 fields, each with 1 to 100 plain values of up to 
   )
 
   with_listing(() => {
-    expect error_for("peer", join_with(`"where":` + conditions)) == "malformed"
+    expect error_for("peer", join(listing_summary, conditions: conditions)) == "malformed"
   })
 }
 
@@ -913,7 +958,7 @@ test "the log has a join's conditions, even after a restart" {
   )
 
   with_listing(() => {
-    expect type_of(send("peer", join_with(`"where":` + conditions))) == "proposal"
+    expect type_of(send("peer", join(listing_summary, conditions: conditions))) == "proposal"
     start([])
     sign_in("auditor", "heritage")
     expect json.parse(logged("auditor")[0]).at("where").json() == conditions
@@ -925,7 +970,7 @@ test "conditions are tested on the version that the join began with, on every pa
   count = page_size + each(0, 1)
   with_listing(() => {
     load(alternating(count, pending, delisted))
-    _ = send("peer", join_with(still_protected))
+    _ = send("peer", protected_names)
     load(alternating(count, delisted, pending))
     expect json.parse(send("peer", batch_of(["109"]))).at("records").int() == count
 
@@ -944,12 +989,18 @@ fn alternating(pairs: Size, even: Str, odd: Str) -> List<Row> {
 }
 
 test "a new grant stops just the open joins whose fields or conditions it doesn't cover" {
-  joins = [("trade", `"fields":["name"]`), ("trade", still_protected), ("trade", ""), ("tax", "")]
+  joins = [
+    ("trade", join(listing_summary, fields: `["name"]`)),
+    ("trade", protected_names),
+    ("trade", join(listing_summary)),
+    ("tax", join(listing_summary)),
+  ]
+
   with_listing(() => {
     grant("trade", name_and_status)
-    for i, (partner, options) in joins {
+    for i, (partner, request) in joins {
       sign_in("peer-{i}", partner)
-      _ = send("peer-{i}", join_with(options))
+      _ = send("peer-{i}", request)
       expect type_of(send("peer-{i}", four_keys)) == "confirmed"
     }
 
@@ -964,13 +1015,13 @@ test "a page that's refused for its conditions tells the peer nothing through it
   rows =
     List.filled_by(each(0, 500, 700), i => samples.row_holding("m{i}", key, `{"status":"pending"}`))
   with_monuments(rows, settings: small_quota, () => {
-    _ = send("peer", join_with(still_protected))
+    _ = send("peer", protected_names)
     _ = send("peer", batch_of([key]))
     grant("trade", `["name"]`)
     expect error_for("peer", fetch) == "no_field"
 
     sign_in("later", "trade")
-    _ = send("later", join_of(long_summary))
+    _ = send("later", join(long_summary))
     expect type_of(send("later", batch_of(long_keys(4_000)))) == "confirmed"
   })
 }
@@ -994,13 +1045,12 @@ fn dwellings(id_prefix: Str) -> List<Row> {
 
 const licensed: List<JoinKey> = List.filled_by(4_000, i => building_key(8_000 + i))
 
-// Returns a request to join `licensed`, with every fifth key sampled. Any `options` begin with a
-// comma.
-fn join_of_licensed(options: Str = "") -> Text {
-  `{"type":"join","register":"monuments","purpose":"licences","summary":`
-    + `{"rows":4000,"row_bytes":240000,"keys":4000,"key_bytes":36000,"sample":`
-    + json.encode(List.filled_by(800, i => licensed[5 * i]))
-    + "}{options}}"
+const licensed_summary: Summary = Summary {
+  rows: 4_000,
+  row_bytes: 240_000,
+  keys: 4_000,
+  key_bytes: 36_000,
+  sample: List.filled_by(800, i => licensed[5 * i]),
 }
 
 const plan_for_licensed = `{"method":"bloom","costs":{"keys":59000,"bloom":41750,"rows":241500},`
@@ -1012,7 +1062,7 @@ fn estimate_in(text: Str) -> Int? { json.parse(text).root().get("match_bytes")?.
 test "a proposal estimates the bytes of the matches that every method then gets" {
   with_monuments(dwellings("m"), () => {
     for method in planner.Method.all {
-      expect send("peer", join_of_licensed()).ends_with(
+      expect send("peer", join(licensed_summary)).ends_with(
         `"rows":10000,"keys":10000,"match_bytes":240000,"plan":` + plan_for_licensed + "}"
       )
       first = match method {
@@ -1033,20 +1083,21 @@ test "a proposal estimates the bytes of the matches that every method then gets"
 
 test "the estimate allows for the join's fields and conditions, and the plan doesn't" {
   with_monuments(dwellings("m"), () => {
-    for (options, bytes) in [
-      (`,"fields":["name"]`, 154_000),
-      (`,"fields":[]`, 116_000),
-      (`,"where":{"status":["protected"]}`, 120_000),
-      (`,"where":{"status":["protected"]},"fields":["name"]`, 77_000),
+    protected = `{"status":["protected"]}`
+    for (request, bytes) in [
+      (join(licensed_summary, fields: `["name"]`), 154_000),
+      (join(licensed_summary, fields: "[]"), 116_000),
+      (join(licensed_summary, conditions: protected), 120_000),
+      (join(licensed_summary, fields: `["name"]`, conditions: protected), 77_000),
     ] {
-      proposal = send("peer", join_of_licensed(options))
+      proposal = send("peer", request)
       expect estimate_in(proposal) == bytes
       expect json.parse(proposal).at("plan").json() == plan_for_licensed
       _ = ask(:cancel)
     }
 
     grant("trade", `["name"]`)
-    expect estimate_in(send("peer", join_of_licensed())) == 154_000
+    expect estimate_in(send("peer", join(licensed_summary))) == 154_000
   })
 }
 
@@ -1054,7 +1105,7 @@ test "the estimate allows for keys that have several rows" {
   with_monuments(dwellings("m"), () => {
     for id_prefix in ["n", "o"] { load(dwellings(id_prefix)) }
     expect_shared(filters_off)
-    proposal = json.parse(send("peer", join_of_licensed()))
+    proposal = json.parse(send("peer", join(licensed_summary)))
     expect proposal.at("plan").at("method").text() == "keys"
     expect proposal.at("plan").at("shared_keys").int() == 2_000
     expect proposal.at("match_bytes").int() == 720_000
@@ -1063,19 +1114,20 @@ test "the estimate allows for keys that have several rows" {
 
 test "the estimate is 0 if either side has no rows" {
   with_monuments(dwellings("m"), () => {
-    nothing = planner.Summary { rows: 0, row_bytes: 0, keys: 0, key_bytes: 0 }
-    expect estimate_in(send("peer", join_of(nothing))) == 0
+    nothing = Summary { rows: 0, row_bytes: 0, keys: 0, key_bytes: 0 }
+    expect estimate_in(send("peer", join(nothing))) == 0
     _ = ask(:cancel)
 
     expect_shared(share(register: "land"))
-    expect estimate_in(send("peer", join_of_licensed().replace("monuments", "land"))) == 0
+    expect estimate_in(send("peer", join(licensed_summary, register: "land"))) == 0
     expect logged().map(entry => estimate_in(entry)) == [0, 0]
   })
 }
 
 test "if the sample has no hit, neither the proposal nor its entry has an estimate" {
   with_monuments(() => {
-    proposal = send("peer", each(large_join, large_join.replace("}}", `,"sample":["uus-9"]}}`)))
+    summary = each(large_summary, Summary { ..large_summary, sample: ["uus-9"] })
+    proposal = send("peer", join(summary))
     expect json.parse(proposal).at("plan").at("shared_keys").int() == 3
     expect not proposal.contains("match_bytes") and not logged()[0].contains("match_bytes")
   })
@@ -1083,7 +1135,7 @@ test "if the sample has no hit, neither the proposal nor its entry has an estima
 
 test "the log has the estimate of a canceled join, even after a restart" {
   with_monuments(dwellings("m"), () => {
-    expect estimate_in(send("peer", join_of_licensed())) == 240_000
+    expect estimate_in(send("peer", join(licensed_summary))) == 240_000
     _ = ask(:cancel)
     start([])
 
@@ -1104,7 +1156,7 @@ test "every round sees the version that the request began with" {
     _ = send("keeper", update([("m2", "lai-2")]))
     expect matches_in(send("peer", fetch)) == ["pikk-1/m1 x 3", "pikk-1/m2 x 3"]
 
-    expect json.parse(send("peer", join)).at("version").int() == 3
+    expect json.parse(send("peer", join())).at("version").int() == 3
     _ = send("peer", two_keys)
     expect matches_in(send("peer", fetch)) == ["uus-9/m5 x 1"]
   })
@@ -1117,7 +1169,7 @@ test "joins that race with an update each get the whole of the version that they
       _ = tasks.all(
         () => send("keeper", update([("m5", "uus-9")], remove: ["m1"])),
         () => tasks.map_index(2, i => {
-          version = json.parse(send("peer-{i}", join)).at("version").int()
+          version = json.parse(send("peer-{i}", join())).at("version").int()
           _ = send("peer-{i}", two_keys)
           found = matches_in(send("peer-{i}", fetch)).join(", ")
           expect found
@@ -1216,7 +1268,7 @@ test "between two pages, anything but a fetch or a cancel ends the join" {
       `{"type":"rows","rows":[{"key":"lai-2","record":0}],"more":false}`,
       passes_everything,
       ask_for_filter,
-      join,
+      join(),
     )
     expect error_for("peer", "{message}\n{fetch}") == "out_of_turn"
     expect logged().size == 3
@@ -1271,7 +1323,7 @@ test "if a fetch races with the partner's removal, the log has the page just if 
 
 test "an entry says who was told, why, and about which version" {
   with_monuments(() => {
-    id = json.parse(send("peer", join)).at("request").text()
+    id = json.parse(send("peer", join())).at("request").text()
     _ = send("peer", two_keys)
     excerpt = json.parse(send("keeper", `{"type":"log","after":1}`))
     expect excerpt.at("next").int() == 2 and excerpt.at("entries").items().count() == 1
@@ -1302,7 +1354,7 @@ test "an update that a full disk refused is never seen, and the node carries on 
     set_disk_fault(:ok)
     wait(1m)
 
-    expect json.parse(send("peer", join)).at("version").int() == 1
+    expect json.parse(send("peer", join())).at("version").int() == 1
     _ = send("peer", two_keys)
     expect matches_in(send("peer", fetch)) == ["pikk-1/m1 x 3", "pikk-1/m2 x 3"]
   })
@@ -1322,7 +1374,7 @@ test "whatever fails, what a peer received is in the log, and a confirmed update
     if page.contains("record of") { expect logged("auditor").last()?.contains(`"m2"`) == true }
 
     sign_in("later", "trade")
-    proposal = json.parse(send("later", join))
+    proposal = json.parse(send("later", join()))
     found = (proposal.at("version").int(), proposal.at("rows").int())
     expect found == (2, 3) or (found == (1, 4) and not updated.contains("updated"))
   })
@@ -1417,7 +1469,7 @@ test "a peer can have eight joins open, and a dropped connection frees one" {
   with_monuments(() => {
     for i in 0..9 { sign_in("peer-{i}", "trade") }
     for i in 0..8 { begin_join("peer-{i}") }
-    expect error_for("peer-8", join) == "busy"
+    expect error_for("peer-8", join()) == "busy"
 
     close("peer-0")
     wait(1s)
@@ -1444,7 +1496,7 @@ test "a peer that uses up its share of the log doesn't stop the others" {
   rows = List.filled_by(400, i => samples.row("m{i}", "{i}" + "\u{1}".repeat(250)))
   batch = batch_of(rows.map(row => row.key))
   with_monuments(rows, partners: ["trade", "tax"], settings: small_quota, () => {
-    _ = send("peer", join.replace(`"rows":9`, `"rows":900`))
+    _ = send("peer", join(Summary { ..usual_summary, rows: 900 }))
     expect type_of(send("peer", batch)) == "confirmed"
     expect error_for("peer", batch) == "over_quota"
 
@@ -1457,19 +1509,11 @@ fn long_keys(count: Size) -> List<JoinKey> {
   List.filled_by(count, i => JoinKey.of(i.zero_pad(200)) else panic("it has 200 bytes"))
 }
 
-fn join_of(summary: planner.Summary) -> Text {
-  json.encode(protocol.Message.join(protocol.Join {
-    register: "monuments",
-    purpose: "licences",
-    summary,
-  }))
-}
-
 fn batch_of(keys: [JoinKey]) -> Text {
-  json.encode(protocol.Message.keys(protocol.KeyBatch { keys: Map.of(keys, key => (key, 1)) }))
+  line_of(:keys(protocol.KeyBatch { keys: Map.of(keys, key => (key, 1)) }))
 }
 
-const long_summary: planner.Summary = planner.Summary {
+const long_summary: Summary = Summary {
   rows: 10_000,
   row_bytes: 3_000_000,
   keys: 10_000,
@@ -1480,17 +1524,14 @@ test "a sample or a batch is charged for its keys, even if none of them matches"
   keys = long_keys(10_000)
   rows = keys.map(key => protocol.PeerRow { key, record: json.encode_raw(0) })
   with_monuments([], settings: small_quota, () => {
-    for i, batch in [
-      batch_of(keys),
-      json.encode(protocol.Message.rows(protocol.RowBatch { rows, more: true })),
-    ] {
+    for i, batch in [batch_of(keys), line_of(:rows(protocol.RowBatch { rows, more: true }))] {
       sign_in("peer-{i}", "trade")
-      expect type_of(send("peer-{i}", join_of(long_summary))) == "proposal"
+      expect type_of(send("peer-{i}", join(long_summary))) == "proposal"
       expect error_for("peer-{i}", batch) == "over_quota"
     }
 
-    sampled = planner.Summary { ..long_summary, sample: Set.of(keys) }
-    expect error_for("peer", join_of(sampled)) == "over_quota"
+    sampled = Summary { ..long_summary, sample: keys }
+    expect error_for("peer", join(sampled)) == "over_quota"
     expect logged().size == 2
   })
 }
@@ -1500,7 +1541,7 @@ test "a peer's quota runs out at the same batch whichever keys match, and only t
   held = each(0, 1, 1_000)
   rows = keys.first_items(held).map(key => samples.row(key, key))
   with_monuments(rows, settings: small_quota, () => {
-    _ = send("peer", join_of(planner.Summary { ..long_summary, sample: Set.of(keys) }))
+    _ = send("peer", join(Summary { ..long_summary, sample: keys }))
     for _ in 0..3 { expect type_of(send("peer", batch_of(keys))) == "confirmed" }
     expect error_for("peer", batch_of(keys)) == "over_quota"
     expect (count_writes_containing(keys[999]) > 0) == (held == 1_000)
@@ -1509,15 +1550,15 @@ test "a peer's quota runs out at the same batch whichever keys match, and only t
 
 test "a proposal's quota runs out at the same byte, whatever its estimate" {
   keys = long_keys(4_924)
-  request = join_of(planner.Summary { ..long_summary, sample: Set.of(keys) })
+  summary = Summary { ..long_summary, sample: keys }
   hits = each(0, 1, 9)
   rows =
     List.filled_by(9, i => samples.row("m{i}", if i < hits { "{keys[i]}" } else { "pikk-{i}" }))
   purpose = "p".repeat(216)  // This takes the charge to exactly the quota.
   with_monuments(rows, settings: small_quota, () => {
     sign_in("over", "trade")
-    expect error_for("over", request.replace("licences", purpose + "p")) == "over_quota"
-    expect type_of(send("peer", request.replace("licences", purpose))) == "proposal"
+    expect error_for("over", join(summary, purpose: purpose + "p")) == "over_quota"
+    expect type_of(send("peer", join(summary, purpose: purpose))) == "proposal"
   })
 }
 
@@ -1525,14 +1566,14 @@ test "a batch's other errors come in order before over_quota, and cost nothing" 
   (rows, partners, code): (Int, List<Text>, Str) =
     each((999, [], "too_many_rows"), (10_000, [], "no_register"), (10_000, ["trade"], "no_field"))
   with_monuments([], settings: small_quota, () => {
-    _ = send("peer", join.replace(`"rows":9`, `"rows":` + "{rows}"))
+    _ = send("peer", join(Summary { ..usual_summary, rows }))
     grant("trade", `["name"]`)
     expect_shared(share(partners))
     expect error_for("peer", batch_of(long_keys(each(1_000, 5_000)))) == code
 
     expect_shared(share())
     sign_in("later", "trade")
-    _ = send("later", join_of(long_summary))
+    _ = send("later", join(long_summary))
     expect type_of(send("later", batch_of(long_keys(4_000)))) == "confirmed"
     expect error_for("later", batch_of(long_keys(1_000))) == "over_quota"
   })
@@ -1546,7 +1587,7 @@ type BatchSize = Int where 1 <= it <= 30
 type FilterRounds = Int where 1 <= it <= 3
 type Room = Int where 0 <= it <= 8  // how many of the drawn rows' matches fit on the first page
 
-fn ask(message: protocol.Message) -> Text { send("peer", json.encode(message)) }
+fn ask(message: protocol.Message) -> Text { send("peer", line_of(message)) }
 
 // Fetches the pages that follow the first, and returns the matches of them all.
 fn matches_from(take page: Text) -> List<Text> {
@@ -1611,12 +1652,7 @@ fn expect_plain_join(
   var keys = theirs.map(street => JoinKey.of("tänav-{street}") else panic("it's short"))
   if filler > 0 { keys.push("aia-5") }
   distinct = Set.of(keys).size
-  summary = planner.Summary {
-    rows: keys.size,
-    row_bytes: 900,
-    keys: distinct,
-    key_bytes: 8 * distinct,
-  }
+  summary = Summary { rows: keys.size, row_bytes: 900, keys: distinct, key_bytes: 8 * distinct }
 
   with_monuments(put, () => {
     joins: List<(Str, planner.Method)> = [
@@ -1629,7 +1665,7 @@ fn expect_plain_join(
 
     for (setting, method) in joins {
       expect_shared(setting)
-      _ = ask(:join(protocol.Join { register: "monuments", purpose: "licences", summary }))
+      _ = send("peer", join(summary))
       page = match method {
         :keys => join_by_keys(keys, batch_size)
         :bloom => join_by_filters(keys, batch_size, rounds)
@@ -1700,7 +1736,7 @@ fn add_other_register(register: Name, streets: [Street]) {
     :update(protocol.Update { register, put: street_rows(streets) }),
     :update(protocol.Update { register, remove: ["m0"] }),
   ] {
-    expect type_of(send("keeper", json.encode(message))) != "error"
+    expect type_of(send("keeper", line_of(message))) != "error"
   }
 }
 
@@ -1720,28 +1756,16 @@ fn replies_beside(secrets: Secrets, ours: [Street], theirs: [Street]) -> List<Te
   }
 
   // The sample and the filters cover every key, so the unmatched rows take part in those rounds.
-  sample = Set.of(street_rows(List.filled_by(12, i => Street(i))).map(row => row.key))
-  summary = planner.Summary { rows: 30, row_bytes: 900, keys: 12, key_bytes: 96, sample }
-  begin =
-    protocol.Message.join(protocol.Join { register: "monuments", purpose: "licences", summary })
-  batch = protocol.Message.keys(protocol.KeyBatch {
-    keys: protocol.RowBatch { rows, more: false }.count_keys(),
-  })
-
-  mine = bloom.Filter.holding(keys.map(key => bloom.fingerprint(key)), 1, 7)
-  ask_filter = protocol.Message.filter(protocol.AskForFilter { hashes: 8 })
-  messages = [
-    begin,
-    batch,
-    :fetch,
-    begin,
-    ask_filter,
-    :narrow(mine),
-    ask_filter,
-    batch,
-    :fetch,
-    begin,
-    :rows(protocol.RowBatch { rows, more: false }),
+  sample = street_rows(List.filled_by(12, i => Street(i))).map(row => row.key)
+  summary = Summary { rows: 30, row_bytes: 900, keys: 12, key_bytes: 96, sample }
+  all_rows = protocol.RowBatch { rows, more: false }
+  batch = line_of(:keys(protocol.KeyBatch { keys: all_rows.count_keys() }))
+  narrow = line_of(:narrow(bloom.Filter.holding(keys.map(key => bloom.fingerprint(key)), 1, 7)))
+  ask_filter = line_of(:filter(protocol.AskForFilter { hashes: 8 }))
+  methods: List<List<Text>> = [
+    [join(summary), batch, fetch],
+    [join(summary), ask_filter, narrow, ask_filter, batch, fetch],
+    [join(summary), line_of(:rows(all_rows))],
   ]
 
   var replies = List<Text>()
@@ -1751,14 +1775,16 @@ fn replies_beside(secrets: Secrets, ours: [Street], theirs: [Street]) -> List<Te
       add_other_register(Name(other.name), secrets.other_rows)
     }
 
-    for message in messages { replies.push(without_estimate(ask(message))) }
+    for rounds in methods {
+      for round in rounds { replies.push(without_estimate(send("peer", round))) }
+    }
 
     // That sample names the unmatched keys, so the estimate is compared for one that doesn't.
-    replies.push(send("peer", join_of(planner.Summary { ..summary, sample: Set.of(keys) })))
+    replies.push(send("peer", join(Summary { ..summary, sample: Set.of(keys).keys() })))
     expect replies.all(reply => type_of(reply) != "error")
     for other in OtherName.all {
       sign_in(other.name, "trade")
-      replies.push(send(other.name, join.replace("monuments", other.name)))
+      replies.push(send(other.name, join(register: other.name)))
     }
   })
 
@@ -1831,8 +1857,8 @@ fn Query.request(self, sample: [JoinKey]) -> Text {
   conditions = object_text(
     @conditions.map((column, cells) => (column, json.raw_list(cells.map(cell => "{cell.listed}"))))
   )
-  fields = if @fields is some(asked) { `,"fields":` + column_list(asked) } else { "" }
-  join_with(`"where":` + conditions + fields).replace(`["102"]`, json.encode(sample))
+  fields = @fields.map(asked => column_list(asked))
+  join(Summary { ..listing_summary, sample }, fields, conditions)
 }
 
 fn Query.allows(self, column: Column) -> Bool { @grant?.has(column) else true }
@@ -1845,11 +1871,11 @@ fn replies_to(query: Query, deeds: [Deed], theirs: [Plot]) -> List<Text> {
 
   rows = theirs.map(plot => protocol.PeerRow { key: "{plot}", record: json.encode_raw(0) })
   all_rows = protocol.RowBatch { rows, more: false }
-  batch = json.encode(protocol.Message.keys(protocol.KeyBatch { keys: all_rows.count_keys() }))
+  batch = line_of(:keys(protocol.KeyBatch { keys: all_rows.count_keys() }))
   methods: List<List<Text>> = [
     [batch, fetch],
     [passes_everything, ask_for_filter, batch, fetch],
-    [json.encode(protocol.Message.rows(all_rows))],
+    [line_of(:rows(all_rows))],
   ]
 
   var replies = List<Text>()
