@@ -11,156 +11,18 @@ import ./planner
 import ./protocol
 import ./samples
 import ./values { JoinKey, Name, Row }
+import ./scenes/messages {
+  Summary, ask_for_filter, batch_of, cancel, estimate_in, fetch, filter_in, filters_off, filters_on,
+  grant_to, has_more, join, large_summary, line_of, matches_in, page_size, passes_everything,
+  put_record, records_in, share, two_keys, type_of, update, usual_summary,
+}
+import ./scenes/node {
+  BatchSize, FilterRounds, begin_join, buildings, error_for, expect_shared, grant, granted,
+  join_by_filters, join_by_keys, join_by_rows, load, logged, logged_pages, node_settings, send,
+  set_up_monuments, sign_in, small_quota, with_monuments, with_node,
+}
 
 with scenarios
-
-const node_settings: List<Str> = [
-  "--listen", "127.0.0.1:8090", "--keeper", "heritage", "NO_TLS=1",
-  "TOKENS=heritage:the-token-of-heritage,trade:the-token-of-trade,tax:the-token-of-tax",
-]
-
-const small_quota: List<Str> = ["--log-quota", "1"]  // This is 1,000 kilobytes.
-
-// Starts a node with no registers, and with these settings as well as the usual ones.
-fn with_node(settings: [Str] = [], scene: fn()) {
-  scenarios.run(main, settings: node_settings + settings, scene)
-}
-
-// Sends a line on the named connection, which stays open. Returns the reply, which is empty if
-// there wasn't one.
-fn send(connection: Str, line: Str) -> Text {
-  write_bytes(connection, "{line}\n", 10s).bytes().utf8_lossy().trim_end()
-}
-
-fn sign_in(connection: Str, name: Str) {
-  hello = json.object().put("type", "hello").put("token", "the-token-of-{name}").finish()
-  expect send(connection, hello) == json.object().put("type", "welcome").put("name", name).finish()
-}
-
-// Sends lines that should get one error and close the connection, and returns the error's code.
-fn error_for(connection: Str, lines: Str) -> Text {
-  reply = write_bytes(connection, "{lines}\n", 10s)
-  expect reply.is_closed()
-  json.parse(reply.bytes()).at("code").text()
-}
-
-// `filters` is JSON, so that it can be malformed.
-fn share(partners: [Text] = ["trade"], register: Str = "monuments", filters: Str? = none) -> Text {
-  var message =
-    json.object().put("type", "share").put("register", register).put("partners", copy partners)
-  if filters is some(setting) { message = message.raw("filters", setting) }
-  message.finish()
-}
-
-// Returns an update of "monuments". Each row is an id and a key, and its record names its id.
-fn update(put: [(Str, Str)], remove: [Text] = []) -> Text {
-  rows = put.map(((id, key)) => samples.row(id, key))
-  json.object()
-    .put("type", "update")
-    .put("register", "monuments")
-    .put("put", rows)
-    .put("remove", copy remove)
-    .finish()
-}
-
-fn expect_shared(message: Str, connection: Str = "keeper") {
-  expect send(connection, message) == `{"type":"shared"}`
-}
-
-fn update_of(put: [Row]) -> Text {
-  line_of(:update(protocol.Update { register: "monuments", put }))
-}
-
-fn load(rows: [Row]) { expect type_of(send("keeper", update_of(rows))) == "updated" }
-
-// Makes these rows version 1 of "monuments", and signs in its keeper on "keeper" and "trade" on
-// "peer".
-fn set_up_monuments(rows: [Row], partners: [Text] = ["trade"]) {
-  sign_in("keeper", "heritage")
-  expect_shared(share(partners))
-  expect send("keeper", update_of(rows)) == `{"type":"updated","version":1}`
-  sign_in("peer", "trade")
-}
-
-const usual_rows: List<Row> = [
-  samples.row("m1", "pikk-1"),
-  samples.row("m2", "pikk-1"),
-  samples.row("m3", "lai-2"),
-  samples.row("m4", "vene-3"),
-]
-
-fn with_monuments(
-  rows: [Row] = usual_rows,
-  partners: [Text] = ["trade"],
-  settings: [Str] = [],
-  scene: fn(),
-) {
-  with_node(settings, () => {
-    set_up_monuments(rows, partners)
-    scene()
-  })
-}
-
-fn line_of(message: protocol.Message) -> Text { json.encode(message) }
-
-// Unlike the planner's summary, this can have counts that contradict each other, or no sample.
-data Summary is json.Json {
-  rows: Int,
-  row_bytes: Int,
-  keys: Int,
-  key_bytes: Int,
-  sample: List<JoinKey>? = none,
-}
-
-const usual_summary: Summary = Summary {
-  rows: 9,
-  row_bytes: 4_000,
-  keys: 3,
-  key_bytes: 16,
-  sample: ["pikk-1", "uus-9"],
-}
-
-// `fields` and `conditions` are JSON, so that they can be malformed.
-fn join(
-  summary: Summary = usual_summary,
-  fields: Str? = none,
-  conditions: Str? = none,
-  register: Str = "monuments",
-  purpose: Str = "licences",
-) -> Text {
-  var message = json.object()
-    .put("type", "join")
-    .put("register", register)
-    .put("purpose", purpose)
-    .put("summary", summary)
-  if fields is some(asked) { message = message.raw("fields", asked) }
-  if conditions is some(asked) { message = message.raw("where", asked) }
-  message.finish()
-}
-
-const two_keys = `{"type":"keys","keys":{"pikk-1":3,"uus-9":1}}`
-const fetch = `{"type":"fetch"}`
-
-fn type_of(reply: Str) -> Text { json.parse(reply).at("type").text() }
-
-fn begin_join(connection: Str = "peer") { expect type_of(send(connection, join())) == "proposal" }
-
-// Returns a page of matches as "key/id x repeats".
-fn matches_in(reply: Str) -> List<Text> {
-  json.parse(reply).at("matches").items().map(found => {
-    id = found.at("id").text()
-    expect found.at("record").text() == "record of {id}"
-    "{found.at("key").text()}/{id} x {found.at("peer_rows").int()}"
-  })
-}
-
-// Returns what each entry of the log says was disclosed, as JSON.
-fn logged(connection: Str = "keeper") -> List<Text> {
-  json.parse(send(connection, `{"type":"log"}`))
-    .at("entries")
-    .items()
-    .map(entry => entry.at("disclosed").json())
-}
 
 // ## Signing in
 
@@ -259,12 +121,6 @@ test "a join by whole rows gives the same matches, and the peer's rows aren't ke
 
 fn nested(depth: Size) -> Text { "[".repeat(depth) + "]".repeat(depth) }
 
-// Returns an update whose record is written just like this, even if that's malformed.
-fn put_record(record: Str, id: Str = "m9") -> Text {
-  row = `{"id":` + json.quote(id) + `,"key":"uus-9","record":` + record + "}"
-  `{"type":"update","register":"monuments","put":[` + row + "]}"
-}
-
 test "a record that repeats a name, or is nested too deeply, is refused and changes nothing" {
   with_monuments(() => {
     expect error_for("keeper", put_record(each(`{"b":1,"b":2}`, nested(10_001)))) == "malformed"
@@ -310,7 +166,7 @@ test "a canceled join releases nothing, and the next one starts afresh" {
   with_monuments(() => {
     begin_join()
     _ = send("peer", two_keys)
-    expect send("peer", `{"type":"cancel"}`) == `{"type":"canceled"}`
+    expect send("peer", cancel) == `{"type":"canceled"}`
     begin_join()
     expect send("peer", fetch) == `{"type":"matches","matches":[],"more":false}`
   })
@@ -350,14 +206,6 @@ test "a fetch that follows a refused batch gets no partial result" {
 }
 
 // ## Filters
-
-const passes_everything = `{"type":"narrow","seed":1,"hashes":1,"bits":"/w=="}`
-const ask_for_filter = `{"type":"filter","hashes":16}`
-
-fn filter_in(reply: Str) -> bloom.Filter {
-  :filter(filter) = json.decode<protocol.Reply>(reply) else panic("the reply isn't a filter")
-  filter
-}
 
 test "a false positive releases no record" {
   with_monuments(() => {
@@ -402,24 +250,6 @@ test "a filter with no bits, or with a count of hashes that's out of range, is r
 }
 
 // ## Turning filters off
-
-const filters_off: Text = share(filters: "false")
-const filters_on: Text = share(filters: "true")
-
-const large_summary: Summary = Summary {
-  rows: 100_000,
-  row_bytes: 8_000_000,
-  keys: 100_000,
-  key_bytes: 900_000,
-}
-
-// These have the keys of demo/monuments.csv.
-const buildings: List<Row> = [
-  samples.row("m1", "101000001"),
-  samples.row("m2", "101000001"),
-  samples.row("m3", "101000002"),
-  samples.row("m4", "101000003"),
-]
 
 test "with filters off, a proposal leaves them out and keeps its other numbers" {
   with_monuments(buildings, () => {
@@ -612,12 +442,6 @@ const listing_summary: Summary = Summary {
   sample: ["102"],
 }
 
-// Returns a page of matches as "id record", with each record's text as it was sent.
-fn records_in(reply: Str) -> List<Text> {
-  :matches(page) = json.decode<protocol.Reply>(reply) else panic("the reply isn't a page")
-  page.matches.map(found => "{found.id} {found.record.text()}")
-}
-
 // Runs a whole join for `four_keys`.
 fn records_for(connection: Str, fields: Str? = none, conditions: Str? = none) -> List<Text> {
   expect type_of(send(connection, join(listing_summary, fields, conditions))) == "proposal"
@@ -691,20 +515,6 @@ test "pages are cut by the size of the records as they're sent" {
 // ## Grants
 
 const name_and_status = `["name","status"]`
-const granted = `{"type":"granted"}`
-
-fn grant_to(partner: Str, fields: Str, register: Str = "monuments") -> Text {
-  json.object()
-    .put("type", "grant")
-    .put("register", register)
-    .put("partner", partner)
-    .raw("fields", fields)
-    .finish()
-}
-
-fn grant(partner: Str, fields: Str, connection: Str = "keeper") {
-  expect send(connection, grant_to(partner, fields)) == granted
-}
 
 // Returns the code of the error that "trade" gets for a join, on a new connection with this name.
 fn refusal_of_join(connection: Str, fields: Str) -> Text {
@@ -1056,9 +866,6 @@ const licensed_summary: Summary = Summary {
 const plan_for_licensed = `{"method":"bloom","costs":{"keys":59000,"bloom":41750,"rows":241500},`
   + `"shared_keys":2000,"filters":[{"sender":"peer","hashes":2},{"sender":"node","hashes":4}]}`
 
-// Returns the `match_bytes` of a proposal or of its entry.
-fn estimate_in(text: Str) -> Int? { json.parse(text).root().get("match_bytes")?.int() }
-
 test "a proposal estimates the bytes of the matches that every method then gets" {
   with_monuments(dwellings("m"), () => {
     for method in planner.Method.all {
@@ -1093,7 +900,7 @@ test "the estimate allows for the join's fields and conditions, and the plan doe
       proposal = send("peer", request)
       expect estimate_in(proposal) == bytes
       expect json.parse(proposal).at("plan").json() == plan_for_licensed
-      _ = ask(:cancel)
+      _ = send("peer", cancel)
     }
 
     grant("trade", `["name"]`)
@@ -1116,7 +923,7 @@ test "the estimate is 0 if either side has no rows" {
   with_monuments(dwellings("m"), () => {
     nothing = Summary { rows: 0, row_bytes: 0, keys: 0, key_bytes: 0 }
     expect estimate_in(send("peer", join(nothing))) == 0
-    _ = ask(:cancel)
+    _ = send("peer", cancel)
 
     expect_shared(share(register: "land"))
     expect estimate_in(send("peer", join(licensed_summary, register: "land"))) == 0
@@ -1136,7 +943,7 @@ test "if the sample has no hit, neither the proposal nor its entry has an estima
 test "the log has the estimate of a canceled join, even after a restart" {
   with_monuments(dwellings("m"), () => {
     expect estimate_in(send("peer", join(licensed_summary))) == 240_000
-    _ = ask(:cancel)
+    _ = send("peer", cancel)
     start([])
 
     sign_in("auditor", "heritage")
@@ -1188,8 +995,6 @@ test "joins that race with an update each get the whole of the version that they
 
 // ## Between two pages
 
-const page_size = 1_000
-
 // A key with 1,002 rows, the first of which is "p0000". Its last two are on the second page.
 const long_key = `{"type":"keys","keys":{"pikk-1":3,"aia-5":2}}`
 
@@ -1209,15 +1014,6 @@ fn after_first_page(scene: fn()) {
     expect has_more(page)
     scene()
   })
-}
-
-fn has_more(page: Str) -> Bool { json.parse(page).at("more").bool() }
-
-// Returns how many records each of the log's pages released.
-fn logged_pages(connection: Str = "keeper") -> List<Int> {
-  logged(connection)
-    .filter(entry => type_of(entry) == "records")
-    .map(entry => json.parse(entry).at("rows").items().count())
 }
 
 test "an update between two pages changes neither of them" {
@@ -1252,7 +1048,7 @@ test "a grant that's made between two pages stops the second" {
 
 test "a cancel between two pages releases no more, and the next join starts afresh" {
   after_first_page(() => {
-    expect send("peer", `{"type":"cancel"}`) == `{"type":"canceled"}`
+    expect send("peer", cancel) == `{"type":"canceled"}`
     expect logged_pages() == [page_size]
 
     begin_join()
@@ -1509,10 +1305,6 @@ fn long_keys(count: Size) -> List<JoinKey> {
   List.filled_by(count, i => JoinKey.of(i.zero_pad(200)) else panic("it has 200 bytes"))
 }
 
-fn batch_of(keys: [JoinKey]) -> Text {
-  line_of(:keys(protocol.KeyBatch { keys: Map.of(keys, key => (key, 1)) }))
-}
-
 const long_summary: Summary = Summary {
   rows: 10_000,
   row_bytes: 3_000_000,
@@ -1583,53 +1375,17 @@ test "a batch's other errors come in order before over_quota, and cost nothing" 
 
 type Street = u8 where it < 12  // With so few keys, both sides often repeat one.
 type Streets = List<Street> where it.size <= 30
-type BatchSize = Int where 1 <= it <= 30
-type FilterRounds = Int where 1 <= it <= 3
 type Room = Int where 0 <= it <= 8  // how many of the drawn rows' matches fit on the first page
-
-fn ask(message: protocol.Message) -> Text { send("peer", line_of(message)) }
 
 // Fetches the pages that follow the first, and returns the matches of them all.
 fn matches_from(take page: Text) -> List<Text> {
   var found = matches_in(page)
   while has_more(page) {
-    page = ask(:fetch)
+    page = send("peer", fetch)
     found.append(matches_in(page))
   }
 
   found
-}
-
-fn join_by_keys(keys: [JoinKey], batch_size: BatchSize) -> Text {
-  for chunk in keys.chunks(batch_size) {
-    var batch = matching.Batch()
-    for key in chunk { batch[key] = chunk.count(other => other == key) }
-    expect type_of(ask(:keys(protocol.KeyBatch { keys: batch }))) == "confirmed"
-  }
-
-  ask(:fetch)
-}
-
-fn join_by_rows(keys: [JoinKey], batch_size: BatchSize) -> Text {
-  var rows = keys.map(key => protocol.PeerRow { key, record: json.encode_raw("a cafe") })
-  while rows.size > batch_size {
-    batch = protocol.RowBatch { rows: rows.split_off(rows.size - batch_size), more: true }
-    expect type_of(ask(:rows(batch))) == "confirmed"
-  }
-
-  ask(:rows(protocol.RowBatch { rows, more: false }))
-}
-
-// With one hash, half of the keys that don't match are false positives.
-fn join_by_filters(take keys: List<JoinKey>, batch_size: BatchSize, rounds: FilterRounds) -> Text {
-  for round in 0..rounds {
-    mine = bloom.Filter.holding(keys.map(key => bloom.fingerprint(key)), 1, u32(round))
-    expect type_of(ask(:narrow(mine))) == "narrowed"
-    theirs = filter_in(ask(:filter(protocol.AskForFilter { hashes: 1 })))
-    keys.retain(key => theirs.passes(bloom.fingerprint(key)))
-  }
-
-  join_by_keys(keys, batch_size)
 }
 
 fn expect_plain_join(
