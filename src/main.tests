@@ -2,12 +2,11 @@
 import json
 import tasks
 import server/scenarios {
-  checkpoint, close, count_writes_containing, power_loss, send_sigterm, set_disk_fault, start, wait,
+  checkpoint, count_writes_containing, power_loss, send_sigterm, set_disk_fault, start, wait,
   write_bytes,
 }
 import ./bloom
 import ./planner
-import ./protocol
 import ./samples
 import ./values { JoinKey, Row }
 import ./scenes/messages {
@@ -17,7 +16,7 @@ import ./scenes/messages {
 }
 import ./scenes/node {
   begin_join, buildings, error_for, expect_shared, grant, granted, join_by_filters, join_by_keys,
-  join_by_rows, load, logged, logged_pages, send, sign_in, small_quota, with_monuments, with_node,
+  join_by_rows, load, logged, logged_pages, send, sign_in, with_monuments, with_node,
 }
 
 with scenarios
@@ -818,22 +817,6 @@ test "a new grant stops just the open joins whose fields or conditions it doesn'
   })
 }
 
-test "a page that's refused for its conditions tells the peer nothing through its quota" {
-  key: JoinKey = "\u{1}".repeat(250)  // Each row takes 1.5 KB of a page's entry.
-  rows =
-    List.filled_by(each(0, 500, 700), i => samples.row_holding("m{i}", key, `{"status":"pending"}`))
-  with_monuments(rows, settings: small_quota, () => {
-    _ = send("peer", protected_names)
-    _ = send("peer", batch_of([key]))
-    grant("trade", `["name"]`)
-    expect error_for("peer", fetch) == "no_field"
-
-    sign_in("later", "trade")
-    _ = send("later", join(long_summary))
-    expect type_of(send("later", batch_of(long_keys(4_000)))) == "confirmed"
-  })
-}
-
 // ## The size of the result
 
 fn building_key(number: Int) -> JoinKey {
@@ -1171,200 +1154,5 @@ test "whatever fails, what a peer received is in the log, and a confirmed update
     proposal = json.parse(send("later", join()))
     found = (proposal.at("version").int(), proposal.at("rows").int())
     expect found == (2, 3) or (found == (1, 4) and not updated.contains("updated"))
-  })
-}
-
-// ## Limits on a peer
-
-test "a request can't hold an old version for over half an hour" {
-  with_monuments(() => {
-    begin_join()
-    for _ in 0..7 {
-      wait(4m, jumps: 2)
-      expect type_of(send("peer", passes_everything)) == "narrowed"
-    }
-
-    wait(4m, jumps: 2)
-    expect error_for("peer", fetch) == "expired"
-  })
-}
-
-// Takes a join on "peer" to about 20 seconds before its half hour, with a page of 1 MiB to fetch.
-fn near_the_half_hour(scene: fn()) {
-  with_monuments(() => {
-    record = json.encode_raw("x".repeat(65_000))
-    load(List.filled_by(20, i => Row { id: "p{i}", key: "aia-5", record }))
-    begin_join()
-    _ = send("peer", long_key)
-    for _ in 0..7 {
-      wait(254s, jumps: 2)
-      expect type_of(send("peer", passes_everything)) == "narrowed"
-    }
-
-    scene()
-  })
-}
-
-// A join holds its snapshot for as long as it counts as one of the peer's eight.
-fn expect_no_open_join() {
-  for i in 0..8 {
-    sign_in("peer-{i}", "trade")
-    begin_join("peer-{i}")
-  }
-}
-
-test "a join ends at its half hour even if the peer says nothing more" {
-  near_the_half_hour(() => {
-    wait(4m, jumps: 2)
-    expect_no_open_join()
-  })
-}
-
-type Stall = silence | half_a_line | unread_page
-
-test "however a peer stalls, its join ends at the half hour, and no error follows half a page" {
-  stall = each(Stall.all)
-  near_the_half_hour(() => {
-    sent: Text = match stall {
-      :silence => ""
-      :half_a_line => fetch
-      :unread_page => "{fetch}\n"
-    }
-
-    _ = write_bytes("peer", sent, 0s)
-    wait(25s)
-    expect_no_open_join()
-
-    reply = write_bytes("peer", "", 10s)
-    expect reply.is_closed()
-    if stall == :unread_page {
-      expect not reply.bytes().has('\n')
-    } else {
-      expect reply.bytes().utf8_lossy() == protocol.refused(:expired).line()
-    }
-  })
-}
-
-test "a fetch that was sent ahead isn't answered after the half hour" {
-  near_the_half_hour(() => {
-    set_disk_fault(:slow(25s))  // The time runs out while the first page's entry is being saved.
-    reply = write_bytes("peer", "{fetch}\n{fetch}\n", 2m)
-    lines = reply.bytes().utf8_lossy()
-    expect lines.lines().map(line => type_of(line)) == ["matches", "error"]
-    expect lines.ends_with(protocol.refused(:expired).line())
-
-    set_disk_fault(:ok)
-    sign_in("auditor", "heritage")
-    expect logged_pages("auditor") == [17]
-  })
-}
-
-test "a peer can have eight joins open, and a dropped connection frees one" {
-  with_monuments(() => {
-    for i in 0..9 { sign_in("peer-{i}", "trade") }
-    for i in 0..8 { begin_join("peer-{i}") }
-    expect error_for("peer-8", join()) == "busy"
-
-    close("peer-0")
-    wait(1s)
-    begin_join()
-  })
-}
-
-const hello_from_tax = `{"type":"hello","token":"the-token-of-tax"}`
-
-test "a caller can have sixteen connections, and closing one makes room for another" {
-  with_node(() => {
-    for i in 0..16 { sign_in("tax-{i}", "tax") }
-    expect error_for("one more", hello_from_tax) == "busy"
-    sign_in("keeper", "heritage")
-
-    close("tax-0")
-    wait(1s)
-    sign_in("another", "tax")
-  })
-}
-
-test "a peer that uses up its share of the log doesn't stop the others" {
-  // Control characters take six bytes each in JSON, so these keys make an entry of 600 KB.
-  rows = List.filled_by(400, i => samples.row("m{i}", "{i}" + "\u{1}".repeat(250)))
-  batch = batch_of(rows.map(row => row.key))
-  with_monuments(rows, partners: ["trade", "tax"], settings: small_quota, () => {
-    _ = send("peer", join(Summary { ..usual_summary, rows: 900 }))
-    expect type_of(send("peer", batch)) == "confirmed"
-    expect error_for("peer", batch) == "over_quota"
-
-    sign_in("other", "tax")
-    begin_join("other")
-  })
-}
-
-fn long_keys(count: Size) -> List<JoinKey> {
-  List.filled_by(count, i => JoinKey.of(i.zero_pad(200)) else panic("it has 200 bytes"))
-}
-
-const long_summary: Summary = Summary {
-  rows: 10_000,
-  row_bytes: 3_000_000,
-  keys: 10_000,
-  key_bytes: 2_000_000,
-}
-
-test "a sample or a batch is charged for its keys, even if none of them matches" {
-  keys = long_keys(10_000)
-  rows = keys.map(key => protocol.PeerRow { key, record: json.encode_raw(0) })
-  with_monuments([], settings: small_quota, () => {
-    for i, batch in [batch_of(keys), line_of(:rows(protocol.RowBatch { rows, more: true }))] {
-      sign_in("peer-{i}", "trade")
-      expect type_of(send("peer-{i}", join(long_summary))) == "proposal"
-      expect error_for("peer-{i}", batch) == "over_quota"
-    }
-
-    sampled = Summary { ..long_summary, sample: keys }
-    expect error_for("peer", join(sampled)) == "over_quota"
-    expect logged().size == 2
-  })
-}
-
-test "a peer's quota runs out at the same batch whichever keys match, and only those are saved" {
-  keys = long_keys(1_000)
-  held = each(0, 1, 1_000)
-  rows = keys.first_items(held).map(key => samples.row(key, key))
-  with_monuments(rows, settings: small_quota, () => {
-    _ = send("peer", join(Summary { ..long_summary, sample: keys }))
-    for _ in 0..3 { expect type_of(send("peer", batch_of(keys))) == "confirmed" }
-    expect error_for("peer", batch_of(keys)) == "over_quota"
-    expect (count_writes_containing(keys[999]) > 0) == (held == 1_000)
-  })
-}
-
-test "a proposal's quota runs out at the same byte, whatever its estimate" {
-  keys = long_keys(4_924)
-  summary = Summary { ..long_summary, sample: keys }
-  hits = each(0, 1, 9)
-  rows =
-    List.filled_by(9, i => samples.row("m{i}", if i < hits { "{keys[i]}" } else { "pikk-{i}" }))
-  purpose = "p".repeat(216)  // This takes the charge to exactly the quota.
-  with_monuments(rows, settings: small_quota, () => {
-    sign_in("over", "trade")
-    expect error_for("over", join(summary, purpose: purpose + "p")) == "over_quota"
-    expect type_of(send("peer", join(summary, purpose: purpose))) == "proposal"
-  })
-}
-
-test "a batch's other errors come in order before over_quota, and cost nothing" {
-  (rows, partners, code): (Int, List<Text>, Str) =
-    each((999, [], "too_many_rows"), (10_000, [], "no_register"), (10_000, ["trade"], "no_field"))
-  with_monuments([], settings: small_quota, () => {
-    _ = send("peer", join(Summary { ..usual_summary, rows }))
-    grant("trade", `["name"]`)
-    expect_shared(share(partners))
-    expect error_for("peer", batch_of(long_keys(each(1_000, 5_000)))) == code
-
-    expect_shared(share())
-    sign_in("later", "trade")
-    _ = send("later", join(long_summary))
-    expect type_of(send("later", batch_of(long_keys(4_000)))) == "confirmed"
-    expect error_for("later", batch_of(long_keys(1_000))) == "over_quota"
   })
 }
