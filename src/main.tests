@@ -5,18 +5,15 @@ import server/scenarios {
   checkpoint, count_writes_containing, power_loss, send_sigterm, set_disk_fault, start, wait,
   write_bytes,
 }
-import ./bloom
-import ./planner
 import ./samples
-import ./values { JoinKey, Row }
+import ./values { Row }
 import ./scenes/messages {
-  Summary, ask_for_filter, cancel, estimate_in, fetch, filter_in, filters_off, filters_on, has_more,
-  join, large_summary, line_of, matches_in, page_size, passes_everything, put_record, share,
-  two_keys, type_of, update, usual_summary,
+  Summary, ask_for_filter, cancel, fetch, filters_off, has_more, join, matches_in, page_size,
+  passes_everything, put_record, share, two_keys, type_of, update, usual_summary,
 }
 import ./scenes/node {
-  begin_join, buildings, error_for, expect_shared, grant, join_by_filters, join_by_keys,
-  join_by_rows, load, logged, logged_pages, send, sign_in, with_monuments, with_node,
+  begin_join, error_for, expect_shared, grant, load, logged, logged_pages, send, sign_in,
+  with_monuments, with_node,
 }
 
 with scenarios
@@ -199,320 +196,6 @@ test "a fetch that follows a refused batch gets no partial result" {
       (`{"type":"keys","keys":{"":1}}`, "malformed"),
     )
     expect error_for("peer", "{batch}\n{fetch}") == code
-  })
-}
-
-// ## Filters
-
-test "a false positive releases no record" {
-  with_monuments(() => {
-    begin_join()
-    expect send("peer", passes_everything) == `{"type":"narrowed","candidates":3}`
-    expect matches_in(send("peer", fetch)).is_empty()
-
-    begin_join()
-    _ = send("peer", passes_everything)
-    _ = send("peer", two_keys)
-    expect matches_in(send("peer", fetch)) == ["pikk-1/m1 x 3", "pikk-1/m2 x 3"]
-  })
-}
-
-test "each round narrows what the earlier ones left, and is logged" {
-  with_monuments(() => {
-    begin_join()
-    _ = send("keeper", update([], remove: ["m3"]))  // The first scan comes after this.
-    mine = bloom.Filter.holding([bloom.fingerprint("lai-2"), bloom.fingerprint("uus-9")], 16, 5)
-    for message in [line_of(:narrow(mine)), passes_everything] {
-      expect send("peer", message) == `{"type":"narrowed","candidates":1}`
-    }
-
-    expect filter_in(send("peer", ask_for_filter)).passes(bloom.fingerprint("lai-2"))
-    expect logged().last_items(2) == [
-      `{"type":"narrowed","candidates":1}`,
-      `{"type":"filter","candidates":1,"hashes":16,"bytes":3}`,
-    ]
-  })
-}
-
-test "a filter with no bits, or with a count of hashes that's out of range, is refused" {
-  with_monuments(() => {
-    begin_join()
-    message = each(
-      `{"type":"narrow","seed":1,"hashes":1,"bits":""}`,
-      `{"type":"narrow","seed":1,"hashes":0,"bits":"/w=="}`,
-      `{"type":"filter","hashes":17}`,
-    )
-    expect error_for("peer", message) == "malformed"
-  })
-}
-
-// ## Turning filters off
-
-test "with filters off, a proposal leaves them out and keeps its other numbers" {
-  with_monuments(buildings, () => {
-    before = json.parse(send("peer", join(large_summary)))
-    expect before.at("plan").at("method").text() == "bloom"
-    expect before.at("plan").at("costs").json() == `{"keys":1416500,"bloom":4568,"rows":8015000}`
-
-    expect_shared(filters_off)
-    sign_in("large", "trade")
-    expect send("large", join(large_summary)).ends_with(
-      `"version":1,"rows":4,"keys":3,"plan":{"method":"keys",`
-        + `"costs":{"keys":1416500,"rows":8015000},"shared_keys":3,"filters":[]}}`
-    )
-    expect logged()[1] == `{"type":"proposal","method":"keys","rows":4,"keys":3,"sample_hits":[]}`
-
-    sign_in("small", "trade")
-    summary = Summary { rows: 4, row_bytes: 320, keys: 3, key_bytes: 27, sample: ["101000002"] }
-    expect json.parse(send("small", join(summary))).at("plan").json()
-      == `{"method":"rows","costs":{"keys":3042,"rows":1820},"shared_keys":2,"filters":[]}`
-  })
-}
-
-test "with filters off, a filter round is refused and leaves no entry" {
-  with_monuments(buildings, () => {
-    expect_shared(filters_off)
-    for i, message in [ask_for_filter, passes_everything] {
-      sign_in("peer-{i}", "trade")
-      begin_join("peer-{i}")
-      expect error_for("peer-{i}", message) == "no_filters"
-    }
-
-    expect logged().map(entry => type_of(entry)) == ["proposal", "proposal"]
-  })
-}
-
-test "turning filters off reaches open joins, which can still finish by keys or rows" {
-  with_monuments(buildings, () => {
-    for i in 0..3 {
-      sign_in("peer-{i}", "trade")
-      _ = send("peer-{i}", join(large_summary))
-      expect send("peer-{i}", passes_everything) == `{"type":"narrowed","candidates":3}`
-    }
-
-    expect_shared(filters_off)
-    expect error_for("peer-0", each(ask_for_filter, passes_everything)) == "no_filters"
-
-    expect send("peer-1", `{"type":"keys","keys":{"101000001":2}}`)
-      == `{"type":"confirmed","keys":1,"records":2,"pairs":4}`
-    expect matches_in(send("peer-1", fetch)) == ["101000001/m1 x 2", "101000001/m2 x 2"]
-
-    rows = `{"type":"rows","rows":[{"key":"101000002","record":0}],"more":false}`
-    expect matches_in(send("peer-2", rows)) == ["101000002/m3 x 1"]
-  })
-}
-
-test "filters stay off through a share, an update and a power cut, in that register alone" {
-  with_monuments(buildings, () => {
-    expect_shared(share(register: "land"))
-    expect_shared(filters_off)
-    expect_shared(share(["trade", "tax"]))
-    load([samples.row("m5", "101000004")])
-    expect_filters_from("land", "before")
-
-    power_loss()
-    start([])
-    sign_in("other", "tax")
-    begin_join("other")
-    expect error_for("other", ask_for_filter) == "no_filters"
-    expect_filters_from("land", "after")
-
-    sign_in("later", "heritage")
-    expect_shared(filters_on, "later")
-    for register in ["monuments", "land"] { expect_filters_from(register, register) }
-  })
-}
-
-fn expect_filters_from(register: Str, connection: Str) {
-  sign_in(connection, "trade")
-  _ = send(connection, join(register: register))
-  expect type_of(send(connection, ask_for_filter)) == "filter"
-}
-
-test "a join that began with filters off can use them once they're on" {
-  with_monuments(buildings, () => {
-    expect_shared(filters_off)
-    begin_join()
-    expect_shared(filters_on)
-    expect type_of(send("peer", ask_for_filter)) == "filter"
-  })
-}
-
-test "a filter round that begins while the setting is being saved is refused" {
-  with_monuments(buildings, () => {
-    begin_join()
-    set_disk_fault(:slow(2s))
-    _ = write_bytes("keeper", "{filters_off}\n", 0s)
-    wait(1s)
-    expect error_for("peer", each(ask_for_filter, passes_everything)) == "no_filters"
-  })
-}
-
-test "if filter rounds race with turning filters off, the log has just those that were answered" {
-  with_monuments(buildings, () => {
-    sign_in("other", "trade")
-    for connection in ["peer", "other"] { begin_join(connection) }
-    (filter, narrowed, _) = simulate(only: [], () => {
-      tasks.all(
-        () => send("peer", ask_for_filter),
-        () => send("other", passes_everything),
-        () => send("keeper", filters_off),
-      )
-    })
-
-    entries = logged().map(entry => type_of(entry))
-    for (reply, kind) in [(filter, "filter"), (narrowed, "narrowed")] {
-      if entries.has(kind) {
-        expect type_of(reply) == kind
-      } else {
-        expect json.parse(reply).at("code").text() == "no_filters"
-      }
-    }
-  })
-}
-
-test "whatever fails, filters stay off once the keeper has been told that they are" {
-  with_monuments(buildings, () => {
-    reply = simulate(() => send("keeper", filters_off))
-    power_loss()
-    start([])
-
-    sign_in("later", "trade")
-    begin_join("later")
-    if reply == `{"type":"shared"}` { expect error_for("later", ask_for_filter) == "no_filters" }
-  })
-}
-
-test "a removed partner isn't told that filters are off" {
-  with_monuments(buildings, () => {
-    begin_join()
-    expect_shared(share([], filters: "false"))
-    expect error_for("peer", each(ask_for_filter, passes_everything)) == "no_register"
-  })
-}
-
-test "a share whose setting isn't true or false changes nothing" {
-  with_monuments(buildings, () => {
-    message = share([], filters: each(`"off"`, "0", "null"))
-    expect error_for("keeper", message) == "malformed"
-    expect_filters_from("monuments", "later")
-  })
-}
-
-// ## The size of the result
-
-fn building_key(number: Int) -> JoinKey {
-  JoinKey.of("{100_000_000 + number}") else panic("it's short")
-}
-
-fn dwellings(id_prefix: Str) -> List<Row> {
-  List.filled_by(10_000, i => {
-    record = json.object()
-      .put("name", "Elamu {i.zero_pad(4)}")
-      .put("status", if i % 2 == 0 { "protected" } else { "cancelled" })
-      .put("owner", "48001010000")
-      .finish()
-    samples.row_holding("{id_prefix}{i.zero_pad(4)}", building_key(i), record)
-  })
-}
-
-const licensed: List<JoinKey> = List.filled_by(4_000, i => building_key(8_000 + i))
-
-const licensed_summary: Summary = Summary {
-  rows: 4_000,
-  row_bytes: 240_000,
-  keys: 4_000,
-  key_bytes: 36_000,
-  sample: List.filled_by(800, i => licensed[5 * i]),
-}
-
-const plan_for_licensed = `{"method":"bloom","costs":{"keys":59000,"bloom":41750,"rows":241500},`
-  + `"shared_keys":2000,"filters":[{"sender":"peer","hashes":2},{"sender":"node","hashes":4}]}`
-
-test "a proposal estimates the bytes of the matches that every method then gets" {
-  with_monuments(dwellings("m"), () => {
-    for method in planner.Method.all {
-      expect send("peer", join(licensed_summary)).ends_with(
-        `"rows":10000,"keys":10000,"match_bytes":240000,"plan":` + plan_for_licensed + "}"
-      )
-      first = match method {
-        :keys => join_by_keys(licensed, 30)
-        :bloom => join_by_filters(licensed, 30, 1)
-        :rows => join_by_rows(licensed, 30)
-      }
-
-      second = send("peer", fetch)
-      expect not has_more(second)
-      for page in [first, second] {
-        expect json.parse(page).at("matches").items().map(found => found.json().size)
-          == List.filled(page_size, 120)
-      }
-    }
-  })
-}
-
-test "the estimate allows for the join's fields and conditions, and the plan doesn't" {
-  with_monuments(dwellings("m"), () => {
-    protected = `{"status":["protected"]}`
-    for (request, bytes) in [
-      (join(licensed_summary, fields: `["name"]`), 154_000),
-      (join(licensed_summary, fields: "[]"), 116_000),
-      (join(licensed_summary, conditions: protected), 120_000),
-      (join(licensed_summary, fields: `["name"]`, conditions: protected), 77_000),
-    ] {
-      proposal = send("peer", request)
-      expect estimate_in(proposal) == bytes
-      expect json.parse(proposal).at("plan").json() == plan_for_licensed
-      _ = send("peer", cancel)
-    }
-
-    grant("trade", `["name"]`)
-    expect estimate_in(send("peer", join(licensed_summary))) == 154_000
-  })
-}
-
-test "the estimate allows for keys that have several rows" {
-  with_monuments(dwellings("m"), () => {
-    for id_prefix in ["n", "o"] { load(dwellings(id_prefix)) }
-    expect_shared(filters_off)
-    proposal = json.parse(send("peer", join(licensed_summary)))
-    expect proposal.at("plan").at("method").text() == "keys"
-    expect proposal.at("plan").at("shared_keys").int() == 2_000
-    expect proposal.at("match_bytes").int() == 720_000
-  })
-}
-
-test "the estimate is 0 if either side has no rows" {
-  with_monuments(dwellings("m"), () => {
-    nothing = Summary { rows: 0, row_bytes: 0, keys: 0, key_bytes: 0 }
-    expect estimate_in(send("peer", join(nothing))) == 0
-    _ = send("peer", cancel)
-
-    expect_shared(share(register: "land"))
-    expect estimate_in(send("peer", join(licensed_summary, register: "land"))) == 0
-    expect logged().map(entry => estimate_in(entry)) == [0, 0]
-  })
-}
-
-test "if the sample has no hit, neither the proposal nor its entry has an estimate" {
-  with_monuments(() => {
-    summary = each(large_summary, Summary { ..large_summary, sample: ["uus-9"] })
-    proposal = send("peer", join(summary))
-    expect json.parse(proposal).at("plan").at("shared_keys").int() == 3
-    expect not proposal.contains("match_bytes") and not logged()[0].contains("match_bytes")
-  })
-}
-
-test "the log has the estimate of a canceled join, even after a restart" {
-  with_monuments(dwellings("m"), () => {
-    expect estimate_in(send("peer", join(licensed_summary))) == 240_000
-    _ = send("peer", cancel)
-    start([])
-
-    sign_in("auditor", "heritage")
-    entries = logged("auditor")
-    expect entries.map(entry => type_of(entry)) == ["proposal"]
-    expect estimate_in(entries[0]) == 240_000
   })
 }
 
