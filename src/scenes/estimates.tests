@@ -32,7 +32,8 @@ fn dwellings(id_prefix: Str) -> List<Row> {
 
 const licensed: List<JoinKey> = List.filled_by(4_000, i => building_key(8_000 + i))
 
-const licensed_summary: Summary = Summary {
+// This describes `licensed`, with every fifth key sampled.
+const sampled_summary: Summary = Summary {
   rows: 4_000,
   row_bytes: 240_000,
   keys: 4_000,
@@ -46,7 +47,7 @@ const plan_for_licensed = `{"method":"bloom","costs":{"keys":59000,"bloom":41750
 test "a proposal estimates the bytes of the matches that every method then gets" {
   with_monuments(dwellings("m"), () => {
     for method in planner.Method.all {
-      expect send("peer", join(licensed_summary)).ends_with(
+      expect send("peer", join(sampled_summary)).ends_with(
         `"rows":10000,"keys":10000,"match_bytes":240000,"plan":` + plan_for_licensed + "}"
       )
       first = match method {
@@ -69,10 +70,10 @@ test "the estimate allows for the join's fields and conditions, and the plan doe
   with_monuments(dwellings("m"), () => {
     protected = `{"status":["protected"]}`
     for (request, bytes) in [
-      (join(licensed_summary, fields: `["name"]`), 154_000),
-      (join(licensed_summary, fields: "[]"), 116_000),
-      (join(licensed_summary, conditions: protected), 120_000),
-      (join(licensed_summary, fields: `["name"]`, conditions: protected), 77_000),
+      (join(sampled_summary, fields: `["name"]`), 154_000),
+      (join(sampled_summary, fields: "[]"), 116_000),
+      (join(sampled_summary, conditions: protected), 120_000),
+      (join(sampled_summary, fields: `["name"]`, conditions: protected), 77_000),
     ] {
       proposal = send("peer", request)
       expect estimate_in(proposal) == bytes
@@ -81,7 +82,7 @@ test "the estimate allows for the join's fields and conditions, and the plan doe
     }
 
     grant("trade", `["name"]`)
-    expect estimate_in(send("peer", join(licensed_summary))) == 154_000
+    expect estimate_in(send("peer", join(sampled_summary))) == 154_000
   })
 }
 
@@ -89,7 +90,7 @@ test "the estimate allows for keys that have several rows" {
   with_monuments(dwellings("m"), () => {
     for id_prefix in ["n", "o"] { load(dwellings(id_prefix)) }
     expect_shared(filters_off)
-    proposal = json.parse(send("peer", join(licensed_summary)))
+    proposal = json.parse(send("peer", join(sampled_summary)))
     expect proposal.at("plan").at("method").text() == "keys"
     expect proposal.at("plan").at("shared_keys").int() == 2_000
     expect proposal.at("match_bytes").int() == 720_000
@@ -103,7 +104,7 @@ test "the estimate is 0 if either side has no rows" {
     _ = send("peer", cancel)
 
     expect_shared(share(register: "land"))
-    expect estimate_in(send("peer", join(licensed_summary, register: "land"))) == 0
+    expect estimate_in(send("peer", join(sampled_summary, register: "land"))) == 0
     expect logged().map(entry => estimate_in(entry)) == [0, 0]
   })
 }
@@ -119,7 +120,7 @@ test "if the sample has no hit, neither the proposal nor its entry has an estima
 
 test "the log has the estimate of a canceled join, even after a restart" {
   with_monuments(dwellings("m"), () => {
-    expect estimate_in(send("peer", join(licensed_summary))) == 240_000
+    expect estimate_in(send("peer", join(sampled_summary))) == 240_000
     _ = send("peer", cancel)
     start([])
 

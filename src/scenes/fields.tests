@@ -7,12 +7,12 @@ import server/scenarios {
 import ../samples
 import ../values { JoinKey, Row }
 import ./messages {
-  Summary, ask_for_filter, batch_of, fetch, grant_to, has_more, join, page_size, passes_everything,
-  put_record, records_in, share, type_of,
+  Summary, ask_for_filter, batch_of, fetch, grant_to, has_more, hello, join, licences_summary,
+  page_size, passes_everything, put_record, records_in, share, type_of,
 }
 import ./node {
-  error_for, expect_shared, grant, granted, join_by_keys, join_by_rows, load, logged, logged_pages,
-  send, sign_in, with_monuments,
+  buildings, error_for, expect_shared, grant, granted, join_by_keys, join_by_rows, load, logged,
+  logged_pages, send, sign_in, with_monuments,
 }
 
 with scenarios
@@ -193,6 +193,21 @@ test "a grant makes no partner and no version, and stays until it's lifted" {
     sign_in("later", "trade")
     expect records_for("later") == whole_listing
     expect json.parse(send("later", join(listing_summary, fields: owner))).at("version").int() == 1
+  })
+}
+
+test "a caller that loses its token can't be given a grant, but stays a partner and keeps its own" {
+  with_monuments(buildings, () => {
+    grant("trade", `["name"]`)
+    start(["TOKENS=heritage:the-token-of-heritage"])
+    expect error_for("without a token", hello("trade")) == "bad_token"
+    for i in 0..2 { sign_in("keeper-{i}", "heritage") }
+    expect error_for("keeper-0", grant_to("trade", `"all"`)) == "no_caller"
+    expect_shared(share(["trade"]), "keeper-1")
+
+    start(["TOKENS=heritage:the-token-of-heritage,trade:the-token-of-trade"])
+    sign_in("later", "trade")
+    expect fields_in(send("later", join(licences_summary, purpose: "licence review"))) == `["name"]`
   })
 }
 

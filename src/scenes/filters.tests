@@ -5,8 +5,8 @@ import server/scenarios { power_loss, set_disk_fault, start, wait, write_bytes }
 import ../bloom
 import ../samples
 import ./messages {
-  Summary, ask_for_filter, fetch, filter_in, filters_off, filters_on, join, large_summary, line_of,
-  matches_in, passes_everything, share, two_keys, type_of, update,
+  Summary, ask_for_filter, fetch, filter_in, filters_off, filters_on, join, large_summary,
+  licences_summary, line_of, matches_in, passes_everything, share, two_keys, type_of, update,
 }
 import ./node {
   begin_join, buildings, error_for, expect_shared, load, logged, send, sign_in, with_monuments,
@@ -81,7 +81,7 @@ test "with filters off, a proposal leaves them out and keeps its other numbers" 
     expect logged()[1] == `{"type":"proposal","method":"keys","rows":4,"keys":3,"sample_hits":[]}`
 
     sign_in("small", "trade")
-    summary = Summary { rows: 4, row_bytes: 320, keys: 3, key_bytes: 27, sample: ["101000002"] }
+    summary = Summary { ..licences_summary, sample: ["101000002"] }
     expect json.parse(send("small", join(summary))).at("plan").json()
       == `{"method":"rows","costs":{"keys":3042,"rows":1820},"shared_keys":2,"filters":[]}`
   })

@@ -3,10 +3,10 @@ import json
 import tasks
 import server/scenarios { checkpoint, count_writes_containing, send_sigterm, start, write_bytes }
 import ./messages {
-  Summary, cancel, fetch, join, matches_in, put_record, share, two_keys, type_of, update,
-  usual_summary,
+  Summary, cancel, fetch, hello, join, licences_summary, matches_in, put_record, share, two_keys,
+  type_of, update, usual_summary,
 }
-import ./node { begin_join, error_for, logged, send, sign_in, with_monuments }
+import ./node { begin_join, buildings, error_for, logged, send, sign_in, with_monuments }
 
 with scenarios
 
@@ -23,6 +23,22 @@ test "a join request gets each method's cost, and the cheapest is proposed" {
 test "a summary with more keys than rows is refused" {
   with_monuments(() => {
     expect error_for("peer", join(Summary { ..usual_summary, rows: 2 })) == "malformed"
+  })
+}
+
+test "a bad purpose, register or member in a join, or a second hello, is refused and not logged" {
+  purpose = "licence review"
+  (message, code) = each(
+    (join(licences_summary, purpose: " "), "malformed"),
+    (join(licences_summary, purpose: "p".repeat(513)), "malformed"),
+    (join(licences_summary, register: "Monuments", purpose: purpose), "malformed"),
+    (`{"limit":1,` + join(licences_summary, purpose: purpose).trim_prefix(`{`), "malformed"),
+    (hello("heritage"), "out_of_turn"),
+  )
+
+  with_monuments(buildings, () => {
+    expect error_for("peer", message) == code
+    expect logged().is_empty()
   })
 }
 

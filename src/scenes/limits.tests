@@ -3,7 +3,7 @@ import json
 import server/scenarios { close, set_disk_fault, wait, write_bytes }
 import ../protocol
 import ../values { Row }
-import ./messages { fetch, join, passes_everything, type_of }
+import ./messages { fetch, hello, join, passes_everything, type_of }
 import ./node {
   begin_join, error_for, load, logged_pages, send, sign_in, with_monuments, with_node,
 }
@@ -105,12 +105,10 @@ test "a peer can have eight joins open, and a dropped connection frees one" {
   })
 }
 
-const hello_from_tax = `{"type":"hello","token":"the-token-of-tax"}`
-
 test "a caller can have sixteen connections, and closing one makes room for another" {
   with_node(() => {
     for i in 0..16 { sign_in("tax-{i}", "tax") }
-    expect error_for("one more", hello_from_tax) == "busy"
+    expect error_for("one more", hello("tax")) == "busy"
     sign_in("keeper", "heritage")
 
     close("tax-0")

@@ -7,6 +7,10 @@ import ../values { JoinKey, Row }
 
 pub fn line_of(message: protocol.Message) -> Text { json.encode(message) }
 
+pub fn hello(name: Str) -> Text {
+  json.object().put("type", "hello").put("token", "the-token-of-{name}").finish()
+}
+
 // ## A keeper's messages
 
 // `filters` is JSON, so that it can be malformed.
@@ -72,6 +76,9 @@ pub const usual_summary: Summary = Summary {
   key_bytes: 16,
   sample: ["pikk-1", "uus-9"],
 }
+
+// This describes demo/licences.csv.
+pub const licences_summary: Summary = Summary { rows: 4, row_bytes: 320, keys: 3, key_bytes: 27 }
 
 pub const large_summary: Summary = Summary {
   rows: 100_000,

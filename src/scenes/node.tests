@@ -8,7 +8,7 @@ import ../matching
 import ../protocol
 import ../samples
 import ../values { JoinKey, Row }
-import ./messages { fetch, filter_in, grant_to, join, line_of, share, type_of, update_of }
+import ./messages { fetch, filter_in, grant_to, hello, join, line_of, share, type_of, update_of }
 
 // ## Starting a node
 
@@ -76,8 +76,8 @@ pub fn error_for(connection: Str, lines: Str) -> Text {
 }
 
 pub fn sign_in(connection: Str, name: Str) {
-  hello = json.object().put("type", "hello").put("token", "the-token-of-{name}").finish()
-  expect send(connection, hello) == json.object().put("type", "welcome").put("name", name).finish()
+  welcome = json.object().put("type", "welcome").put("name", name).finish()
+  expect send(connection, hello(name)) == welcome
 }
 
 // ## The keeper
@@ -120,6 +120,7 @@ fn ask(message: protocol.Message) -> Text { send("peer", line_of(message)) }
 pub type BatchSize = Int where 1 <= it <= 30
 pub type FilterRounds = Int where 1 <= it <= 3
 
+// This and the next two go on from a proposal on "peer", and return the first page of matches.
 pub fn join_by_keys(keys: [JoinKey], batch_size: BatchSize) -> Text {
   for chunk in keys.chunks(batch_size) {
     var batch = matching.Batch()

@@ -1,12 +1,15 @@
 // A peer's share of the log, and what it can tell from being charged or refused.
 import json
-import server/scenarios { count_writes_containing }
+import server/scenarios { count_writes_containing, start }
 import ../protocol
 import ../samples
 import ../values { JoinKey }
-import ./messages { Summary, batch_of, fetch, join, line_of, share, type_of, usual_summary }
+import ./messages {
+  Summary, batch_of, cancel, fetch, join, licences_summary, line_of, share, type_of, usual_summary,
+}
 import ./node {
-  begin_join, error_for, expect_shared, grant, logged, send, sign_in, small_quota, with_monuments,
+  begin_join, buildings, error_for, expect_shared, grant, logged, send, sign_in, small_quota,
+  with_monuments,
 }
 
 with scenarios
@@ -33,6 +36,39 @@ test "a peer that uses up its share of the log doesn't stop the others" {
 
     sign_in("other", "tax")
     begin_join("other")
+  })
+}
+
+test "a filter round or a page that's over the quota leaves no entry, and a restart renews it" {
+  request = join(licences_summary, purpose: "licence review")
+  rounds = [
+    `{"type":"narrow","seed":7,"hashes":1,"bits":"/w=="}`,
+    `{"type":"filter","hashes":8}`,
+    fetch,
+  ]
+  with_monuments(buildings, settings: small_quota, () => {
+    for i in 0..rounds.size {
+      sign_in("peer-{i}", "trade")
+      _ = send("peer-{i}", request)
+      expect type_of(send("peer-{i}", batch_of(["101000002"]))) == "confirmed"
+    }
+
+    var reply = send("peer", request)
+    while type_of(reply) == "proposal" {
+      _ = send("peer", cancel)
+      reply = send("peer", request)
+    }
+
+    expect json.parse(reply).at("code").text() == "over_quota"
+    before = logged()
+    for i, round in rounds { expect error_for("peer-{i}", round) == "over_quota" }
+    expect logged() == before
+
+    start([])
+    sign_in("later", "trade")
+    expect send("later", request).contains(`"version":1,"rows":4,`)
+    sign_in("auditor", "heritage")
+    expect logged("auditor").size == before.size + 1
   })
 }
 
