@@ -64,10 +64,16 @@ def passing(keys, bloom):
 
 
 class Refused(Exception):
-    pass
+    """The node answered with an error, and has closed the connection."""
+
+    def __init__(self, code, message):
+        super().__init__(f"{code}: {message}")
+        self.code = code
 
 
-class BadFile(Refused):
+class BadFile(Exception):
+    """A CSV file can't be used, so the node was sent none of it."""
+
     def __init__(self, path, line, fault):
         super().__init__(f"{path}, line {line}: {fault}. Nothing was changed.")
 
@@ -91,7 +97,7 @@ class Node:
             raise ConnectionError("the node closed the connection")
         reply = json.loads(line)
         if reply["type"] == "error":
-            raise Refused(f"{reply['code']}: {reply['message']}")
+            raise Refused(reply["code"], reply["message"])
         self.bytes_moved += len(message) + (0 if reply["type"] == "matches" else len(line))
         return reply
 
@@ -290,5 +296,5 @@ if __name__ == "__main__":
     try:
         for value in run(parse_arguments()):
             print(encode(value).decode())
-    except (Refused, OSError) as error:
+    except (Refused, BadFile, OSError) as error:
         sys.exit(str(error))

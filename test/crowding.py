@@ -1,40 +1,8 @@
 #!/usr/bin/env python3
 """Checks that one caller can't use up what the others need, on a built node with little memory."""
-import contextlib
-import os
-import pathlib
 import random
-import subprocess
-import sys
-import tempfile
 
-sys.dont_write_bytecode = True
-sys.path.insert(0, str(pathlib.Path(__file__).resolve().parent.parent / "demo"))
-import peer
-
-PORT = int(os.environ["PORT"])
-CALLERS = "heritage", "trade", "tax"
-
-
-def connect(name):
-    return peer.Node("127.0.0.1", PORT, f"the-token-of-{name}")
-
-
-@contextlib.contextmanager
-def node_with(memory):
-    tokens = ",".join(f"{name}:the-token-of-{name}" for name in CALLERS)
-    settings = os.environ | {"NO_TLS": "1", "TOKENS": tokens, "STET_MEMORY": memory}
-    command = [os.environ["PROGRAM"], "--listen", f"127.0.0.1:{PORT}", "--keeper", "heritage"]
-    with (
-        tempfile.TemporaryDirectory(dir=".") as folder,
-        subprocess.Popen(command, cwd=folder, env=settings, stdout=subprocess.PIPE) as server,
-    ):
-        try:
-            assert b"listening" in server.stdout.readline()
-            yield
-        finally:
-            server.terminate()
-    assert server.returncode == 0, f"the node exited with {server.returncode}"
+from harness import CALLERS, connect, peer, result_or_code, running_node
 
 
 def connect_until_busy(name):
@@ -43,13 +11,13 @@ def connect_until_busy(name):
         try:
             held.append(connect(name))
         except peer.Refused as refusal:
-            assert str(refusal).startswith("busy"), refusal
+            assert refusal.code == "busy", refusal
             return held
     raise AssertionError(f"{name} was never refused")
 
 
 def check_keeper_can_remove_a_greedy_partner():
-    with node_with("1G"):
+    with running_node(STET_MEMORY="1G"):
         connect("heritage").ask("share", register="monuments", partners=["trade"])
         held = connect_until_busy("trade")
         connect("heritage").ask("share", register="monuments", partners=[])
@@ -59,7 +27,7 @@ def check_keeper_can_remove_a_greedy_partner():
 def check_no_caller_shuts_out_another():
     for memory in "128M", "256M", "2G":
         for greedy in CALLERS:
-            with node_with(memory):
+            with running_node(STET_MEMORY=memory):
                 held = connect_until_busy(greedy)
                 assert held
                 held += [connect(other) for other in CALLERS if other != greedy]
@@ -80,7 +48,7 @@ def begin_join(name, register):
 
 def check_updates_get_past_open_joins():
     """Each update touches most of the table's pages, so each join keeps a copy of its own."""
-    with node_with("256M"):
+    with running_node(STET_MEMORY="256M"):
         keeper = connect("heritage")
         keeper.load("monuments", ["trade"], rows_with(range(100_000), "a", 300))
         held = []
@@ -90,16 +58,13 @@ def check_updates_get_past_open_joins():
             keeper.ask("update", register="monuments", put=changed)
 
 
-def outcome_of(join):
-    try:
-        return [match["record"] for match in join.matches(OUR_ROWS, "keys")]
-    except peer.Refused as refusal:
-        return str(refusal).split(":")[0]
+def records_of(join):
+    return [match["record"] for match in join.matches(OUR_ROWS, "keys")]
 
 
 def joins_through_updates(memory):
     """Opens a join before each update, and returns which of them could still finish."""
-    with node_with(memory):
+    with running_node(STET_MEMORY=memory):
         keeper = connect("heritage")
         keeper.load("monuments", ["trade", "tax"], rows_with([0], "a", 500))
         keeper.load("land", ["tax"], rows_with(range(0, 240_000, 3), "a", 500))
@@ -113,8 +78,8 @@ def joins_through_updates(memory):
                 {"put": rows_with([n + 1 for n in numbers], "c", 1)},
             ][turn % 3])
 
-        assert outcome_of(begin_join("trade", "monuments")) == ["a" * 500]
-        outcomes = [outcome_of(join) for join in joins]
+        assert records_of(begin_join("trade", "monuments")) == ["a" * 500]
+        outcomes = [result_or_code(records_of, join) for join in joins]
         assert all(outcome in (["a" * 500], "busy") for outcome in outcomes), outcomes
         return [outcome != "busy" for outcome in outcomes]
 

@@ -9,14 +9,8 @@ import os
 import pathlib
 import random
 import re
-import subprocess
-import sys
 
-sys.dont_write_bytecode = True
-sys.path.insert(0, str(pathlib.Path(__file__).resolve().parent.parent / "demo"))
-import peer
-
-PORT = int(os.environ["PORT"])
+from harness import PORT, connect, peer, result_or_code, running_node, token_of
 
 # The format is written out here, so that the test shares no reader with the demo.
 LINE_BREAK = r"\r\n|\r|\n"
@@ -87,10 +81,6 @@ def draw_file():
     return contents
 
 
-def connect():
-    return peer.Node("127.0.0.1", PORT, os.environ["TOKEN"])
-
-
 def run_demo(command, register):
     """Returns what the demo would print for rows.csv, or else the line at which it's refused."""
     options = argparse.Namespace(
@@ -101,18 +91,8 @@ def run_demo(command, register):
     try:
         with contextlib.redirect_stderr(io.StringIO()):
             return list(peer.run(options))
-    except peer.Refused as refusal:
-        fault = re.fullmatch(r"rows\.csv, line (\d+): .+", str(refusal))
-        return int(fault[1]) if fault else refusal
-
-
-def exists(register):
-    try:
-        connect().ask("update", register=register)
-    except peer.Refused as refusal:
-        assert str(refusal).startswith("no_register"), refusal
-        return False
-    return True
+    except peer.BadFile as fault:
+        return int(re.fullmatch(r"rows\.csv, line (\d+): .+", str(fault))[1])
 
 
 def check_load(node, register, contents):
@@ -120,7 +100,8 @@ def check_load(node, register, contents):
     printed = run_demo("load", register)
     if isinstance(expected, int):
         assert printed == expected, f"load should refuse {contents} at line {expected}"
-        assert not exists(register), f"the refused {contents} made a register"
+        code = result_or_code(connect("heritage").ask, "update", register=register)
+        assert code == "no_register", f"the refused {contents} made a register"
         return "refused"
 
     assert printed == [{"type": "updated", "version": 1}], f"load should accept {contents}"
@@ -134,7 +115,7 @@ def check_load(node, register, contents):
 def check_join(node, register, contents):
     expected = plain_reading(contents, "join")
     if isinstance(expected, int):
-        # The register doesn't exist, so a join that began would get another refusal.
+        # The register doesn't exist, so a join that began would raise `Refused`.
         printed = run_demo("join", register)
         assert printed == expected, f"join should refuse {contents} at line {expected}"
         return "refused"
@@ -147,7 +128,7 @@ def check_join(node, register, contents):
 
 
 def check_drawn_files(count):
-    node, outcomes = connect(), collections.Counter()
+    node, outcomes = connect("heritage"), collections.Counter()
     for number in range(count):
         contents = draw_file()
         pathlib.Path("rows.csv").write_bytes(contents)
@@ -156,17 +137,7 @@ def check_drawn_files(count):
     assert min(outcomes["read"], outcomes["refused"]) > count / 2, outcomes
 
 
-def main():
-    random.seed(1)
-    os.environ["TOKEN"] = "the-token-of-heritage"
-    settings = os.environ | {"NO_TLS": "1", "TOKENS": "heritage:the-token-of-heritage"}
-    command = [os.environ["PROGRAM"], "--listen", f"127.0.0.1:{PORT}", "--keeper", "heritage"]
-    with subprocess.Popen(command, env=settings, stdout=subprocess.PIPE) as server:
-        try:
-            assert b"listening" in server.stdout.readline()
-            check_drawn_files(5_000)
-        finally:
-            server.terminate()
-
-
-main()
+random.seed(1)
+os.environ["TOKEN"] = token_of("heritage")
+with running_node():
+    check_drawn_files(5_000)

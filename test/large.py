@@ -4,37 +4,18 @@ import base64
 import collections
 import concurrent.futures
 import os
-import pathlib
 import random
-import subprocess
-import sys
 import time
 
-sys.dont_write_bytecode = True
-sys.path.insert(0, str(pathlib.Path(__file__).resolve().parent.parent / "demo"))
-import peer
+from harness import connect, peer, result_or_code, running_node
 
 ROWS = int(os.environ.get("ROWS", 100_000))
-PORT = int(os.environ["PORT"])
-
-
-def connect(name):
-    return peer.Node("127.0.0.1", PORT, f"the-token-of-{name}")
 
 
 def plain_join(register, rows):
     counts = collections.Counter(row["key"] for row in rows)
     found = [{**row, "peer_rows": counts[row["key"]]} for row in register if row["key"] in counts]
     return sorted(found, key=lambda match: (match["key"], match["id"]))
-
-
-def expect_refusal(code, node, kind, **fields):
-    try:
-        node.ask(kind, **fields)
-    except peer.Refused as refusal:
-        assert str(refusal).startswith(code), refusal
-    else:
-        raise AssertionError(f"{kind} wasn't refused")
 
 
 def check_methods():
@@ -100,7 +81,7 @@ def check_largest_messages():
         ("malformed", {"put": [{"id": "a", "key": "a", "record": largest_record + "x"}]}),
         ("too_long", {"put": register[-64:]}),
     ]:
-        expect_refusal(code, connect("heritage"), "update", register="wide", **change)
+        assert result_or_code(connect("heritage").ask, "update", register="wide", **change) == code
 
 
 def ask_beside(keeper, node, kind, **fields):
@@ -170,22 +151,12 @@ def check_time_hides_record_sizes():
         assert ratio < 3, f"large unfetched records make a {kind} {ratio:.1f} times as slow"
 
 
-def main():
-    random.seed(1)  # The estimates depend on which keys are sampled.
-    settings = {"NO_TLS": "1", "TOKENS": "heritage:the-token-of-heritage,trade:the-token-of-trade"}
-    command = [os.environ["PROGRAM"], "--listen", f"127.0.0.1:{PORT}", "--keeper", "heritage"]
-    with subprocess.Popen(command, env=os.environ | settings, stdout=subprocess.PIPE) as server:
-        try:
-            assert b"listening" in server.stdout.readline()
-            for check in (
-                check_methods, check_largest_messages, check_largest_selection,
-                check_time_hides_record_sizes,
-            ):
-                started = time.monotonic()
-                check()
-                print(f"{check.__name__} took {time.monotonic() - started:.1f} s")
-        finally:
-            server.terminate()
-
-
-main()
+random.seed(1)  # The estimates depend on which keys are sampled.
+with running_node():
+    for check in (
+        check_methods, check_largest_messages, check_largest_selection,
+        check_time_hides_record_sizes,
+    ):
+        started = time.monotonic()
+        check()
+        print(f"{check.__name__} took {time.monotonic() - started:.1f} s")

@@ -9,24 +9,15 @@ import random
 import subprocess
 import sys
 
-DEMO = pathlib.Path(__file__).resolve().parent.parent / "demo"
-sys.dont_write_bytecode = True
-sys.path.insert(0, str(DEMO))
-import peer
+from harness import DEMO, PORT, connect, result_or_code, running_node, token_of
 
-PORT = int(os.environ["PORT"])
-CALLERS = "heritage", "trade", "tax"
 MONUMENTS = (DEMO / "monuments.csv").read_bytes()
-
-
-def connect(name):
-    return peer.Node("127.0.0.1", PORT, f"the-token-of-{name}")
 
 
 def run_demo(name, action, register, contents, *flags):
     pathlib.Path("rows.csv").write_bytes(contents)
     command = [sys.executable, DEMO / "peer.py", "--port", str(PORT), action, register, "rows.csv"]
-    settings = os.environ | {"TOKEN": f"the-token-of-{name}"}
+    settings = os.environ | {"TOKEN": token_of(name)}
     return subprocess.run(
         [*command, "--key", "building", *flags], env=settings, capture_output=True, text=True
     )
@@ -46,17 +37,11 @@ def pairs(register, contents):
     return [json.loads(line) for line in run.stdout.splitlines()]
 
 
-def answer(name, kind, **fields):
-    """Returns the reply to one message, without its random id, or else the error's code."""
-    try:
-        return connect(name).ask(kind, **fields) | {"request": None}
-    except peer.Refused as refusal:
-        return str(refusal).split(":")[0]
-
-
 def proposal(name, register):
+    """Returns what a join of no rows is proposed, without its random id."""
     summary = {"rows": 0, "row_bytes": 0, "keys": 0, "key_bytes": 0}
-    return answer(name, "join", register=register, purpose="test", summary=summary)
+    reply = connect(name).ask("join", register=register, purpose="test", summary=summary)
+    return reply | {"request": None}
 
 
 def expect_fault(run, line, fault):
@@ -73,8 +58,9 @@ def expect_refused(contents, line, fault):
     runs = [load(register, contents, *flags) for register in ("monuments", "new")]
 
     assert proposal("trade", "monuments") == before, "a refused load changed what a partner gets"
-    assert proposal("tax", "monuments") == "no_register", "a refused load added a partner"
-    assert answer("heritage", "update", register="new") == "no_register", "it made a register"
+    assert result_or_code(proposal, "tax", "monuments") == "no_register", "it added a partner"
+    code = result_or_code(connect("heritage").ask, "update", register="new")
+    assert code == "no_register", "it made a register"
     for run in runs:
         expect_fault(run, line, fault)
 
@@ -243,28 +229,17 @@ def check_a_drawn_file(register):
     assert found == json.loads(json_bytes({row["id"]: row["record"] for row in rows}))
 
 
-def main():
-    random.seed(1)
-    csv.field_size_limit(sys.maxsize)
-    tokens = ",".join(f"{name}:the-token-of-{name}" for name in CALLERS)
-    settings = os.environ | {"NO_TLS": "1", "TOKENS": tokens}
-    command = [os.environ["PROGRAM"], "--listen", f"127.0.0.1:{PORT}", "--keeper", "heritage"]
-    with subprocess.Popen(command, env=settings, stdout=subprocess.PIPE) as server:
-        try:
-            assert b"listening" in server.stdout.readline()
-            load("monuments", MONUMENTS, "--partners", "trade").check_returncode()
-            check_an_unclosed_quote()
-            check_a_wrong_count_of_fields()
-            check_a_repeated_name()
-            check_odd_files_that_are_good()
-            check_a_bad_last_row()
-            check_a_bad_header()
-            check_a_header_alone()
-            check_another_encoding()
-            for number in range(120):
-                check_a_drawn_file(f"drawn-{number}")
-        finally:
-            server.terminate()
-
-
-main()
+random.seed(1)
+csv.field_size_limit(sys.maxsize)
+with running_node():
+    load("monuments", MONUMENTS, "--partners", "trade").check_returncode()
+    check_an_unclosed_quote()
+    check_a_wrong_count_of_fields()
+    check_a_repeated_name()
+    check_odd_files_that_are_good()
+    check_a_bad_last_row()
+    check_a_bad_header()
+    check_a_header_alone()
+    check_another_encoding()
+    for number in range(120):
+        check_a_drawn_file(f"drawn-{number}")

@@ -1,26 +1,15 @@
 #!/usr/bin/env python3
 """Checks that a partner over its quota can't find a key by timing the built node's refusals."""
-import os
-import pathlib
 import random
 import statistics
-import subprocess
-import sys
 import time
 
-sys.dont_write_bytecode = True
-sys.path.insert(0, str(pathlib.Path(__file__).resolve().parent.parent / "demo"))
-import peer
+from harness import connect, result_or_code, running_node
 
-PORT = int(os.environ["PORT"])
 PRESENT, ABSENT = "200", "201"
 
 # A refusal ends its join, and a partner can open only eight, so it takes many to time batches.
 PARTNERS = [f"trade-{number}" for number in range(51)]
-
-
-def connect(name):
-    return peer.Node("127.0.0.1", PORT, f"the-token-of-{name}")
 
 
 def join_with(sample):
@@ -40,19 +29,10 @@ MESSAGES = {
 }
 
 
-def is_over_quota(node, kind, fields):
-    try:
-        node.ask(kind, **fields)
-    except peer.Refused as refusal:
-        assert str(refusal).startswith("over_quota"), refusal
-        return True
-    return False
-
-
 def use_up_quota(name):
     node = connect(name)
     sample = [f"{number:0200}" for number in range(4_850)]  # This takes nearly all of it.
-    while not is_over_quota(node, "join", join_with(sample)):
+    while result_or_code(node.ask, "join", **join_with(sample)) != "over_quota":
         node.ask("cancel")
         sample = []
 
@@ -71,7 +51,7 @@ def time_refusals(name):
     for kind, key, node in tries:
         fields = MESSAGES[kind](key)
         started = time.monotonic()
-        assert is_over_quota(node, kind, fields)
+        assert result_or_code(node.ask, kind, **fields) == "over_quota"
         times[kind, key] = time.monotonic() - started
     assert list(keeper.log()) == before, "a refusal was logged"
     return times
@@ -92,18 +72,6 @@ def check_time_hides_keys():
     assert all(0.5 < ratio < 2 for ratio in ratios.values()), "a refusal's time gave a key away"
 
 
-def main():
-    random.seed(1)
-    tokens = ",".join(f"{name}:the-token-of-{name}" for name in ["heritage", *PARTNERS])
-    settings = os.environ | {"NO_TLS": "1", "TOKENS": tokens}
-    command = [os.environ["PROGRAM"], "--listen", f"127.0.0.1:{PORT}", "--keeper", "heritage"]
-    command += ["--log-quota", "1"]
-    with subprocess.Popen(command, env=settings, stdout=subprocess.PIPE) as server:
-        try:
-            assert b"listening" in server.stdout.readline()
-            check_time_hides_keys()
-        finally:
-            server.terminate()
-
-
-main()
+random.seed(1)
+with running_node("--log-quota", "1", callers=["heritage", *PARTNERS]):
+    check_time_hides_keys()
