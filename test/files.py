@@ -1,5 +1,6 @@
 #!/usr/bin/env python3
-"""Checks that the demo changes nothing on the built node when it can't load or join a file."""
+"""Runs the demo's `load` and `join` on good and bad CSV files. A bad one has to be refused with its
+line and its fault, and change nothing on the built node."""
 import csv
 import io
 import json
