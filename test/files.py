@@ -154,6 +154,24 @@ def check_another_encoding():
     expect_refused_by_both(b"id,building,t\xe4nav\nm1,1,Pikk\n", 1, "the text isn't UTF-8")
 
 
+def check_a_repeated_id():
+    load("monuments", MONUMENTS, "--partners", "trade").check_returncode()
+    contents = b"id,building,name\nm3,101000002,Ait\nm3,101000002,Uus ait\n"
+    load("monuments", contents, "--partners", "trade").check_returncode()
+    after = proposal("trade", "monuments")
+    assert (after["version"], after["rows"]) == (2, 4)
+    assert join("monuments", b"building\n101000002\n").stdout == (
+        '[{"building":"101000002"},{"id":"m3","building":"101000002","name":"Uus ait"}]\n'
+    )
+
+
+def check_the_sample_of_a_large_file():
+    contents = b"id,building\n" + b"".join(b"m%d,%d\n" % (n, n) for n in range(1, 40_001))
+    load("buildings", contents, "--partners", "trade").check_returncode()
+    assert len(pairs("buildings", contents)) == 40_000
+    assert len(next(connect("heritage").log())["disclosed"]["sample_hits"]) == 1_000
+
+
 def text_of(size):
     """Returns text that has this many bytes in UTF-8."""
     letter = random.choice("xõ€𝄞")
@@ -244,3 +262,7 @@ with running_node():
     check_another_encoding()
     for number in range(120):
         check_a_drawn_file(f"drawn-{number}")
+
+for check in check_a_repeated_id, check_the_sample_of_a_large_file:
+    with running_node():
+        check()
