@@ -19,6 +19,10 @@ MAX_KEY_BYTES = 256  # An id has the same limit.
 MAX_RECORD_BYTES = 65_536
 MASK = 2**64 - 1
 
+# A larger sample makes better estimates, but it's sent on top of whatever the join then moves.
+SAMPLE_ONE_KEY_IN = 20
+MAX_SAMPLED_KEYS = 1_000
+
 
 def encode(value):
     return json.dumps(value, ensure_ascii=False, separators=(",", ":")).encode()
@@ -104,12 +108,13 @@ class Node:
     def propose(self, register, purpose, rows, **selection):
         """Begins a join, with any `fields=` and `where=`. A row is {"key": ..., "record": ...}."""
         keys = list(dict.fromkeys(row["key"] for row in rows))
+        sample_size = min(len(keys) // SAMPLE_ONE_KEY_IN, MAX_SAMPLED_KEYS)
         return self.ask("join", register=register, purpose=purpose, **selection, summary={
             "rows": len(rows),
             "row_bytes": len(encode(rows)),
             "keys": len(keys),
             "key_bytes": sum(len(key.encode()) for key in keys),
-            "sample": random.sample(keys, min(len(keys) // 20, 1_000)),
+            "sample": random.sample(keys, sample_size),
         })
 
     def matches(self, rows, method, filters=()):
@@ -214,6 +219,66 @@ def rows_to_load(path, id_column, key_column):
     return rows
 
 
+def rows_to_join(path, key_column):
+    """Skips a key that's empty or too long, since no register has one and the node refuses it."""
+    return [
+        {"key": record[key_column], "record": record}
+        for _, record in numbered_records(path, key_column)
+        if 0 < len(record[key_column].encode()) <= MAX_KEY_BYTES
+    ]
+
+
+def run_load(node, options):
+    rows = rows_to_load(options.file, options.id, options.key)
+    setting = {"filters": options.filters == "on"} if options.filters else {}
+    yield node.load(options.register, options.partners, rows, **setting)
+
+
+def selection_of(options):
+    """Returns those of a request's `fields` and `where` that the options ask for."""
+    selection = {} if options.fields is None else {"fields": options.fields}
+    for name, text in options.where:
+        selection.setdefault("where", {}).setdefault(name, []).append(text)
+    return selection
+
+
+def print_advice(proposal):
+    plan = proposal["plan"]
+    print(f"proposed {plan['method']}, from costs {plan['costs']}", file=sys.stderr)
+    if "match_bytes" in proposal:
+        print(f"expect about {proposal['match_bytes']} bytes of matches", file=sys.stderr)
+
+
+def pairs(rows, matches):
+    """Pairs each match's record with the record of each of our rows that has its key."""
+    ours = collections.defaultdict(list)
+    for row in rows:
+        ours[row["key"]].append(row["record"])
+    for match in matches:
+        for record in ours[match["key"]]:
+            yield [record, match["record"]]
+
+
+def run_join(node, options):
+    rows = rows_to_join(options.file, options.key)
+    proposal = node.propose(options.register, options.purpose, rows, **selection_of(options))
+    print_advice(proposal)
+    plan = proposal["plan"]
+    yield from pairs(rows, node.matches(rows, options.method or plan["method"], plan["filters"]))
+
+
+def run_grant(node, options):
+    fields = "all" if options.all else options.fields
+    yield node.ask("grant", register=options.register, partner=options.partner, fields=fields)
+
+
+def run_log(node, _options):
+    yield from node.log()
+
+
+COMMANDS = {"load": run_load, "join": run_join, "grant": run_grant, "log": run_log}
+
+
 def condition(argument):
     name, equals, text = argument.partition("=")
     if not equals:
@@ -256,40 +321,7 @@ def parse_arguments():
 def run(options):
     """Yields the values to print."""
     node = Node(options.host, options.port, os.environ["TOKEN"], options.ca)
-    if options.command == "log":
-        yield from node.log()
-        return
-
-    if options.command == "grant":
-        fields = "all" if options.all else options.fields
-        yield node.ask("grant", register=options.register, partner=options.partner, fields=fields)
-        return
-
-    if options.command == "load":
-        rows = rows_to_load(options.file, options.id, options.key)
-        setting = {"filters": options.filters == "on"} if options.filters else {}
-        yield node.load(options.register, options.partners, rows, **setting)
-        return
-
-    records = numbered_records(options.file, options.key)
-    rows = [{"key": record[options.key], "record": record} for _, record in records]
-
-    # No register has a key that's empty or too long, and the node refuses a message with one.
-    rows = [row for row in rows if row["key"] and len(row["key"].encode()) <= MAX_KEY_BYTES]
-    ours = collections.defaultdict(list)
-    for row in rows:
-        ours[row["key"]].append(row["record"])
-    selection = {} if options.fields is None else {"fields": options.fields}
-    for name, text in options.where:
-        selection.setdefault("where", {}).setdefault(name, []).append(text)
-    proposal = node.propose(options.register, options.purpose, rows, **selection)
-    plan = proposal["plan"]
-    print(f"proposed {plan['method']}, from costs {plan['costs']}", file=sys.stderr)
-    if "match_bytes" in proposal:
-        print(f"expect about {proposal['match_bytes']} bytes of matches", file=sys.stderr)
-    for match in node.matches(rows, options.method or plan["method"], plan["filters"]):
-        for record in ours[match["key"]]:
-            yield [record, match["record"]]
+    yield from COMMANDS[options.command](node, options)
 
 
 if __name__ == "__main__":
