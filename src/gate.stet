@@ -21,11 +21,10 @@ pub fn Gate.new(take request: Request, take selection: Selection, quota: LogQuot
   Gate { request, selection, quota }
 }
 
-// Refuses the round, or takes the size of this entry from the peer's quota.
-pub fn Gate.charge(self, charged: Disclosure) {
-  // A page's charge may depend on a field that's no longer granted, so a refusal comes before it.
-  @check_round(database.state().registers, charged.uses_filter())
-  @spend_quota(charged)
+// For a filter round or a page, whose charge is the size of its own entry.
+pub fn Gate.charge_and_record(self, disclosed: Disclosure) {
+  @charge(disclosed)
+  @record(disclosed)
 }
 
 // Saves the entry of a round that has been charged, and returns once it's on disk.
@@ -74,8 +73,45 @@ fn Gate.check_round(self, registers: Registers, uses_filter: Bool) {
   if uses_filter and registers.has_filters_off(register) { fail Refusal.no_filters }
 }
 
-// A refusal leaves no entry, so a charge that depended on which keys matched would give them away
-// unlogged. The hits also decide the method and the estimate, so each counts as its longest.
+// ## The charge
+
+// A refusal leaves no entry, so one that depended on which keys matched, even in its timing, would
+// give them away unlogged. A proposal or a batch is therefore charged before any key is looked up,
+// for the longest entry that it could lead to.
+
+// `rows` and `keys` are the register's counts. The hits also decide the method and the estimate, so
+// those count as the longest name and the longest number.
+pub fn Gate.charge_for_proposal(self, rows: Int, keys: Int, take sample: List<JoinKey>) {
+  @charge(:proposal(Proposed {
+    method: :bloom,
+    rows,
+    keys,
+    match_bytes: Int.max_value(),
+    sample_hits: sample,
+    fields: @selection.fields,
+    conditions: @selection.conditions,
+  }))
+}
+
+pub fn Gate.charge_for_batch(self, take named: List<JoinKey>) {
+  @charge(:keys(SharedKeys { keys: named }))
+}
+
+// Refuses the round, or takes the size of this entry from the peer's quota.
+fn Gate.charge(self, charged: Disclosure) {
+  // A page's charge may depend on a field that's no longer granted, so a refusal comes before it.
+  @check_round(database.state().registers, charged.uses_filter())
+  @spend_quota(charged)
+}
+
+fn Gate.spend_quota(self, disclosed: Disclosure) {
+  kilobytes = (json.encode(@request).size + json.encode(disclosed).size).ceil_div(1_000)
+  allowance = rate.Rate { name: "log kilobytes", n: @quota * 1_000, per: 24h }
+  if not rate.spend(allowance, @request.peer, kilobytes) { fail Refusal.over_quota }
+}
+
+// What a round with this entry should be charged for, if the peer named these keys in it. The
+// rounds' claims check the code above against this, so the two have to stay apart.
 pub spec fn as_if_all_matched(disclosed: Disclosure, named: [JoinKey]) -> Disclosure {
   match disclosed {
     :proposal(proposed) => :proposal(Proposed {
@@ -108,10 +144,4 @@ pub proof fn charge_hides_which_keys_matched(
     as_if_all_matched(:keys(SharedKeys { keys: hits }), named),
     as_if_all_matched(:keys(SharedKeys { keys: [] }), named),
   )
-}
-
-fn Gate.spend_quota(self, disclosed: Disclosure) {
-  kilobytes = (json.encode(@request).size + json.encode(disclosed).size).ceil_div(1_000)
-  allowance = rate.Rate { name: "log kilobytes", n: @quota * 1_000, per: 24h }
-  if not rate.spend(allowance, @request.peer, kilobytes) { fail Refusal.over_quota }
 }

@@ -49,6 +49,10 @@ fn send_matches(edit connection: Connection, gate: Gate, take matching: Matching
       and identical(logged.fields, (old matching).snapshot.selection.fields)
   }
 
+  // It charges only for pages, and logs them under the request that it was given.
+  claim before Gate.spend_quota(_, charged) { charged is :records(_) }
+  claim before Gate.record(passed, _) { identical(passed, gate) }
+
   // It goes on to the last page, unless the peer cancels.
   claim if succeeds {
     (last wire.send(_, reply) returned _ and reply is :matches(page) and not page.more)
@@ -69,13 +73,8 @@ fn send_matches(edit connection: Connection, gate: Gate, take matching: Matching
     connection.reserve_memory(max_line_bytes)
     page = serving.yielding(() => release.next_page())  // It may skip any number of rows.
     rows = page.matches.map(found => ReleasedRow { id: found.id, key: found.key })
-    released = disclosures.Disclosure.records(disclosures.Records {
-      rows,
-      fields: copy release.snapshot.selection.fields,
-    })
-
-    gate.charge(released)
-    gate.record(released)
+    fields = release.snapshot.selection.fields
+    gate.charge_and_record(:records(disclosures.Records { rows, fields: copy fields }))
 
     wire.send(edit connection, :matches(page))
     if not page.more { return }

@@ -8,6 +8,7 @@ type Rounds {
   candidates: Candidates? = none,  // This takes a scan, so it waits for the first filter.
 }
   claim @gate.request.version == @matching.snapshot.version
+  claim identical(@gate.selection, @matching.snapshot.selection)
 
 // Whether a round has saved one entry, which describes its reply.
 spec fn is_logged(reply: Reply) -> Bool {
@@ -53,20 +54,7 @@ fn Rounds.propose(self, summary: planner.Summary) -> Reply {
 
   snapshot = @matching.snapshot
   (rows, keys) = (snapshot.row_count(), snapshot.key_count)
-  Selection { fields, conditions } = snapshot.selection
-
-  // The charge comes before any key is looked up, or a refusal's time would tell which are there.
-  longest = disclosures.Proposed {
-    method: :bloom,
-    rows,
-    keys,
-    match_bytes: Int.max_value(),
-    sample_hits: summary.sample.keys(),
-    fields,
-    conditions,
-  }
-
-  @gate.charge(:proposal(longest))
+  @gate.charge_for_proposal(rows, keys, summary.sample.keys())
 
   sample_hits = summary.sample.keys().filter(key => snapshot.count_with(key) > 0)
   plan = planner.propose(summary, keys, sample_hits.size, snapshot.allows_filters)
@@ -76,8 +64,17 @@ fn Rounds.propose(self, summary: planner.Summary) -> Reply {
     sizing.estimate_match_bytes(snapshot, summary, sample_hits, plan.shared_keys)
   })
 
-  proposed = disclosures.Proposed { ..longest, method: plan.method, match_bytes, sample_hits }
-  @gate.record(:proposal(proposed))
+  Selection { fields, conditions } = snapshot.selection
+  @gate.record(:proposal(disclosures.Proposed {
+    method: plan.method,
+    rows,
+    keys,
+    match_bytes,
+    sample_hits,
+    fields,
+    conditions,
+  }))
+
   :proposal(protocol.Proposal {
     request: @gate.request.id,
     version: snapshot.version,
@@ -126,8 +123,7 @@ fn Rounds.narrow(edit self, filter: bloom.Filter) -> Reply {
   left = compute(() => before.narrowed(filter))
   narrowed = disclosures.Narrowed { candidates: left.count() }
   @candidates = left
-  @gate.charge(:narrowed(narrowed))
-  @gate.record(:narrowed(narrowed))
+  @gate.charge_and_record(:narrowed(narrowed))
   :narrowed(narrowed)
 }
 
@@ -164,8 +160,7 @@ fn Rounds.make_filter(edit self, hashes: bloom.Hashes) -> Reply {
   }
 
   @candidates = left
-  @gate.charge(:filter(sent))
-  @gate.record(:filter(sent))
+  @gate.charge_and_record(:filter(sent))
   :filter(filter)
 }
 
@@ -173,9 +168,8 @@ fn Rounds.confirm(edit self, batch: Batch) -> Reply {
   claim if succeeds { result is :confirmed(tally) and tally == @matching.tally }
   claim before Gate.record(_, disclosed) { is_charged(disclosed, batch.keys()) }
 
-  // As in a proposal, the refusals come before any key is looked up.
-  @matching.check_row_count(batch)
-  @gate.charge(:keys(disclosures.SharedKeys { keys: batch.keys() }))
+  @matching.check_row_count(batch)  // This comes first, so that `too_many_rows` costs no quota.
+  @gate.charge_for_batch(batch.keys())
 
   // With conditions, a batch may read the whole register, so other connections run meanwhile.
   shared = disclosures.SharedKeys { keys: serving.yielding(() => @matching.confirm(batch)) }
