@@ -61,28 +61,26 @@ pub spec fn Matching.finds_in(self, batch: Batch, keys: [JoinKey]) -> Bool {
   }
 }
 
-// Refuses a batch that names more rows than the peer has left. It doesn't read the register.
-pub fn Matching.check_row_count(self, batch: Batch) {
-  if batch.values().sum() > @unnamed_rows { fail Refusal.too_many_rows }
+// Takes a batch's rows from those that the peer has left, or refuses it. This is apart from
+// `confirm`, since it has to come before the batch's charge, and reading the register after.
+pub fn Matching.deduct_rows(edit self, batch: Batch) {
+  claim succeeds == (batch.values().sum() <= old @unnamed_rows)
+
+  rows = batch.values().sum()
+  if rows > @unnamed_rows { fail Refusal.too_many_rows }
+  @unnamed_rows -= rows
 }
 
 // Returns the keys of the batch that the register has. A key's repeats add up across batches.
-pub fn Matching.confirm(edit self, batch: Batch) -> List<JoinKey> {
-  claim succeeds == (batch.values().sum() <= old @unnamed_rows)
+pub fn Matching.confirm(edit self, batch: Batch) -> List<JoinKey> fails nothing {
   claim identical(@snapshot, old @snapshot)
 
   // A record isn't tested unless the peer named its key.
   claim before Snapshot.count_selected(_, key) { batch.has(key) }
 
   // A key is confirmed exactly when the peer names it and the register has it, with every repeat.
-  claim if succeeds {
-    every key: JoinKey { @has_counted(key, batch.get(key), old @confirmed) }
-  }
-
-  claim if succeeds { @finds_in(batch, result) }
-
-  @check_row_count(batch)
-  @unnamed_rows -= batch.values().sum()
+  claim every key: JoinKey { @has_counted(key, batch.get(key), old @confirmed) }
+  claim @finds_in(batch, result)
 
   var shared_keys = List<JoinKey>()
   for key, repeats in batch {

@@ -40,8 +40,9 @@ test "a page can end inside a key, and the last one says so" {
 
 test "a peer can't name more rows than it said it has" {
   var matching = monuments(3)
-  _ = matching.confirm(Map.of_pairs([("pikk", 2)]))
-  expect matching.confirm(Map.of_pairs([("pikk", 2)])) fails :too_many_rows
+  matching.deduct_rows(Map.of_pairs([("pikk", 2)]))
+  expect matching.deduct_rows(Map.of_pairs([("pikk", 2)])) fails :too_many_rows
+  expect matching.deduct_rows(Map.of_pairs([("pikk", 1)])) succeeds
 }
 
 // ## Against a plain join

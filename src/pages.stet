@@ -49,9 +49,13 @@ fn send_matches(edit connection: Connection, gate: Gate, take matching: Matching
       and identical(logged.fields, (old matching).snapshot.selection.fields)
   }
 
-  // It charges only for pages, and logs them under the request that it was given.
+  // It charges only for pages, each once, and logs them under the request that it was given.
   claim before Gate.spend_quota(_, charged) { charged is :records(_) }
-  claim before Gate.record(passed, _) { identical(passed, gate) }
+  claim before Gate.record(passed, disclosed) {
+    Gate.spend_quota.calls.size == Gate.record.calls.size + 1
+      and is_charged(disclosed, [])
+      and identical(passed, gate)
+  }
 
   // It goes on to the last page, unless the peer cancels.
   claim if succeeds {

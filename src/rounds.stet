@@ -167,8 +167,9 @@ fn Rounds.make_filter(edit self, hashes: bloom.Hashes) -> Reply {
 fn Rounds.confirm(edit self, batch: Batch) -> Reply {
   claim if succeeds { result is :confirmed(tally) and tally == @matching.tally }
   claim before Gate.record(_, disclosed) { is_charged(disclosed, batch.keys()) }
+  claim before Matching.confirm(_, confirmed) { Matching.deduct_rows(batch: confirmed) returned _ }
 
-  @matching.check_row_count(batch)  // This comes first, so that `too_many_rows` costs no quota.
+  @matching.deduct_rows(batch)  // This comes first, so that `too_many_rows` costs no quota.
   @gate.charge_for_batch(batch.keys())
 
   // With conditions, a batch may read the whole register, so other connections run meanwhile.
