@@ -13,7 +13,7 @@ import ./candidates { Candidates }
 import ./disclosures { ReleasedRow, Request }
 import ./gate { Gate, LogQuota, as_if_all_matched }
 import ./lifetime
-import ./matching { Batch, Matching, is_in_order, lists }
+import ./matching { Batch, Matching, has_match_for, is_in_order }
 import ./planner
 import ./protocol { Reply }
 import ./refusal { Refusal }
@@ -93,7 +93,8 @@ fn answer_rounds(edit connection: Connection, peer: Caller, join: protocol.Join,
       last Registers.snapshot_for returned snapshot
         and last wire.receive returned message
         and every key: JoinKey {
-          logged.keys.has(key) == (message.rows_with(key) > 0 and snapshot.selected_with(key) > 0)
+          logged.keys.has(key)
+            == (message.peer_rows_with(key) > 0 and snapshot.selected_with(key) > 0)
         }
     }
   }
@@ -182,7 +183,7 @@ spec fn has_looked_up_a_key() -> Bool {
 
 // How many of its rows the peer has named with this key, in all of its messages so far.
 spec fn rows_named(key: JoinKey) -> Int {
-  wire.receive.calls.sum(call => call.result?.rows_with(key) else 0)
+  wire.receive.calls.sum(call => call.result?.peer_rows_with(key) else 0)
 }
 
 spec fn has_confirmed_all_named(joined: Matching) -> Bool {

@@ -150,7 +150,7 @@ pub spec fn is_in_order(matches: [Match]) -> Bool {
   every i in 1..matches.size { matches[i - 1].precedes(matches[i].key, matches[i].id) }
 }
 
-pub spec fn lists(matches: [Match], id: RowId) -> Bool {
+pub spec fn has_match_for(matches: [Match], id: RowId) -> Bool {
   any found in matches { found.id == id }
 }
 
@@ -196,7 +196,7 @@ pub fn Release.next_page(edit self, limits: PageLimits = PageLimits {}) -> Page 
   }
 
   claim every id: RowId {
-    @owes(id) == ((old self).owes(id) and not lists(result.matches, id))
+    @owes(id) == ((old self).owes(id) and not has_match_for(result.matches, id))
   }
 
   // The page is in order, with nothing twice, and what's still owed comes after it.
@@ -213,7 +213,7 @@ pub fn Release.next_page(edit self, limits: PageLimits = PageLimits {}) -> Page 
     }
 
     invariant every id: RowId {
-      @owes(id) == ((old self).owes(id) and not lists(matches, id))
+      @owes(id) == ((old self).owes(id) and not has_match_for(matches, id))
     }
 
     invariant is_in_order(matches) and @owes_only_after(matches)

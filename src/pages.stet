@@ -92,10 +92,10 @@ fn send_matches(edit connection: Connection, gate: Gate, take matching: Matching
 }
 
 spec fn was_sent(id: RowId) -> Bool {
-  any wire.send(_, reply) returned _ { reply is :matches(page) and lists(page.matches, id) }
+  any wire.send(_, reply) returned _ { reply is :matches(page) and has_match_for(page.matches, id) }
 }
 
 // Whether this row is a match that neither this page nor an earlier one has.
 spec fn is_left_after(page: matching.Page, joined: Matching, id: RowId) -> Bool {
-  joined.peer_rows_for(id) is not none and not lists(page.matches, id) and not was_sent(id)
+  joined.peer_rows_for(id) is not none and not has_match_for(page.matches, id) and not was_sent(id)
 }

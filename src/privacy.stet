@@ -77,7 +77,7 @@ proof fn same_places_same_size(one: RowMap, other: RowMap) {
 
 // What a record holds shows only in `count_selected` and `next_with` for its own key, which are
 // only ever asked about keys that the peer named, in its sample or in a batch.
-pub fn unmatched_record_is_hidden(
+pub fn record_of_unnamed_key_is_hidden(
   edit registers: Registers,
   peer: Caller,
   asked: Name,

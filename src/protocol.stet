@@ -80,7 +80,7 @@ pub fn RowBatch.count_keys(self) -> matching.Batch {
 }
 
 // How many of the peer's rows this message says have the key.
-pub spec fn Message.rows_with(self, key: JoinKey) -> Int {
+pub spec fn Message.peer_rows_with(self, key: JoinKey) -> Int {
   match self {
     :keys(batch) => batch.keys.get(key) else 0
     :rows(batch) => batch.rows.count(row => row.key == key)
@@ -153,11 +153,11 @@ pub spec fn Reply.is_described_by(
     :filter(logged) =>
       self is :filter(sent) and sent.hashes == logged.hashes and sent.bits.size == logged.bytes
     :keys(_) => self is :confirmed(_)
-    :records(logged) => self is :matches(page) and lists(logged.rows, page.matches)
+    :records(logged) => self is :matches(page) and have_same_ids_and_keys(logged.rows, page.matches)
   }
 }
 
-spec fn lists(rows: [disclosures.ReleasedRow], matches: [matching.Match]) -> Bool {
+spec fn have_same_ids_and_keys(rows: [disclosures.ReleasedRow], matches: [matching.Match]) -> Bool {
   rows.size == matches.size
     and every i, row in rows { row.id == matches[i].id and row.key == matches[i].key }
 }

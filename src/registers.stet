@@ -233,12 +233,12 @@ spec fn Snapshot.indexed_under(self, key: JoinKey) -> RowMap {
 }
 
 // How many of the register's rows have this key. The store stops counting at 2^50.
-pub spec fn Snapshot.rows_with(self, key: JoinKey) -> Int {
+pub spec fn Snapshot.stored_with(self, key: JoinKey) -> Int {
   min(@indexed_under(key).size(), 1 << 50)
 }
 
 pub fn Snapshot.count_with(self, key: JoinKey) -> Int {
-  claim result == @rows_with(key)
+  claim result == @stored_with(key)
   claim (result > 0) == any id: RowId { @key_of(id) == key }
 
   // The rows that it counts are this register's rows with that key, and no others.
@@ -257,7 +257,7 @@ spec fn Snapshot.selected_under(self, key: JoinKey) -> RowMap {
 }
 
 pub spec fn Snapshot.selected_with(self, key: JoinKey) -> Int {
-  if @selection.has_conditions() { @selected_under(key).size() } else { @rows_with(key) }
+  if @selection.has_conditions() { @selected_under(key).size() } else { @stored_with(key) }
 }
 
 // With conditions, this reads each record that has the key.

@@ -41,7 +41,7 @@ fn Rounds.propose(self, summary: planner.Summary) -> Reply {
       and identical(logged.conditions, @matching.snapshot.selection.conditions)
       and (every key: JoinKey {
         logged.sample_hits.has(key)
-          == (summary.sample.has(key) and @matching.snapshot.rows_with(key) > 0)
+          == (summary.sample.has(key) and @matching.snapshot.stored_with(key) > 0)
       })
       and result is :proposal(sent)
       and identical(
