@@ -34,8 +34,30 @@ pub fn run(edit connection: Connection, peer: Caller, join: protocol.Join, quota
 }
 
 fn answer_rounds(edit connection: Connection, peer: Caller, join: protocol.Join, quota: LogQuota) {
+  // ## The snapshot
+
   // A snapshot is the only way to read a register's rows, and a request never takes a second one.
   claim Registers.snapshot_for.calls.size <= 1
+
+  // It's taken for the fields and conditions that the join asked for.
+  claim before Registers.snapshot_for(_, _, _, asked) {
+    identical(asked.fields, join.fields) and identical(asked.conditions, join.conditions)
+  }
+
+  // Each round's grant has to cover the snapshot's fields and conditions.
+  claim before Gate.record(passed, _) {
+    last Registers.snapshot_for returned snapshot
+      and identical(passed.selection, snapshot.selection)
+  }
+
+  // The estimate reads only the records of keys that the peer named in its sample.
+  claim before sizing.estimate_match_bytes(sized, _, hits, _, _) {
+    last Registers.snapshot_for returned snapshot
+      and identical(sized, snapshot)
+      and every key in hits { join.summary.sample.has(key) }
+  }
+
+  // ## The log
 
   // Each reply has an entry of its own, so none slips out under an earlier one.
   claim before wire.send(_, reply) {
@@ -51,15 +73,20 @@ fn answer_rounds(edit connection: Connection, peer: Caller, join: protocol.Join,
       and passed.request.version == snapshot.version
   }
 
-  // The snapshot is taken for what the join asked, and that's what each round's grant has to cover.
-  claim before Registers.snapshot_for(_, _, _, asked) {
-    identical(asked.fields, join.fields) and identical(asked.conditions, join.conditions)
+  // An entry for a batch lists the keys that the peer just named and that a row which meets the
+  // conditions has, and no others.
+  claim before Gate.record(_, disclosed) {
+    if disclosed is :keys(logged) {
+      last Registers.snapshot_for returned snapshot
+        and last wire.receive returned message
+        and every key: JoinKey {
+          logged.keys.has(key)
+            == (message.peer_rows_with(key) > 0 and snapshot.selected_with(key) > 0)
+        }
+    }
   }
 
-  claim before Gate.record(passed, _) {
-    last Registers.snapshot_for returned snapshot
-      and identical(passed.selection, snapshot.selection)
-  }
+  // ## The quota
 
   // Each entry is charged once. A proposal and a batch have their own claims about the amount.
   claim before Gate.record(_, disclosed) {
@@ -79,24 +106,23 @@ fn answer_rounds(edit connection: Connection, peer: Caller, join: protocol.Join,
     }
   }
 
-  // The estimate reads only the records of keys that the peer named in its sample.
-  claim before sizing.estimate_match_bytes(sized, _, hits, _, _) {
-    last Registers.snapshot_for returned snapshot
-      and identical(sized, snapshot)
-      and every key in hits { join.summary.sample.has(key) }
+  // ## The matches
+
+  // The node's filter passes each of the register's keys that all of the peer's filters have
+  // passed, so no round of filters loses a key that both sides hold.
+  claim before wire.send(_, reply) {
+    if reply is :filter(sent) {
+      last Registers.snapshot_for returned snapshot and every id: RowId {
+        if snapshot.key_of(id) is some(key) and has_passed_every_filter(key) {
+          sent.passes(bloom.fingerprint(key))
+        }
+      }
+    }
   }
 
-  // An entry for a batch lists the keys that the peer just named and that a row which meets the
-  // conditions has, and no others.
-  claim before Gate.record(_, disclosed) {
-    if disclosed is :keys(logged) {
-      last Registers.snapshot_for returned snapshot
-        and last wire.receive returned message
-        and every key: JoinKey {
-          logged.keys.has(key)
-            == (message.peer_rows_with(key) > 0 and snapshot.selected_with(key) > 0)
-        }
-    }
+  // The counts that the peer is told are those of the join, as far as it has got.
+  claim before wire.send(_, reply) {
+    if reply is :confirmed(_) { last Rounds.confirm returned made and identical(reply, made) }
   }
 
   // The matches are those of a plain join of the snapshot with all that the peer's batches named,
@@ -110,23 +136,6 @@ fn answer_rounds(edit connection: Connection, peer: Caller, join: protocol.Join,
   // A page is sent only while that call runs.
   claim before wire.send(_, reply) {
     if reply is :matches(_) { send_matches.calls.size == 0 and Matching.finish called }
-  }
-
-  // The counts that the peer is told are those of the same join, as far as it has got.
-  claim before wire.send(_, reply) {
-    if reply is :confirmed(_) { last Rounds.confirm returned made and identical(reply, made) }
-  }
-
-  // The node's filter passes each of the register's keys that all of the peer's filters have
-  // passed.
-  claim before wire.send(_, reply) {
-    if reply is :filter(sent) {
-      last Registers.snapshot_for returned snapshot and every id: RowId {
-        if snapshot.key_of(id) is some(key) and has_passed_every_filter(key) {
-          sent.passes(bloom.fingerprint(key))
-        }
-      }
-    }
   }
 
   snapshot = database.state().registers.snapshot_for(join.register, peer, join.selection())
