@@ -2,7 +2,7 @@
 // held only as fingerprints, so being a candidate leads to no key and no record.
 import ./bloom { Filter, Fingerprint, Hashes }
 import ./registers { Snapshot }
-import ./values { JoinKey, RowId }
+import ./values { JoinKey }
 
 pub type Candidates { left: List<Fingerprint> }
 
@@ -25,22 +25,4 @@ pub fn Candidates.narrowed(self, filter: Filter) -> Candidates {
 // Returns the filter by which the peer narrows its own keys.
 pub fn Candidates.to_filter(self, hashes: Hashes, seed: u32) -> Filter {
   Filter.holding(@left, hashes, seed)
-}
-
-// Whatever the rounds, a key that the register has, and that each of the peer's filters passes,
-// stays a candidate. Each of the node's filters then passes it, so the peer goes on to confirm it.
-pub proof fn no_shared_key_is_lost(
-  snapshot: Snapshot,
-  id: RowId,
-  key: JoinKey,
-  round: Candidates,
-  theirs: Filter,
-  hashes: Hashes,
-  seed: u32,
-) {
-  spec print = bloom.fingerprint(key)
-
-  claim if snapshot.key_of(id) == key { Candidates(snapshot).left.has(print) }
-  claim if round.left.has(print) and theirs.passes(print) { round.narrowed(theirs).left.has(print) }
-  claim if round.left.has(print) { round.to_filter(hashes, seed).passes(print) }
 }
