@@ -25,6 +25,8 @@
 ### Joins
 - A keeper can join against a register only if it's listed as a partner too.
 - The whole rows that are exchanged are the peer's. The node uses only each row's key.
+- A plan's filters each have 1, 2, 3, 4, 6, 8, 12 or 16 hashes. The sides take turns to send them, and the node goes last.
+- Every page but the last has at least one match.
 - A trimmed record's names keep their stored spelling, escapes included.
 - A `where` may list a value twice. Half a surrogate pair in a name or a value is `malformed`, and one in a record equals no name or value.
 - An open join's message that's `malformed`, `out_of_turn` or `too_many_rows` gets that error before `no_register` or `no_field`. Those two come before `over_quota`, and cost none of it unless they race with the keeper's change.

@@ -93,7 +93,7 @@ Plans assume 1.5 bits for each key and hash. The node uses fewer hashes than you
 
 | Message | Reply | What it does |
 |-|-|-|
-| `{"type":"share","register":"monuments","partners":["trade"],"filters":false}` | `{"type":"shared"}` | Replaces the list of who may join, and creates the register if it's new. A removed partner's open joins are refused at their next round. `filters`, true or false, turns filters on or off for the whole register, open joins included. If it's left out, the register keeps its setting, which at first is on. No row or version changes |
+| `{"type":"share","register":"monuments","partners":["trade"],"filters":false}` | `{"type":"shared"}` | Replaces the list of who may join, and creates the register if it's new. It accepts a partner that has no token. A removed partner's open joins are refused at their next round. `filters`, true or false, turns filters on or off for the whole register, open joins included. If it's left out, the register keeps its setting, which at first is on. No row or version changes |
 | `{"type":"grant","register":"monuments","partner":"trade","fields":["name","status"]}` | `{"type":"granted"}` | Replaces the fields that this caller may use on this register, and `"fields":"all"` lifts its grant. Without one, every field is allowed. It makes nobody a partner and changes no version, and no `share` or `update` changes it, even by removing the partner. The reply comes once it's on disk |
 | `{"type":"update","register":"monuments","remove":["m4"],"put":[{"id":"m5","key":"101000004","record":{}}]}` | `{"type":"updated","version":2}` | Removes rows by id and then adds or replaces others, all as one new version. Either list may be left out. The reply comes once it's on disk |
 | `{"type":"log","after":0}` | `{"type":"log","entries":[…],"next":5,"more":false}` | Reads the disclosure log, about 1 MiB at a time. Pass `next` as `after` to go on |
@@ -141,4 +141,4 @@ An error is `{"type":"error","code":"…","message":"…"}`, and **closes the co
 | A filter | 1 byte to 2 MiB |
 | A caller's connections | 16, or half of the node's if that's fewer. The node has one for each 16 MiB of its memory |
 
-The node closes a connection that's silent for 5 minutes, or takes over 2 minutes to send one line. If it runs out of memory, it may reset one.
+The node closes a connection that's silent for 5 minutes, or takes over 2 minutes to send one line. A peer that stops reading its replies for about a minute is cut off too. If it runs out of memory, it may reset one.
