@@ -1,6 +1,6 @@
 #!/bin/bash
-# Runs the demo's commands as README.md shows them: a join by each method with a kill in between, the
-# log, turning filters off and on, grants, fields and conditions, and the estimate of the matches.
+# Runs the demo's commands as README.md shows them: a join by each method with a kill in between,
+# the log, turning filters off and on, grants, fields and conditions, and the estimates.
 set -e -o pipefail
 trap 'kill "$pid" 2> /dev/null || true' EXIT
 demo="$(dirname "$0")/../demo"
@@ -88,7 +88,7 @@ echo building > none.csv
 as trade join monuments none.csv --key building --purpose test 2> advice | diff /dev/null -
 sed 1d advice | diff <(echo "expect about 0 bytes of matches") -
 
-# This goes around the `load` command, which would put each row's id and key in its record.
+# This avoids the `load` command, which would put each row's id and key in its record.
 PYTHONPATH="$demo" python3 -B - << 'END'
 import os, peer
 peer.Node("127.0.0.1", os.environ["PORT"], "the-token-of-heritage").load("buildings", ["trade"], [

@@ -1,4 +1,4 @@
-"""Starts the built node and calls it, for the scripts here. With no #! line, it isn't run as one."""
+"""Starts the built node and calls it, for the scripts here. With no #! line, it isn't one."""
 import contextlib
 import os
 import pathlib
